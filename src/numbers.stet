@@ -1,0 +1,23 @@
+// Lengths and money, and how people write them in a quote or a catalog.
+
+pub type Millimeters = Int where 0 <= it <= 0xffff_ffff
+pub type Money = Decimal(2)
+
+// Reads a whole number of millimeters above zero.
+pub fn read_width(text: Str) -> Millimeters? {
+  width = try Millimeters.of(try text.parse_digits(10))
+  if width == 0 { none } else { width }
+}
+
+// Reads 1234.50 or 1,234.50. Both decimals are required, so that the last word of a line that has
+// lost its price, such as "Delivery to zone 2", isn't charged for.
+pub fn read_money(text: Str) -> Money? {
+  amount = try Money.read(text.replace(",", ""))
+  if text == amount.text() or text == amount.text().with_commas() { amount } else { none }
+}
+
+expect read_width("600") == 600
+expect read_width(each("0", "-600", "600.5", "600mm", "", "99999999999")) is none
+expect read_money(each("1234.50", "1,234.50")) == 1234.50
+expect read_money("-60.00") == -60
+expect read_money(each("2", "2.5", "12,34.50", "1.00e2", "1,50", "")) is none

@@ -1,0 +1,4 @@
+// What's wrong with one line of a quote or a catalog, in words for the person who can mend it.
+pub data Problem { line: Int, message: Text }
+
+pub fn Problem.new(line: Int, take message: Text) -> Problem { Problem { line, message } }
