@@ -1,0 +1,53 @@
+fn entry_of(line: Str) -> Entry { parse("{line}\nrange Oak\ntotal 0.00").lines[0].entry }
+
+fn refusal(text: Str) -> Text {
+  _ = parse(text) catch problem { return "{problem.line}: {problem.message}" }
+  "accepted"
+}
+
+test "reads each kind of line" {
+  expect entry_of(each("", "  # total 5.00")) == :note
+  expect entry_of("Wall 3600 Window  wall") == :wall(3600, "Window wall")
+  expect entry_of("gap 900 Doorway") == :gap(900)
+  expect entry_of("open # by the door") == :gap(0)
+  expect entry_of("  unit B6 600 Base unit 189.00  # was 200.00")
+    == :item(Item { kind: :unit, code: "B6", number: 600, description: "Base unit", price: 189 })
+  expect entry_of("handles K 0 0.00")
+    == :item(Item { kind: :handles, code: "K", number: 0, description: "", price: 0 })
+  expect entry_of("charge Deposit -1,000.00") == :charge(-1000)
+  expect entry_of(each("percent 17.5 VAT 3.00", "percent 17.5% 3.00")) == :percent(17.5, 3)
+  expect entry_of("subtotal 1.00") == :subtotal(1)
+  expect entry_of("TOTAL to pay 1.00") == :total(1)
+}
+
+test "a line that isn't understood is refused, and not taken for a note" {
+  priced_end = "DESCRIPTION AMOUNT, with an amount like 189.00"
+  (line, form) = each(
+    ("chrage Delivery 60.00", "a keyword or a # before a note, but found chrage"),
+    ("charge Delivery to zone 2", "charge {priced_end}"),
+    ("unit B6 Base unit 189.00", "unit CODE WIDTH {priced_end}"),
+    ("filler F 0 Filler 9.00", "filler CODE WIDTH {priced_end}"),
+    ("panels P 9.00", "panels CODE QUANTITY {priced_end}"),
+    ("percent 20.00", "percent RATE {priced_end}"),
+    ("total", "total {priced_end}"),
+    ("wall North 3600", "wall LENGTH NAME"),
+    ("wall", "wall LENGTH NAME"),
+    ("gap", "gap WIDTH DESCRIPTION"),
+    ("range", "range NAME"),
+  )
+  expect refusal("range Oak\n{line}\ntotal 0.00\n") == "2: expected {form}"
+}
+
+test "a quote has one range, and ends with a total" {
+  expect parse("range Urban  Oak\ntotal 0.00\n# Thank you\n").range == "Urban Oak"
+  expect refusal("") == "1: the quote needs a line like: range Heritage"
+  expect refusal("range Oak\nrange Ash\ntotal 0.00") == "2: a quote has only one range"
+  expect refusal("range Oak\ntotal 0.00\ncharge 1.00")
+    == "3: the quote needs a total below this line"
+}
+
+test "the lines make up the file again" {
+  text = each("", "\u{feff}") + "range Oak\r\n\n  total  0.00 " + each("", "\n", "\r\n")
+  quote = parse(text)
+  expect quote.text_with(quote.lines.map(line => copy line.text)) == text
+}
