@@ -1,0 +1,101 @@
+// The walls that a quote describes, with each product looked up in the quote's catalog.
+import ./catalog { Cabinet, Catalog, Strip }
+import ./numbers { Millimeters }
+import ./problem { Problem }
+import ./quote { Item, Quote }
+
+// Anything that takes up part of a wall.
+pub type Piece =
+  | cabinet(Cabinet)
+  | filler(Strip, width: Millimeters)
+  | appliance(width: Millimeters)
+  | gap(width: Millimeters)
+
+pub fn Piece.width(self) -> Millimeters {
+  match self {
+    :cabinet(cabinet) => cabinet.width
+    :filler(_, width) | :appliance(width) | :gap(width) => width
+  }
+}
+
+pub fn Piece.is_fixed(self) -> Bool {
+  match self {
+    :cabinet(cabinet) => cabinet.is_fixed
+    :filler(..) => false
+    :appliance(_) | :gap(_) => true
+  }
+}
+
+// A piece, and the number of the line that lists it.
+pub data Listed { line: Int, piece: Piece }
+
+pub data Wall { line: Int, name: Text, length: Millimeters, pieces: List<Listed> = [] }
+
+// A wall that doesn't add up is refused, since there's no telling where its sink really is.
+pub fn walls(quote: Quote, catalog: Catalog) -> List<Wall> {
+  claim if succeeds {
+    every wall in result {
+      wall.pieces.sum(listed => listed.piece.width()) == wall.length
+    }
+  }
+
+  found = list_walls(quote, catalog)
+  for wall in found {
+    used: Int = wall.pieces.sum(listed => Int(listed.piece.width()))
+    if used != wall.length {
+      fail Problem(
+        wall.line,
+        "this wall is {wall.length} mm long, but its lines add up to {used} mm",
+      )
+    }
+  }
+
+  found
+}
+
+fn list_walls(quote: Quote, catalog: Catalog) -> List<Wall> {
+  var found = List<Wall>()
+  for at, text_line in quote.lines {
+    line = at + 1
+    piece: Piece = match text_line.entry {
+      :wall(length, name) => {
+        found.push(Wall { line, name, length })
+        continue
+      }
+      :gap(width) => :gap(width)
+      :item(item) if item.kind.is_on_wall => look_up(item, catalog, line)
+      else => continue
+    }
+
+    if found.is_empty() {
+      fail Problem(line, "there has to be a wall line above this one")
+    }
+
+    found[found.size - 1].pieces.push(Listed { line, piece })
+  }
+
+  found
+}
+
+fn look_up(item: Item, catalog: Catalog, line: Int) -> Piece {
+  width = Int(item.number)
+  if item.kind == :appliance { return :appliance(width) }
+  if item.kind == :filler {
+    strip = catalog.strips.first_where(strip => strip.product.code == item.code)
+      else fail Problem(line, "{catalog.name} has no filler {item.code}")
+    if not (strip.min_width <= width <= strip.max_width) {
+      fail Problem(line, "{item.code} can only be {strip.min_width} to {strip.max_width} mm wide")
+    }
+
+    return :filler(strip, width)
+  }
+
+  cabinet = catalog.cabinets.first_where(cabinet => cabinet.product.code == item.code)
+    else fail Problem(line, "{catalog.name} has no unit {item.code}")
+  if cabinet.width != width {
+    fail Problem(line, "{item.code} is {cabinet.width} mm wide, not {width} mm")
+  }
+
+  // Either file can pin a cabinet, as the quote has to for a plain unit with a hob on it.
+  :cabinet(Cabinet { ..cabinet, is_fixed: cabinet.is_fixed or item.kind != :unit })
+}
