@@ -1,0 +1,147 @@
+// Finds the best way to fill a stretch of wall exactly. It's a shortest-path search over how many
+// slots have been filled and how many millimeters that took, so it finds a fit if there is one.
+import ./kitchen { Listed, Piece }
+
+// What an extra or a missing piece counts as, in millimeters of movement. With these, a 500 mm unit
+// becomes 450 mm and a filler, in preference to 300 mm and 200 mm.
+const cabinet_distance = 100
+const filler_distance = 25
+
+pub type Role =
+  | unit(merges_with_next: Bool)  // It takes one or more cabinets, or shares its neighbor's.
+  | old_filler                    // It takes one strip, or none.
+  | new_filler(is_exposed: Bool)  // The same, where there was none before.
+
+// A place in the old layout, with the width that it had and the pieces that may go there now.
+pub data Slot { line: Int, role: Role, width: Int, options: List<Piece> }
+
+// Fits are compared by these, in this order.
+data Cost {
+  changes: Int = 0,   // Units that don't keep their width, and new fillers on an exposed end.
+  distance: Int = 0,  // How far the edges move, plus the allowances above.
+  price: i128 = 0,    // Of the cabinets.
+}
+
+Cost is Ordered
+
+fn Cost.plus(self, other: Cost) -> Cost {
+  Cost {
+    changes: @changes + other.changes,
+    distance: @distance + other.distance,
+    price: @price + other.price,
+  }
+}
+
+// The slots before `slot` are done. `is_resizing` means that this one has a cabinet already.
+data State { slot: Int, filled: Int, is_resizing: Bool = false }
+
+State is Ordered
+
+// `option` is the piece that the move adds, if any.
+data Move { to: State, option: Int?, cost: Cost }
+
+// The cheapest way that's known to reach a state: its whole cost, and its last move.
+data Route { cost: Cost, slot: Int, was_resizing: Bool, option: Int? }
+
+const start = State { slot: 0, filled: 0 }
+
+// Returns the pieces from left to right, each with the line of its slot.
+pub fn fill(slots: [Slot]) -> List<Listed>? {
+  var edges: List<Int> = [0]
+  for slot in slots { edges.push(edges[edges.size - 1] + slot.width) }
+  goal = State { slot: slots.size, filled: edges[slots.size] }
+  trace_back(slots, try find_routes(slots, edges, goal), goal)
+}
+
+// Slot i used to run from edges[i] to edges[i + 1].
+fn find_routes(slots: [Slot], edges: [Int], goal: State) -> Map<State, Route>? {
+  var routes = Map<State, Route>(), queue = Heap<(Cost, State)>()
+  queue.push((Cost {}, start), (a, b) => a < b)
+  while queue.pop((a, b) => a < b) is some((spent, state)) {
+    if state == goal { return routes }
+    if state.slot == slots.size { continue }
+    if routes.get(state) is some(best) and best.cost < spent { continue }
+
+    for move in moves(state, slots[state.slot], old_end: edges[state.slot + 1]) {
+      cost = spent.plus(move.cost)
+      if move.to.filled > goal.filled { continue }
+      if routes.get(move.to) is some(known) and known.cost <= cost { continue }
+      routes[move.to] = Route {
+        cost,
+        slot: state.slot,
+        was_resizing: state.is_resizing,
+        option: move.option,
+      }
+
+      queue.push((cost, move.to), (a, b) => a < b)
+    }
+  }
+
+  none
+}
+
+fn moves(state: State, slot: Slot, old_end: Int) -> List<Move> {
+  var found = List<Move>()
+  match slot.role {
+    :unit(merges_with_next) => {
+      for option, piece in slot.options {
+        found.extend(cabinet_moves(state, slot, option, piece, old_end))
+      }
+
+      if state.is_resizing {
+        done = finish(state, none, 0, old_end, Cost {})
+        found.push(done)
+        if merges_with_next {
+          cost = done.cost.plus(Cost { changes: 1, distance: cabinet_distance })
+          found.push(Move { to: State { ..done.to, is_resizing: true }, option: none, cost })
+        }
+      }
+    }
+    :old_filler | :new_filler(_) => {
+      (if_empty, if_filled) = if slot.role is :new_filler(is_exposed) {
+        (Cost {}, Cost { changes: if is_exposed { 1 } else { 0 }, distance: filler_distance })
+      } else {
+        (Cost { distance: filler_distance }, Cost {})
+      }
+
+      found.push(finish(state, none, 0, old_end, if_empty))
+      for option, piece in slot.options {
+        found.push(finish(state, option, piece.width(), old_end, if_filled))
+      }
+    }
+  }
+
+  found
+}
+
+// A cabinet can be part of a combination, or take the unit's place as it is if it's just as wide.
+fn cabinet_moves(state: State, slot: Slot, option: Int, piece: Piece, old_end: Int) -> List<Move> {
+  :cabinet(cabinet) = piece else panic("a unit's options are cabinets")
+  price = Cost { price: cabinet.product.price.units }
+  extra = if state.is_resizing { Cost { distance: cabinet_distance } } else { Cost { changes: 1 } }
+  to = State { slot: state.slot, filled: state.filled + cabinet.width, is_resizing: true }
+  combine = Move { to, option, cost: price.plus(extra) }
+  if state.is_resizing or cabinet.width != slot.width { return [combine] }
+  [finish(state, option, cabinet.width, old_end, price), combine]
+}
+
+// Adds a last piece to the slot, or none, and goes on to the next.
+fn finish(state: State, option: Int?, width: Int, old_end: Int, cost: Cost) -> Move {
+  to = State { slot: state.slot + 1, filled: state.filled + width }
+  Move { to, option, cost: cost.plus(Cost { distance: (to.filled - old_end).abs() }) }
+}
+
+fn trace_back(slots: [Slot], routes: Map<State, Route>, goal: State) -> List<Listed> {
+  var pieces = List<Listed>(), state = goal
+  while state != start {
+    route = routes.get(state) else panic("every state that was reached has a route")
+    state = State { slot: route.slot, filled: state.filled, is_resizing: route.was_resizing }
+    if route.option is some(option) {
+      slot = slots[route.slot]
+      pieces.insert(0, Listed { line: slot.line, piece: slot.options[option] })
+      state.filled -= slot.options[option].width()
+    }
+  }
+
+  pieces
+}
