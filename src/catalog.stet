@@ -8,6 +8,10 @@ pub type Level = base | upper | tall
 // What a product is for. Products of different ranges are equivalent if this is the same.
 pub data Purpose { name: Text, level: Level }
 
+pub Purpose is Shown {
+  fn text(self) -> Text { "{@name} ({@level.name})" }
+}
+
 pub data Product { code: Text, description: Text, price: Money }
 
 pub data Cabinet {

@@ -1,0 +1,65 @@
+import ./samples { metro, walls_of }
+
+fn label(listed: Listed) -> Text {
+  match listed.piece {
+    :cabinet(cabinet) => "{listed.line}:{cabinet.product.code}"
+    :filler(strip, width) => "{listed.line}:{strip.product.code}/{width}"
+    :appliance(width) | :gap(width) => "{listed.line}:{width}"
+  }
+}
+
+// Takes a wall's lines without their prices.
+fn outcome(lines: [Str], target: Catalog) -> Text {
+  priced = lines.map(line => "{line} 0.00")
+  wall = walls_of(priced.map(line => line[..]))[0]
+  fitted = refit(wall, target) catch e { return "{e.problem.line}: {e.problem.message}" }
+  fitted.map(label).join(" ")
+}
+
+fn metro_with(row: Str) -> Catalog { catalog.parse("Metro", samples.metro_csv + row) }
+
+test "each side of a sink or an appliance is fitted by itself" {
+  lines = [
+    "wall 2950",
+    "filler H-FB 50",
+    "unit H-D500 500",
+    "sink H-S800 800",
+    "appliance - 600",
+    "unit H-B1000 1000",
+    "open",
+  ]
+  expect outcome(lines, metro()) == "2:M-FB/100 3:M-D450 4:M-S800 5:600 6:M-B400 6:M-B600 7:0"
+}
+
+test "only neighbors with the same purpose merge" {
+  target = catalog.parse("Metro", samples.metro_csv.replace("base,300", "base,900"))
+  expect outcome(["wall 600", "unit H-B300 300", "unit H-B300 300"], target) == "2:M-B600"
+  expect outcome(["wall 800", "unit H-B300 300", "unit H-D500 500"], target)
+    == "2: no Metro units and fillers make up the 800 mm of lines 2 to 3"
+}
+
+test "a new filler matches its unit's level, and keeps away from an open end" {
+  expect outcome(["wall 500", "unit H-L500 500", "open"], metro()) == "2:M-FT/100 2:M-L400 3:0"
+  expect outcome(["wall 500", "open", "unit H-U500 500"], metro()) == "2:0 3:M-U400 3:M-FU/100"
+}
+
+test "the cheapest equivalent is chosen, unless the original is on offer" {
+  target = metro_with("X,unit,cupboard,base,600,,1,,98.00,\nY,filler,,base,60,40,,,5.00,\n")
+  expect outcome(["wall 650", "unit H-B600 600", "filler H-FB 50"], target) == "2:X 3:Y/50"
+
+  same = catalog.parse("Heritage", samples.heritage_csv + "X,unit,cupboard,base,600,,1,,1.00,")
+  expect outcome(["wall 600", "unit H-B600 600"], same) == "2:H-B600"
+}
+
+test "says why a wall can't be fitted" {
+  expect outcome(["wall 150", "unit H-R150 150"], metro()) == "2: Metro has no wine rack (base)"
+  expect outcome(["wall 1000", "sink H-S1000 1000"], metro())
+    == "2: Metro has no 1000 mm sink (base), and this one has to stay put"
+  expect outcome(["wall 10", "filler H-FB 10"], metro())
+    == "2: no Metro units and fillers make up the 10 mm of this line"
+}
+
+test "a purpose that the new catalog pins isn't resized" {
+  expect outcome(["wall 500", "unit H-D500 500"], metro_with("X,fixed,drawers,base,250,,1,,1.00,"))
+    == "2: Metro has no 500 mm drawers (base), and this one has to stay put"
+}
