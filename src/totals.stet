@@ -1,0 +1,78 @@
+// Works out a quote's percentages, subtotals and totals from the lines above them.
+import ./columns { Columns }
+import ./numbers { Money }
+import ./problem { Problem }
+import ./quote { Entry, Quote }
+
+// Returns the quote's text with its sums put right. A line that's right already isn't touched.
+pub fn recount(quote: Quote) -> Text {
+  entries = with_sums(quote.lines.map(line => copy line.entry))
+  var lines = List<Text>()
+  for at, line in quote.lines {
+    if entries[at] != line.entry
+        and entries[at] is :percent(_, amount) | :subtotal(amount) | :total(amount) {
+      var columns = Columns(line.text)
+      columns.set_number(columns.words().size - 1, amount.text())
+      lines.push(columns.text())
+    } else {
+      lines.push(line.text)
+    }
+  }
+
+  quote.text_with(lines)
+}
+
+spec fn cents_charged(entry: Entry) -> Int {
+  match entry {
+    :item(item) => item.price.units
+    :charge(amount) | :percent(_, amount) => amount.units
+    else => 0
+  }
+}
+
+fn with_sums(entries: [Entry]) -> List<Entry> {
+  // Every total is the sum of all the products, charges and percentages above it.
+  claim if succeeds {
+    every at, entry in result {
+      if entry is :total(amount) { amount.units == result[..at].sum(cents_charged) }
+    }
+  }
+
+  // No line is lost, and only sums are changed.
+  claim if succeeds {
+    result.size == entries.size and every at, entry in entries {
+      entry is :percent(..) | :subtotal(_) | :total(_) or result[at] == entry
+    }
+  }
+
+  var counted = List<Entry>(), total = Money(0), subtotal = Money(0)
+  for at, entry in entries {
+    invariant total.units == counted.sum(cents_charged)
+    invariant every above, done in counted {
+      if done is :total(amount) { amount.units == counted[..above].sum(cents_charged) }
+    }
+
+    updated: Entry = match entry {
+      :percent(rate, _) =>
+        :percent(rate, total.mul_div_decimal(rate, 100, :half_up) else fail too_large(at))
+      :subtotal(_) => :subtotal(subtotal)
+      :total(_) => :total(total)
+      else => entry
+    }
+
+    charged = match updated {
+      :item(item) => item.price
+      :charge(amount) | :percent(_, amount) => amount
+      else => Money(0)
+    }
+
+    total = total.checked_add(charged) else fail too_large(at)
+    subtotal = subtotal.checked_add(charged) else fail too_large(at)
+    if entry is :subtotal(_) | :total(_) { subtotal = 0 }
+    counted.push(updated)
+  }
+
+  counted
+}
+
+fn too_large(at: Int) -> Problem { Problem(at + 1, "the amounts are too large to add up") }
