@@ -46,6 +46,15 @@ pub fn Columns.set_number(edit self, at: Int, number: Str) {
   @cells[at].is_right_aligned = true
 }
 
+pub fn Columns.drop_note(edit self) { @note = "" }
+pub fn Columns.add_note(edit self, remark: Str) { @note = "{@note.trim_end()}  # {remark}" }
+
+// Returns the note as a line of its own, indented as this one is.
+pub fn Columns.note_alone(self) -> Text? {
+  if @note.is_blank() { return none }
+  (@cells.first()?.gap else "") + @note.trim_start() + @ending
+}
+
 pub fn Columns.text(self) -> Text {
   var line = "", column = 0
   for at, cell in @cells {

@@ -1,0 +1,59 @@
+// A quote that's being edited. Lines are named by their numbers in the original, and any line that
+// isn't named is kept byte for byte.
+import ./catalog { Product }
+import ./columns { Columns }
+import ./quote { Item, Quote }
+
+// `lines[i]` holds what has become of the original's line i + 1.
+pub type Draft { original: Quote, lines: List<List<Text>> }
+
+pub fn Draft.new(take original: Quote) -> Draft {
+  lines: List<List<Text>> = original.lines.map(line => [copy line.text])
+  Draft { original, lines }
+}
+
+pub fn Draft.text(self) -> Text { @original.text_with(@lines.flat_map(lines => copy lines)) }
+
+pub fn Draft.rename_range(edit self, name: Str) {
+  for at, line in @original.lines {
+    if line.entry is not :range(_) { continue }
+    var columns = Columns(line.text)
+    columns.set_text(1, columns.words().size, name)
+    @lines[at] = [columns.text()]
+  }
+}
+
+// Puts `items` in place of a line that names the product `was`. The line's note goes to the first
+// item of its own kind, or stays behind by itself.
+pub fn Draft.replace(edit self, line: Int, was: Product, items: [Item]) {
+  original = @original.lines[line - 1]
+  :item(typed) = original.entry else panic("only a product's line is replaced")
+  var template = Columns(original.text)
+
+  // A description that isn't the catalog's was written by hand, so it's kept as a note.
+  if not typed.description.is_empty() and typed.description != was.description {
+    template.add_note("was: {typed.description}")
+  }
+
+  heir = items.find_where(item => item.kind == typed.kind)
+  var lines = List<Text>()
+  if heir is none and template.note_alone() is some(note) { lines.push(note) }
+  for at, item in items {
+    var columns = filled_in(template, item)
+    if heir != at { columns.drop_note() }
+    lines.push(columns.text())
+  }
+
+  @lines[line - 1] = lines
+}
+
+// The words are replaced from the right, since a description may have any number of them.
+fn filled_in(take template: Columns, item: Item) -> Columns {
+  words = template.words()
+  template.set_number(words.size - 1, item.price.text())
+  template.set_text(3, words.size - 1, item.description)
+  template.set_number(2, "{item.number}")
+  template.set_text(1, 2, item.code)
+  if words[0].lower_ascii() != item.kind.name { template.set_text(0, 1, item.kind.name) }
+  template
+}
