@@ -4,7 +4,7 @@ import ./kitchen { Listed, Piece }
 
 // What an extra or a missing piece counts as, in millimeters of movement. With these, a 500 mm unit
 // becomes 450 mm and a filler, in preference to 300 mm and 200 mm.
-const cabinet_distance = 100
+const cabinet_distance = 150
 const filler_distance = 25
 
 pub type Role =
@@ -18,7 +18,7 @@ pub data Slot { line: Int, role: Role, width: Int, options: List<Piece> }
 // Fits are compared by these, in this order.
 data Cost {
   changes: Int = 0,   // Units that don't keep their width, and new fillers on an exposed end.
-  distance: Int = 0,  // How far the edges move, plus the allowances above.
+  distance: Int = 0,  // How far the edges move and the fillers grow, plus the allowances above.
   price: i128 = 0,    // Of the cabinets.
 }
 
@@ -106,7 +106,8 @@ fn moves(state: State, slot: Slot, old_end: Int) -> List<Move> {
 
       found.push(finish(state, none, 0, old_end, if_empty))
       for option, piece in slot.options {
-        found.push(finish(state, option, piece.width(), old_end, if_filled))
+        lost_space = Cost { distance: max(piece.width() - slot.width, 0) }
+        found.push(finish(state, option, piece.width(), old_end, if_filled.plus(lost_space)))
       }
     }
   }

@@ -37,6 +37,10 @@ test "a filler grows, appears or goes" {
   expect widths([filler(100), unit(500, [600])]) == [600]
 }
 
+test "cupboard space is better than more filler" {
+  expect widths([filler(100), unit(500, [400, 600]), filler(0)]) == [600]
+}
+
 test "a new filler avoids an exposed end" {
   expect widths([filler(0), unit(500, [450]), filler(0, is_exposed: true)]) == [50, 450]
 }
@@ -120,11 +124,12 @@ fn score(slots: [Slot], layout: [List<Int>]) -> (Int, Int, Int)? {
     own = layout[at]
     shift += own.sum() - slot.width
     distance += shift.abs()
+    if slot.role is not :unit(_) and own.sum() > slot.width { distance += own.sum() - slot.width }
     match slot.role {
       :unit(merges) => {
         if own.is_empty() and (at == 0 or slots[at - 1].role != :unit(true)) { return none }
         if own != [slot.width] or (merges and layout[at + 1].is_empty()) { changes += 1 }
-        distance += 100 * (own.size - 1).abs()
+        distance += 150 * (own.size - 1).abs()
         price += own.sum() + 70 * own.size
       }
       :old_filler => distance += 25 * (1 - own.size)
