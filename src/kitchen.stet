@@ -1,5 +1,5 @@
 // The walls that a quote describes, with each product looked up in the quote's catalog.
-import ./catalog { Cabinet, Catalog, Strip }
+import ./catalog { Cabinet, Catalog, Product, Strip }
 import ./numbers { Millimeters }
 import ./problem { Problem }
 import ./quote { Item, Quote }
@@ -26,10 +26,23 @@ pub fn Piece.is_fixed(self) -> Bool {
   }
 }
 
+// Returns none for a piece that doesn't come from the range.
+pub fn Piece.product(self) -> Product? {
+  match self {
+    :cabinet(cabinet) => cabinet.product
+    :filler(strip, _) => strip.product
+    :appliance(_) | :gap(_) => none
+  }
+}
+
 // A piece, and the number of the line that lists it.
 pub data Listed { line: Int, piece: Piece }
 
 pub data Wall { line: Int, name: Text, length: Millimeters, pieces: List<Listed> = [] }
+
+pub fn Wall.title(self) -> Text {
+  if @name.is_empty() { "the wall at line {@line}" } else { @name }
+}
 
 // A wall that doesn't add up is refused, since there's no telling where its sink really is.
 pub fn walls(quote: Quote, catalog: Catalog) -> List<Wall> {

@@ -1,0 +1,57 @@
+// Switches the text of a quote from one range to another.
+import ./catalog { Catalog, Product }
+import ./draft { Draft }
+import ./kitchen { Listed, Wall }
+import ./problem { Problem }
+import ./quote { Item, Kind, Quote }
+import ./refit
+import ./totals
+
+// One problem for each wall that can't be fitted.
+pub data CannotFit { problems: List<Problem> }
+
+pub data Switched { text: Text }
+
+pub fn switch(original: Quote, source: Catalog, target: Catalog) -> Switched {
+  walls = kitchen.walls(original, source)
+  fitted = refit_walls(walls, target)
+
+  var draft = Draft(original)
+  draft.rename_range(target.name)
+  for at, wall in walls { write_wall(edit draft, original, wall, fitted[at]) }
+
+  Switched { text: totals.recount(quote.parse(draft.text())) }
+}
+
+fn refit_walls(walls: [Wall], target: Catalog) -> List<Wall> {
+  var fitted = List<Wall>(), problems = List<Problem>()
+  for wall in walls {
+    pieces = refit.refit(wall, target) catch misfit {
+      message = "can't fit {wall.title()}: {misfit.problem.message}"
+      problems.push(Problem(misfit.problem.line, message))
+      continue
+    }
+
+    fitted.push(Wall { ..wall, pieces })
+  }
+
+  if not problems.is_empty() { fail CannotFit { problems } }
+  fitted
+}
+
+fn write_wall(edit draft: Draft, original: Quote, wall: Wall, fitted: Wall) {
+  for listed in wall.pieces {
+    was = listed.piece.product() else continue
+    :item(typed) = original.lines[listed.line - 1].entry else panic("a product has an item's line")
+    replacements = fitted.pieces.filter(other => other.line == listed.line)
+    draft.replace(listed.line, was, replacements.map(other => item_for(other, typed.kind)))
+  }
+}
+
+// A cabinet keeps the keyword that it was listed under, so that one that's pinned stays pinned.
+fn item_for(listed: Listed, typed: Kind) -> Item {
+  Product { code, description, price } =
+    listed.piece.product() else panic("only products replace products")
+  kind: Kind = if listed.piece is :filler(..) { :filler } else { typed }
+  Item { kind, code, number: u32(listed.piece.width()), description, price }
+}

@@ -1,0 +1,54 @@
+import ./samples { heritage, metro }
+
+fn to_metro(text: Str) -> Text { switch(quote.parse(text), heritage(), metro()).text }
+
+test "products are replaced, and notes and charges stay where they are" {
+  before = """
+    range Heritage
+    wall 2700 North
+      filler     H-FB    100  Oak base filler    38.00  # scribe to the wall
+      unit       H-B500  500  Oak base unit     210.00
+      # The stopcock is behind this.
+      sink       H-S800  800  Oak sink base     310.00
+      charge     Plumbing                        90.00
+      appliance  DW-60   700  Dishwasher        449.00
+      fixed      H-D600  600  Oak drawers       375.00  # hob
+    total                                      1472.00
+    """
+  after = """
+    range Metro
+    wall 2700 North
+      # scribe to the wall
+      unit       M-B600  600  White base unit    99.00
+      # The stopcock is behind this.
+      sink       M-S800  800  White sink base   129.00
+      charge     Plumbing                        90.00
+      appliance  DW-60   700  Dishwasher        449.00
+      fixed      M-D600  600  White drawers     169.00  # hob
+    total                                       936.00
+    """
+  expect to_metro(before) == after
+}
+
+test "every wall that can't be fitted is reported" {
+  text = samples.quote_of([
+    "wall 150 North",
+    "unit H-R150 150 0.00",
+    "wall 600 East",
+    "unit H-B600 600 0.00",
+    "wall 500",
+    "fixed H-D500 500 0.00",
+  ])
+  _ = to_metro(text) catch CannotFit(refusal) {
+    expect refusal.problems == [
+      Problem(2, "can't fit North: Metro has no wine rack (base)"),
+      Problem(
+        6,
+        "can't fit the wall at line 5: Metro has no 500 mm drawers (base), and this one has to stay put",
+      ),
+    ]
+    return
+  }
+
+  panic("the quote was switched")
+}
