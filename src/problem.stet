@@ -2,3 +2,5 @@
 pub data Problem { line: Int, message: Text }
 
 pub fn Problem.new(line: Int, take message: Text) -> Problem { Problem { line, message } }
+
+pub fn Problem.in_file(self, file: Str) -> Text { "{file}:{@line}: {@message}" }

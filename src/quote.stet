@@ -56,6 +56,10 @@ pub fn Quote.text_with(self, lines: [Text]) -> Text {
   (if @has_byte_order_mark { byte_order_mark } else { "" }) + lines.join("\n")
 }
 
+pub fn is_range_name(name: Str) -> Bool {
+  not name.is_empty() and Columns(name).words().join(" ") == name
+}
+
 type Expected { form: Text }
 
 // A line that isn't understood is refused. As a note, a misspelled charge would go unpaid.
