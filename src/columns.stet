@@ -46,6 +46,7 @@ pub fn Columns.set_number(edit self, at: Int, number: Str) {
   @cells[at].is_right_aligned = true
 }
 
+pub fn Columns.drop_indent(edit self) { @cells[0].gap = "" }
 pub fn Columns.drop_note(edit self) { @note = "" }
 pub fn Columns.add_note(edit self, remark: Str) { @note = "{@note.trim_end()}  # {remark}" }
 

@@ -47,6 +47,16 @@ pub fn Draft.replace(edit self, line: Int, was: Product, items: [Item]) {
   @lines[line - 1] = lines
 }
 
+// Adds a line that's laid out like the last product above it. Replace `line` first, if at all.
+pub fn Draft.add_below(edit self, line: Int, item: Item) {
+  model = @original.lines[..line].last_where(above => above.entry is :item(_))
+    else panic("a line is only added below a product")
+  var columns = filled_in(Columns(model.text), item)
+  columns.drop_note()
+  if model.entry is :item(above) and above.kind.is_on_wall { columns.drop_indent() }
+  @lines[line - 1].push(columns.text())
+}
+
 // The words are replaced from the right, since a description may have any number of them.
 fn filled_in(take template: Columns, item: Item) -> Columns {
   words = template.words()

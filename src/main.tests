@@ -10,7 +10,8 @@ const white_quote = """
   wall 500 North
   unit M-U400 400  White wall unit 64.00
   filler M-FU 100  White wall filler 14.00
-  total 78.00
+  handles M-BAR 1  Steel bar handle 3.90
+  total 81.90
 
   """
 

@@ -8,6 +8,10 @@ import ./search { Role, Slot }
 // Why a wall can't be fitted.
 pub data Misfit { problem: Problem }
 
+pub fn Misfit.new(line: Int, take message: Text) -> Misfit {
+  Misfit { problem: Problem(line, message) }
+}
+
 // Each new piece has the line of the piece that it replaces. A filler that wasn't there before has
 // the line of the unit beside it.
 pub fn refit(wall: Wall, target: Catalog) -> List<Listed> {
@@ -34,7 +38,7 @@ fn replace_in_place(listed: Listed, target: Catalog) -> Listed {
   options = equivalents(original, target, listed.line)
   cabinet = options.first_where(option => option.width == original.width) else {
     wanted = "{original.width} mm {original.purpose}"
-    fail misfit(listed.line, "{target.name} has no {wanted}, and this one has to stay put")
+    fail Misfit(listed.line, "{target.name} has no {wanted}, and this one has to stay put")
   }
 
   Listed { line: listed.line, piece: :cabinet(cabinet) }
@@ -43,7 +47,7 @@ fn replace_in_place(listed: Listed, target: Catalog) -> Listed {
 // Returns one cabinet of each width: the original if it's there, and otherwise the cheapest.
 fn equivalents(original: Cabinet, target: Catalog, line: Int) -> List<Cabinet> {
   var found = target.cabinets.filter(cabinet => cabinet.purpose == original.purpose)
-  if found.is_empty() { fail misfit(line, "{target.name} has no {original.purpose}") }
+  if found.is_empty() { fail Misfit(line, "{target.name} has no {original.purpose}") }
   found.sort_by(cabinet => {
     (cabinet.width, cabinet.product.code != original.product.code, cabinet.product.price)
   })
@@ -67,7 +71,7 @@ fn refit_stretch(pieces: [Listed], start: Int, end: Int, target: Catalog) -> Lis
   search.fill(slots) else {
     (first, last) = (stretch[0].line, stretch[stretch.size - 1].line)
     lines = if first == last { "this line" } else { "lines {first} to {last}" }
-    fail misfit(first, "no {target.name} units and fillers make up the {length} mm of {lines}")
+    fail Misfit(first, "no {target.name} units and fillers make up the {length} mm of {lines}")
   }
 }
 
@@ -112,5 +116,3 @@ fn cut_strips(target: Catalog, level: Level, room: Int) -> List<Piece> {
 
   fillers
 }
-
-fn misfit(line: Int, take message: Text) -> Misfit { Misfit { problem: Problem(line, message) } }

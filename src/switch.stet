@@ -4,10 +4,11 @@ import ./draft { Draft }
 import ./kitchen { Listed, Wall }
 import ./problem { Problem }
 import ./quote { Item, Kind, Quote }
-import ./refit
+import ./recount
+import ./refit { Misfit }
 import ./totals
 
-// One problem for each wall that can't be fitted.
+// One problem for each wall that can't be fitted, or one for a fitting that the range lacks.
 pub data CannotFit { problems: List<Problem> }
 
 pub data Switched { text: Text }
@@ -19,6 +20,9 @@ pub fn switch(original: Quote, source: Catalog, target: Catalog) -> Switched {
   var draft = Draft(original)
   draft.rename_range(target.name)
   for at, wall in walls { write_wall(edit draft, original, wall, fitted[at]) }
+  recount.update(edit draft, original, source, target, fitted) catch Misfit(misfit) {
+    fail CannotFit { problems: [misfit.problem] }
+  }
 
   Switched { text: totals.recount(quote.parse(draft.text())) }
 }

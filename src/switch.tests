@@ -13,7 +13,8 @@ test "products are replaced, and notes and charges stay where they are" {
       charge     Plumbing                        90.00
       appliance  DW-60   700  Dishwasher        449.00
       fixed      H-D600  600  Oak drawers       375.00  # hob
-    total                                      1472.00
+    handles    H-KNOB      6  Pewter knob        51.00
+    total                                      1523.00
     """
   after = """
     range Metro
@@ -25,7 +26,8 @@ test "products are replaced, and notes and charges stay where they are" {
       charge     Plumbing                        90.00
       appliance  DW-60   700  Dishwasher        449.00
       fixed      M-D600  600  White drawers     169.00  # hob
-    total                                       936.00
+    handles    M-KNOB      7  Steel knob         16.80
+    total                                       952.80
     """
   expect to_metro(before) == after
 }

@@ -1,0 +1,115 @@
+// Brings a quote's lines for handles and end panels up to date with its refitted walls.
+import ./catalog { Catalog, Handle, Level, Product }
+import ./draft { Draft }
+import ./fittings
+import ./kitchen { Wall }
+import ./problem { Problem }
+import ./quote { Item, Kind, Quote }
+import ./refit { Misfit }
+
+// What one line of the quote counts.
+type Fitting = handles | panels(Level)
+
+type Existing { line: Int, fitting: Fitting, product: Product }
+
+// Each count goes on the first line that had it before. One that's new is added below the others.
+pub fn update(
+  edit draft: Draft,
+  original: Quote,
+  source: Catalog,
+  target: Catalog,
+  fitted: [Wall],
+) {
+  existing = existing_lines(original, source)
+  var needed = Map<Fitting, Item>()
+  handle = chosen_handle(existing, source)
+  if handles_item(fitted, target, handle) is some(item) { needed[:handles] = item }
+  for level in Level.all {
+    panel = existing.first_where(listed => listed.fitting == :panels(level))?.product
+    if panels_item(fitted, target, level, panel) is some(item) { needed[:panels(level)] = item }
+  }
+
+  for listed in existing {
+    items: List<Item> = if needed.get(listed.fitting) is some(item) { [item] } else { [] }
+    draft.replace(listed.line, listed.product, items)
+    needed.retain((fitting, _) => fitting != listed.fitting)
+  }
+
+  for _, item in needed {
+    draft.add_below(existing.last()?.line else end_of_walls(original), item)
+  }
+}
+
+fn existing_lines(original: Quote, source: Catalog) -> List<Existing> {
+  var found = List<Existing>()
+  for at, text_line in original.lines {
+    :item(item) = text_line.entry else continue
+    line = at + 1
+    if item.kind == :handles {
+      handle = source.handles.first_where(handle => handle.product.code == item.code)
+        else fail Problem(line, "{source.name} has no handle {item.code}")
+      found.push(Existing { line, fitting: :handles, product: handle.product })
+    } else if item.kind == :panels {
+      panel = source.panels.first_where(panel => panel.product.code == item.code)
+        else fail Problem(line, "{source.name} has no end panel {item.code}")
+      found.push(Existing { line, fitting: :panels(panel.level), product: panel.product })
+    }
+  }
+
+  found
+}
+
+fn chosen_handle(existing: [Existing], source: Catalog) -> Handle? {
+  lines = existing.filter(listed => listed.fitting == :handles)
+  first = try lines.first()
+  if lines.first_where(listed => listed.product != first.product) is some(other) {
+    fail Problem(other.line, "there's no telling which units have this second kind of handle")
+  }
+
+  source.handles.first_where(handle => handle.product == first.product)
+}
+
+// Prefers the handle that was chosen, then one of its style, and then the first in the catalog.
+fn handles_item(fitted: [Wall], target: Catalog, chosen: Handle?) -> Item? {
+  count = fittings.count_handles(fitted)
+  if count == 0 { return none }
+  line = fitted[0].line
+  handle = target.handles.min_by(handle => (handle != chosen, handle.style != chosen?.style))
+    else fail Misfit(line, "{target.name} has no handles for its units")
+  counted(:handles, handle.product, count, line)
+}
+
+// Prefers the panel that was chosen, and then the first of its level in the catalog.
+fn panels_item(fitted: [Wall], target: Catalog, level: Level, chosen: Product?) -> Item? {
+  sides = fitted.flat_map(fittings.bare_sides).filter(side => side.level == level)
+  line = (try sides.first()).line
+  panels = target.panels.filter(panel => panel.level == level)
+  panel = panels.min_by(panel => panel.product != chosen)
+    else fail Misfit(line, "{target.name} has no {level.name} end panel for this unit")
+  counted(:panels, panel.product, sides.size, line)
+}
+
+fn counted(kind: Kind, product: Product, count: Int, line: Int) -> Item {
+  too_large = Problem(line, "the {kind.name} come to an amount that's too large to add up")
+  Item {
+    kind,
+    code: product.code,
+    number: u32.of(count) else fail too_large,
+    description: product.description,
+    price: product.price.mul_div(count, 1, :down) else fail too_large,
+  }
+}
+
+// Returns the last line of the last wall, including the notes and subtotal directly below it.
+fn end_of_walls(original: Quote) -> Int {
+  lines = original.lines
+  last = lines.find_last_where(line => {
+    line.entry is :gap(_) or (line.entry is :item(item) and item.kind.is_on_wall)
+  }) else panic("fittings are only needed by cabinets")
+
+  below = lines[last + 1..].find_where(line => {
+    line.text.is_blank() or line.entry is not :note | :subtotal(_)
+  }) else panic("a quote ends with a total")
+
+  last + 1 + below
+}
