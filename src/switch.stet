@@ -1,4 +1,5 @@
 // Switches the text of a quote from one range to another.
+import ./audit
 import ./catalog { Catalog, Product }
 import ./draft { Draft }
 import ./kitchen { Listed, Wall }
@@ -24,7 +25,13 @@ pub fn switch(original: Quote, source: Catalog, target: Catalog) -> Switched {
     fail CannotFit { problems: [misfit.problem] }
   }
 
-  Switched { text: totals.recount(quote.parse(draft.text())) }
+  edited = quote.parse(draft.text()) catch problem { panic("wrote a bad line: {problem.message}") }
+  text = totals.recount(edited)
+  if audit.find_breach(original, walls, text, target) is some(breach) {
+    panic("the switched quote failed its audit: {breach}")
+  }
+
+  Switched { text }
 }
 
 fn refit_walls(walls: [Wall], target: Catalog) -> List<Wall> {
