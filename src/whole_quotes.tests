@@ -1,0 +1,130 @@
+// Switches generated quotes, and checks the rules on the text that comes out. The checks split the
+// text themselves, and tell what a product is from its code.
+import ./catalog { Catalog }
+import ./quote
+import ./samples { heritage, metro }
+import ./switch { CannotFit }
+
+table Part   | line: Str                 | width: Int {
+  narrow     | "unit H-B300 300 1.00"    | 300
+  cupboard   | "unit H-B500 500 1.00"    | 500
+  double     | "unit H-B1000 1000 1.00"  | 1000
+  drawers    | "unit H-D500 500 1.00"    | 500
+  larder     | "unit H-L500 500 1.00"    | 500
+  hob        | "fixed H-D600 600 1.00"   | 600
+  sink       | "sink H-S800 800 1.00"    | 800
+  filler     | "filler H-FB 65 1.00"     | 65
+  dishwasher | "appliance DW 598 449.00" | 598
+  doorway    | "gap 870 Doorway"         | 870
+  plumbing   | "charge Plumbing 90.00"   | 0
+  remark     | "# Ask about the boiler"  | 0
+}
+
+// Every line gets a numbered note, to show where it ends up.
+fn quote_text(walls: [List<Part>], ending: Str) -> Text {
+  var lines: List<Text> = ["range Heritage"]
+  for parts in walls {
+    length = parts.sum(part => part.width)
+    if length > 0 { lines.push("wall {length}") }
+    for part in parts { lines.push("  {part.line}  #{lines.size}") }
+  }
+
+  (lines + ["total 0.00", ""]).join(ending)
+}
+
+fn rows(text: Str) -> List<List<Text>> {
+  text.lines()
+    .map(line => line.cut('#').0.words().map(word => copy word))
+    .filter(row => row.size > 0)
+}
+
+fn number(word: Str) -> Int {
+  word.replace(".", "").to_int() else panic("{word} isn't a number")
+}
+
+// Lists each wall's length, and then the purpose of each run of units, or the start and the width
+// of what's fixed. A code's third letter gives its purpose.
+fn plan(text: Str) -> List<Text> {
+  var found = List<Text>(), at = 0, length = 0
+  for row in rows(text) {
+    match row[0][..] {
+      "wall" | "total" => {
+        expect at == length
+        (at, length) = (0, number(row[1]))
+        found.push(row[0])
+      }
+      "gap" => {
+        found.push("gap {at}+{row[1]}")
+        at += number(row[1])
+      }
+      "sink" | "fixed" | "appliance" | "unit" | "filler" => {
+        if row[0] == "unit" { found.push(row[1][2..3]) }
+        if row[0] != "unit" and row[0] != "filler" { found.push("{row[0]} {at}+{row[2]}") }
+        at += number(row[2])
+      }
+      else => {}
+    }
+  }
+
+  found.dedup()
+  found
+}
+
+fn notes(text: Str) -> List<Text> {
+  text.lines().filter_map(line => line.cut('#').1.map(note => copy note))
+}
+
+fn charges(text: Str) -> List<Str> { text.lines().filter(line => line.contains("charge")) }
+
+fn check_bill(text: Str, target: Catalog) {
+  var cents = 0, handles = 0
+  for row in rows(text) {
+    if row[0][..] is "range" | "wall" | "gap" { continue }
+    amount = number(row[row.size - 1])
+    if row[0] == "total" { expect amount == cents } else { cents += amount }
+    if row[0] == "handles" { handles -= number(row[2]) }
+    if target.cabinets.first_where(cabinet => cabinet.product.code == row[1]) is some(cabinet) {
+      expect amount == cabinet.product.price.units
+      handles += cabinet.handles
+    }
+  }
+
+  expect handles == 0
+}
+
+fn switched(text: Str, source: Catalog, target: Catalog) -> Text {
+  switch.switch(quote.parse(text), source, target).text
+}
+
+test "a switched quote keeps every rule" (first: [Part; 5], second: [Part; 2], is_crlf: Bool) {
+  before = quote_text([copy first[..], copy second[..]], if is_crlf { "\r\n" } else { "\n" })
+  after = switched(before, heritage(), metro()) catch CannotFit(_) { return }
+  expect plan(after) == plan(before)
+  expect notes(after) == notes(before)
+  expect charges(after) == charges(before)
+  expect after.count("\r\n") == if is_crlf { after.count("\n") } else { 0 }
+  expect not after.contains("H-")
+  check_bill(after, metro())
+  expect switched(after, metro(), metro()) == after
+}
+
+test "a switch to the same range always fits, and keeps every product" (parts: [Part; 5]) {
+  before = quote_text([copy parts[..]], "\n")
+  after = switched(before, heritage(), heritage())
+  expect products(after) == products(before)
+  check_bill(after, heritage())
+}
+
+fn products(text: Str) -> List<Text> {
+  rows(text)
+    .filter(row => row[0][..] is "unit" | "fixed" | "sink" | "filler")
+    .map(row => row[..3].join(" "))
+}
+
+// Damage may get the quote refused, but a panic or a failed audit fails this test.
+test "a damaged quote is switched or refused" (position: u16, new_byte: u8?) {
+  var bytes = copy quote_text([[:filler, :cupboard, :sink, :plumbing, :doorway]], "\n").bytes
+  at = Int(position) % bytes.size
+  if new_byte is some(byte) { bytes[at] = byte } else { _ = bytes.remove(at) }
+  _ = switched(bytes.utf8_lossy(), heritage(), metro()) catch _ {}
+}
