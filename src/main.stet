@@ -52,9 +52,11 @@ fn run(options: Options) {
   switched = switch.switch(original, source, read_catalog(options, options.to))
   if options.dry_run {
     io.write_stdout(switched.text)
+    io.print_error(switched.summary)
   } else {
     // The salesperson may have saved an edit in the meantime.
     seen.replace_if_unchanged(path, switched.text.bytes)
+    Console.print(switched.summary)
   }
 }
 

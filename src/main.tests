@@ -15,6 +15,18 @@ const white_quote = """
 
   """
 
+const changes = """
+  North, 500 mm
+    was  cupboard 500
+    now  cupboard 400, filler 100
+
+              Heritage  Metro
+  Handles            0      1
+  End panels         0      0
+  Total         175.00  81.90
+
+  """
+
 fn with_quote(text: Str, scene: fn()) {
   files: [(Str, [u8])] = [
     ("quote", text),
@@ -26,14 +38,15 @@ fn with_quote(text: Str, scene: fn()) {
 
 test "the quote is switched in place" with scenarios {
   with_quote(oak_quote, () => {
-    expect run_command("quote --to Metro").exit_code == 0
+    expect run_command("quote --to Metro") == CommandResult { stdout: changes }
     expect read_file("quote") == white_quote
   })
 }
 
 test "a dry run prints the new quote, and keeps the old one" with scenarios {
   with_quote(oak_quote, () => {
-    expect run_command("quote --to Metro --dry-run").stdout == white_quote
+    expect run_command("quote --to Metro --dry-run")
+      == CommandResult { stdout: white_quote, stderr: changes }
     expect read_file("quote") == oak_quote
   })
 }

@@ -7,12 +7,13 @@ import ./problem { Problem }
 import ./quote { Item, Kind, Quote }
 import ./recount
 import ./refit { Misfit }
+import ./summary
 import ./totals
 
 // One problem for each wall that can't be fitted, or one for a fitting that the range lacks.
 pub data CannotFit { problems: List<Problem> }
 
-pub data Switched { text: Text }
+pub data Switched { text: Text, summary: Text }
 
 pub fn switch(original: Quote, source: Catalog, target: Catalog) -> Switched {
   walls = kitchen.walls(original, source)
@@ -31,7 +32,7 @@ pub fn switch(original: Quote, source: Catalog, target: Catalog) -> Switched {
     panic("the switched quote failed its audit: {breach}")
   }
 
-  Switched { text }
+  Switched { text, summary: summary.describe(original, walls, quote.parse(text), fitted) }
 }
 
 fn refit_walls(walls: [Wall], target: Catalog) -> List<Wall> {
