@@ -38,6 +38,8 @@ pub fn Piece.product(self) -> Product? {
 // A piece, and the number of the line that lists it.
 pub data Listed { line: Int, piece: Piece }
 
+pub spec fn length_of(pieces: [Listed]) -> Int { pieces.sum(listed => listed.piece.width()) }
+
 pub data Wall { line: Int, name: Text, length: Millimeters, pieces: List<Listed> = [] }
 
 pub fn Wall.title(self) -> Text {
@@ -47,9 +49,7 @@ pub fn Wall.title(self) -> Text {
 // A wall that doesn't add up is refused, since there's no telling where its sink really is.
 pub fn walls(quote: Quote, catalog: Catalog) -> List<Wall> {
   claim if succeeds {
-    every wall in result {
-      wall.pieces.sum(listed => listed.piece.width()) == wall.length
-    }
+    every wall in result { length_of(wall.pieces) == wall.length }
   }
 
   found = list_walls(quote, catalog)

@@ -1,7 +1,7 @@
 // Refits a wall from another catalog. Its fixed pieces divide it into stretches, and each stretch
 // is filled by itself to the same length, so nothing that's fixed can move.
 import ./catalog { Cabinet, Catalog, Level }
-import ./kitchen { Listed, Piece, Wall }
+import ./kitchen { Listed, Piece, Wall, length_of }
 import ./problem { Problem }
 import ./search { Role, Slot }
 
@@ -12,11 +12,57 @@ pub fn Misfit.new(line: Int, take message: Text) -> Misfit {
   Misfit { problem: Problem(line, message) }
 }
 
+// A cabinet only ever replaces one with the same purpose, and nothing replaces an appliance or a
+// gap.
+spec fn may_replace(new: Piece, original: Piece) -> Bool {
+  match new {
+    :cabinet(cabinet) => original is :cabinet(was) and cabinet.purpose == was.purpose
+    :filler(..) => not original.is_fixed()
+    :appliance(_) | :gap(_) => new == original
+  }
+}
+
+spec fn replaces(new: Listed, original: Listed) -> Bool {
+  new.line == original.line and may_replace(new.piece, original.piece)
+}
+
+spec fn all_replace(fitted: [Listed], originals: [Listed]) -> Bool {
+  every new in fitted {
+    any original in originals { replaces(new, original) }
+  }
+}
+
+// One of the fitted pieces replaces `original`, is just as wide, and starts at `start`.
+spec fn has_in_place(fitted: [Listed], original: Listed, start: Int) -> Bool {
+  any at, new in fitted {
+    replaces(new, original)
+      and new.piece.width() == original.piece.width()
+      and length_of(fitted[..at]) == start
+  }
+}
+
 // Each new piece has the line of the piece that it replaces. A filler that wasn't there before has
 // the line of the unit beside it.
 pub fn refit(wall: Wall, target: Catalog) -> List<Listed> {
+  claim if succeeds { length_of(result) == length_of(wall.pieces) }
+  claim if succeeds { all_replace(result, wall.pieces) }
+  claim if succeeds {
+    every at, listed in wall.pieces {
+      if listed.piece.is_fixed() { has_in_place(result, listed, length_of(wall.pieces[..at])) }
+    }
+  }
+
   var fitted = List<Listed>(), start = 0
   for at, listed in wall.pieces {
+    invariant 0 <= start <= at and length_of(fitted) == length_of(wall.pieces[..start])
+    invariant all_replace(fitted, wall.pieces)
+    invariant every i in start..at { not wall.pieces[i].piece.is_fixed() }
+    invariant every i in 0..start {
+      if wall.pieces[i].piece.is_fixed() {
+        has_in_place(fitted, wall.pieces[i], length_of(wall.pieces[..i]))
+      }
+    }
+
     if not stays_put(listed.piece, target) { continue }
     fitted.append(refit_stretch(wall.pieces, start, at, target))
     fitted.push(replace_in_place(listed, target))
@@ -34,6 +80,11 @@ fn stays_put(piece: Piece, target: Catalog) -> Bool {
 }
 
 fn replace_in_place(listed: Listed, target: Catalog) -> Listed {
+  require listed.piece is not :filler(..)
+  claim if succeeds {
+    replaces(result, listed) and result.piece.width() == listed.piece.width()
+  }
+
   :cabinet(original) = listed.piece else return listed
   options = equivalents(original, target, listed.line)
   cabinet = options.first_where(option => option.width == original.width) else {
@@ -46,6 +97,10 @@ fn replace_in_place(listed: Listed, target: Catalog) -> Listed {
 
 // Returns one cabinet of each width: the original if it's there, and otherwise the cheapest.
 fn equivalents(original: Cabinet, target: Catalog, line: Int) -> List<Cabinet> {
+  claim if succeeds {
+    every cabinet in result { cabinet.purpose == original.purpose }
+  }
+
   var found = target.cabinets.filter(cabinet => cabinet.purpose == original.purpose)
   if found.is_empty() { fail Misfit(line, "{target.name} has no {original.purpose}") }
   found.sort_by(cabinet => {
@@ -57,17 +112,15 @@ fn equivalents(original: Cabinet, target: Catalog, line: Int) -> List<Cabinet> {
 }
 
 fn refit_stretch(pieces: [Listed], start: Int, end: Int, target: Catalog) -> List<Listed> {
+  require 0 <= start <= end <= pieces.size
+  proved require every i in start..end { not pieces[i].piece.is_fixed() }
+  claim if succeeds { length_of(result) == length_of(pieces[start..end]) }
+  claim if succeeds { all_replace(result, pieces) }
+
   stretch = pieces[start..end]
-  length: Int = stretch.sum(listed => Int(listed.piece.width()))
   if stretch.is_empty() { return [] }
-
-  var slots = end_slot(stretch[0], pieces.get(start - 1), target, length)
-  for at, listed in stretch {
-    slots.push(slot(listed, stretch.get(at + 1), target, length))
-  }
-
-  slots.append(end_slot(stretch[stretch.size - 1], pieces.get(end), target, length))
-
+  length: Int = stretch.sum(listed => Int(listed.piece.width()))
+  slots = slots_for(pieces, start, end, target, length)
   search.fill(slots) else {
     (first, last) = (stretch[0].line, stretch[stretch.size - 1].line)
     lines = if first == last { "this line" } else { "lines {first} to {last}" }
@@ -75,7 +128,37 @@ fn refit_stretch(pieces: [Listed], start: Int, end: Int, target: Catalog) -> Lis
   }
 }
 
-fn slot(listed: Listed, next: read Listed?, target: Catalog, room: Int) -> Slot {
+spec fn is_slot_for(slot: Slot, original: Listed) -> Bool {
+  slot.line == original.line and every piece in slot.options { may_replace(piece, original.piece) }
+}
+
+fn slots_for(pieces: [Listed], start: Int, end: Int, target: Catalog, room: Int) -> List<Slot> {
+  require 0 <= start < end <= pieces.size
+  proved require every i in start..end { not pieces[i].piece.is_fixed() }
+  claim if succeeds {
+    result.sum(slot => slot.width) == length_of(pieces[start..end])
+  }
+
+  claim if succeeds {
+    every slot in result {
+      any original in pieces { is_slot_for(slot, original) }
+    }
+  }
+
+  var slots = end_slot(pieces[start], pieces.get(start - 1), target, room)
+  for at in start..end {
+    slots.push(own_slot(pieces[at], pieces[..end].get(at + 1), target, room))
+  }
+
+  slots + end_slot(pieces[end - 1], pieces.get(end), target, room)
+}
+
+fn own_slot(listed: Listed, next: read Listed?, target: Catalog, room: Int) -> Slot {
+  proved require not listed.piece.is_fixed()
+  claim if succeeds {
+    is_slot_for(result, listed) and result.width == listed.piece.width()
+  }
+
   (role, options): (Role, List<Piece>) = match listed.piece {
     :cabinet(original) => (
       :unit(next?.piece is some(:cabinet(neighbor)) and neighbor.purpose == original.purpose),
@@ -90,6 +173,9 @@ fn slot(listed: Listed, next: read Listed?, target: Catalog, room: Int) -> Slot 
 
 // A filler may be added at each end of a stretch, unless there's one there already.
 fn end_slot(last: Listed, beyond: read Listed?, target: Catalog, room: Int) -> List<Slot> {
+  proved require not last.piece.is_fixed()
+  claim every slot in result { is_slot_for(slot, last) and slot.width == 0 }
+
   :cabinet(cabinet) = last.piece else return []
   role = Role.new_filler(beyond?.piece is some(:gap(_)))
   [
@@ -104,6 +190,8 @@ fn end_slot(last: Listed, beyond: read Listed?, target: Catalog, room: Int) -> L
 
 // Returns a filler of each width up to `room` that can be cut, from the cheapest strip that can.
 fn cut_strips(target: Catalog, level: Level, room: Int) -> List<Piece> {
+  claim every piece in result { piece is :filler(..) }
+
   strips =
     target.strips.filter(strip => strip.level == level).sorted_by(strip => strip.product.price)
   var fillers = List<Piece>(), widths = Set<Int>()

@@ -1,6 +1,6 @@
 // Finds the best way to fill a stretch of wall exactly. It's a shortest-path search over how many
 // slots have been filled and how many millimeters that took, so it finds a fit if there is one.
-import ./kitchen { Listed, Piece }
+import ./kitchen { Listed, Piece, length_of }
 
 // What an extra or a missing piece counts as, in millimeters of movement. With these, a 500 mm unit
 // becomes 450 mm and a filler, in preference to 300 mm and 200 mm.
@@ -45,11 +45,20 @@ data Route { cost: Cost, slot: Int, was_resizing: Bool, option: Int? }
 
 const start = State { slot: 0, filled: 0 }
 
+pub spec fn is_offered(listed: Listed, slots: [Slot]) -> Bool {
+  any slot in slots { slot.line == listed.line and slot.options.has(listed.piece) }
+}
+
 // Returns the pieces from left to right, each with the line of its slot.
 pub fn fill(slots: [Slot]) -> List<Listed>? {
+  claim if result is some(pieces) { length_of(pieces) == slots.sum(slot => slot.width) }
+  claim if result is some(pieces) {
+    every listed in pieces { is_offered(listed, slots) }
+  }
+
   var edges: List<Int> = [0]
   for slot in slots { edges.push(edges[edges.size - 1] + slot.width) }
-  goal = State { slot: slots.size, filled: edges[slots.size] }
+  goal = State { slot: slots.size, filled: slots.sum(slot => slot.width) }
   trace_back(slots, try find_routes(slots, edges, goal), goal)
 }
 
@@ -133,8 +142,13 @@ fn finish(state: State, option: Int?, width: Int, old_end: Int, cost: Cost) -> M
 }
 
 fn trace_back(slots: [Slot], routes: Map<State, Route>, goal: State) -> List<Listed> {
+  claim length_of(result) == goal.filled
+  claim every listed in result { is_offered(listed, slots) }
+
   var pieces = List<Listed>(), state = goal
   while state != start {
+    invariant state.filled + length_of(pieces) == goal.filled
+
     route = routes.get(state) else panic("every state that was reached has a route")
     state = State { slot: route.slot, filled: state.filled, is_resizing: route.was_resizing }
     if route.option is some(option) {
