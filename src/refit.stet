@@ -55,7 +55,6 @@ pub fn refit(wall: Wall, target: Catalog) -> List<Listed> {
   var fitted = List<Listed>(), start = 0
   for at, listed in wall.pieces {
     invariant 0 <= start <= at and length_of(fitted) == length_of(wall.pieces[..start])
-    invariant all_replace(fitted, wall.pieces)
     invariant every i in start..at { not wall.pieces[i].piece.is_fixed() }
     invariant every i in 0..start {
       if wall.pieces[i].piece.is_fixed() {

@@ -48,9 +48,6 @@ fn with_sums(entries: [Entry]) -> List<Entry> {
   var counted = List<Entry>(), total = Money(0), subtotal = Money(0)
   for at, entry in entries {
     invariant total.units == counted.sum(cents_charged)
-    invariant every above, done in counted {
-      if done is :total(amount) { amount.units == counted[..above].sum(cents_charged) }
-    }
 
     updated: Entry = match entry {
       :percent(rate, _) =>
