@@ -16,6 +16,9 @@ pub data CannotFit { problems: List<Problem> }
 pub data Switched { text: Text, summary: Text }
 
 pub fn switch(original: Quote, source: Catalog, target: Catalog) -> Switched {
+  // There's no result unless every wall was fitted.
+  claim if succeeds { refit.refit never failed }
+
   walls = kitchen.walls(original, source)
   fitted = refit_walls(walls, target)
 
@@ -36,6 +39,8 @@ pub fn switch(original: Quote, source: Catalog, target: Catalog) -> Switched {
 }
 
 fn refit_walls(walls: [Wall], target: Catalog) -> List<Wall> {
+  claim if succeeds { refit.refit never failed and result.size == walls.size }
+
   var fitted = List<Wall>(), problems = List<Problem>()
   for wall in walls {
     pieces = refit.refit(wall, target) catch misfit {
