@@ -1,11 +1,16 @@
 #!/bin/sh
-# Switches a quote with the built program, $PROGRAM, and checks that a refusal leaves it alone.
+# Runs the built program, $PROGRAM, on the example, and checks that a refusal leaves a quote alone.
 set -eu
 
-cp -R "$(dirname "$0")/../example/catalogs" .
-printf 'range Heritage\nwall 500\nunit H-U500 500 175.00\ntotal 175.00\n' > quote.txt
-"$PROGRAM" quote.txt --to Metro
-grep -q M-U400 quote.txt
+example="$(dirname "$0")/../example"
+cp -R "$example/catalogs" "$example/quote.txt" .
+
+"$PROGRAM" quote.txt --to Heritage > summary.txt
+cmp "$example/quote.txt" quote.txt
+
+"$PROGRAM" quote.txt --to Metro > summary.txt
+diff "$example/quote-metro.txt" quote.txt
+grep -q '^Total  *6,162.60  *3,287.04$' summary.txt
 
 printf 'range Heritage\nwall 150\nunit H-R150 150 120.00\ntotal 120.00\n' > quote.txt
 cp quote.txt before.txt
