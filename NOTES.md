@@ -14,3 +14,28 @@
 4. If any wall can't be fitted, my quote isn't touched.
 5. My notes and unrelated charges are still there, word for word and in order.
 6. I pay for the handles and end panels that the new units need, and the totals add up.
+
+## Other rules
+- The best fit keeps the most units at their width. Next it moves edges and grows fillers least,
+  where an extra or a merged cabinet counts as 150 mm and an added or removed filler as 25 mm. Then
+  it has the cheapest cabinets.
+- A width that the range does have still changes if the wall fits in no other way, or if a better
+  fit by that rule needs it.
+- A filler is one strip. An old one may be recut or removed. A new one only goes at the end of a
+  wall or beside something fixed, and beside a gap or an open end it counts like a resized unit.
+- Among equivalents of one width, the same code wins, and then the cheapest.
+- A cabinet stays put if the quote or its catalog pins it, or the new catalog pins its purpose.
+- Cabinets, fillers, handles and panels take the new catalog's price, even if the old one was edited
+  by hand. A discount that should last belongs on a `charge` or `percent` line.
+- A description that isn't the old catalog's is kept as a note, `# was: …`.
+- A line's note goes to its first replacement, or onto a line of its own if it has none.
+- A quote has one kind of handle. It becomes the new range's handle of that style, or else its first.
+- A side needs an end panel beside a gap, an open end or a cabinet of another level that isn't
+  tall. A tall cabinet also needs one beside an appliance.
+- Handles get one line, and panels one for each level. Repeats are merged into the first, and a line
+  that's missing is added below the others, or else below the walls.
+- A range that lacks the handles or a panel that the kitchen needs can't be fitted.
+- A code that isn't in the old catalog, a width that disagrees with it, or a line that isn't
+  understood gets the quote refused.
+- A percentage is rounded to the nearest cent, with halves away from zero.
+- If the quote is saved by someone else during a switch, the switch is refused.
