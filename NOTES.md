@@ -5,6 +5,9 @@
   appliance housing or a corner keeps both of its edges, so a range without that width is refused.
 - **May two narrow units become one wide one?** The spec only speaks of combinations that replace a
   unit. For now neighbors with the same purpose may merge, since some walls fit in no other way.
+  But a row of them that merges has to lose less than the width of its narrowest unit, or that unit
+  has really been dropped. So 600 + 150 may become 700 and a filler, but not 600 and a filler.
+  Units that don't merge may shrink by any amount.
 - **Do end panels take up wall?** The spec adds up only units and fillers, so for now they don't.
 
 ## Rules that must always hold
@@ -21,6 +24,7 @@
   it has the cheapest cabinets.
 - A width that the range does have still changes if the wall fits in no other way, or if a better
   fit by that rule needs it.
+- Units with a filler between them don't merge with each other, but count as one row.
 - A filler is one strip. An old one may be recut or removed. A new one only goes at the end of a
   wall or beside something fixed, and beside a gap or an open end it counts like a resized unit.
 - Among equivalents of one width, the same code wins, and then the cheapest.

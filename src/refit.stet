@@ -1,5 +1,6 @@
 // Refits a wall from another catalog. Its fixed pieces divide it into stretches, and each stretch
 // is filled by itself to the same length, so nothing that's fixed can move.
+import ./banks { Bank }
 import ./catalog { Cabinet, Catalog, Level }
 import ./kitchen { Listed, Piece, Wall, length_of }
 import ./problem { Problem }
@@ -41,16 +42,36 @@ spec fn has_in_place(fitted: [Listed], original: Listed, start: Int) -> Bool {
   }
 }
 
+spec fn keeps_fixed_pieces(fitted: [Listed], originals: [Listed]) -> Bool {
+  every at, listed in originals {
+    if listed.piece.is_fixed() { has_in_place(fitted, listed, length_of(originals[..at])) }
+  }
+}
+
 // Each new piece has the line of the piece that it replaces. A filler that wasn't there before has
 // the line of the unit beside it.
 pub fn refit(wall: Wall, target: Catalog) -> List<Listed> {
   claim if succeeds { length_of(result) == length_of(wall.pieces) }
   claim if succeeds { all_replace(result, wall.pieces) }
-  claim if succeeds {
-    every at, listed in wall.pieces {
-      if listed.piece.is_fixed() { has_in_place(result, listed, length_of(wall.pieces[..at])) }
-    }
+  claim if succeeds { keeps_fixed_pieces(result, wall.pieces) }
+
+  // Watching a bank makes the search much larger, so it's only done once a fit has cut that bank
+  // short. A best fit that cuts none short is also the best of those that don't.
+  all_banks = banks.of(wall.pieces)
+  var watched = List<Bank>()
+  loop {
+    fitted = lay_out(wall, target, watched)
+    cut_short = all_banks.filter(bank => not bank.is_kept_in(fitted))
+    if cut_short.is_empty() { return fitted }
+    if cut_short.any(bank => watched.has(bank)) { panic("the search dropped a watched unit") }
+    watched.append(cut_short)
   }
+}
+
+fn lay_out(wall: Wall, target: Catalog, watched: [Bank]) -> List<Listed> {
+  claim if succeeds { length_of(result) == length_of(wall.pieces) }
+  claim if succeeds { all_replace(result, wall.pieces) }
+  claim if succeeds { keeps_fixed_pieces(result, wall.pieces) }
 
   var fitted = List<Listed>(), start = 0
   for at, listed in wall.pieces {
@@ -63,12 +84,12 @@ pub fn refit(wall: Wall, target: Catalog) -> List<Listed> {
     }
 
     if not stays_put(listed.piece, target) { continue }
-    fitted.append(refit_stretch(wall.pieces, start, at, target))
+    fitted.append(refit_stretch(wall.pieces, start, at, target, watched))
     fitted.push(replace_in_place(listed, target))
     start = at + 1
   }
 
-  fitted + refit_stretch(wall.pieces, start, wall.pieces.size, target)
+  fitted + refit_stretch(wall.pieces, start, wall.pieces.size, target, watched)
 }
 
 // One corner unit can't become two, even if only the new catalog says that it's a corner.
@@ -110,7 +131,13 @@ fn equivalents(original: Cabinet, target: Catalog, line: Int) -> List<Cabinet> {
   found
 }
 
-fn refit_stretch(pieces: [Listed], start: Int, end: Int, target: Catalog) -> List<Listed> {
+fn refit_stretch(
+  pieces: [Listed],
+  start: Int,
+  end: Int,
+  target: Catalog,
+  watched: [Bank],
+) -> List<Listed> {
   require 0 <= start <= end <= pieces.size
   proved require every i in start..end { not pieces[i].piece.is_fixed() }
   claim if succeeds { length_of(result) == length_of(pieces[start..end]) }
@@ -120,7 +147,7 @@ fn refit_stretch(pieces: [Listed], start: Int, end: Int, target: Catalog) -> Lis
   if stretch.is_empty() { return [] }
   length: Int = stretch.sum(listed => Int(listed.piece.width()))
   slots = slots_for(pieces, start, end, target, length)
-  search.fill(slots) else {
+  search.fill(slots, watched) else {
     (first, last) = (stretch[0].line, stretch[stretch.size - 1].line)
     lines = if first == last { "this line" } else { "lines {first} to {last}" }
     fail Misfit(first, "no {target.name} units and fillers make up the {length} mm of {lines}")

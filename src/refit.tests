@@ -38,6 +38,33 @@ test "only neighbors with the same purpose merge" {
     == "2: no Metro units and fillers make up the 800 mm of lines 2 to 3"
 }
 
+// A range of base units with these widths, and a filler that closes up to 300 mm.
+fn range_of(cupboards: [Int], drawers: [Int] = []) -> Catalog {
+  var rows: List<Text> = [samples.metro_csv.lines()[0], "F,filler,,base,300,20,,,1.00,"]
+  for width in cupboards { rows.push("B{width},unit,cupboard,base,{width},,,,1.00,") }
+  for width in drawers { rows.push("D{width},unit,drawers,base,{width},,,,1.00,") }
+  catalog.parse("Test", rows.join("\n"))
+}
+
+test "a merge doesn't give a unit up for a filler" {
+  (narrow, wide) = ("unit H-B300 300", "unit H-B600 600")
+  lines = each(["wall 900", wide, narrow], ["wall 900", narrow, wide])
+  expect outcome(lines, range_of([600]))
+    == "2: no Test units and fillers make up the 900 mm of lines 2 to 3"
+  expect outcome(lines, range_of([600, 601])).contains("2:B601")
+}
+
+test "a merge doesn't give a unit up for a neighbor with another purpose" {
+  lines = ["wall 1600", "unit H-B500 500", "unit H-B500 500", "unit H-D600 600"]
+  expect outcome(lines, range_of([500], [1100]))
+    == "2: no Test units and fillers make up the 1600 mm of lines 2 to 4"
+}
+
+test "three units may become two that are no wider than the widest" {
+  lines = ["wall 1200", "unit H-B300 300", "unit H-B600 600", "unit H-B300 300"]
+  expect outcome(lines, range_of([600])) == "2:B600 3:B600"
+}
+
 test "a new filler matches its unit's level, and keeps away from an open end" {
   expect outcome(["wall 500", "unit H-L500 500", "open"], metro()) == "2:M-FT/100 2:M-L400 3:0"
   expect outcome(["wall 500", "open", "unit H-U500 500"], metro()) == "2:0 3:M-U400 3:M-FU/100"

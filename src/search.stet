@@ -1,5 +1,6 @@
 // Finds the best way to fill a stretch of wall exactly. It's a shortest-path search over how many
 // slots have been filled and how many millimeters that took, so it finds a fit if there is one.
+import ./banks { Bank }
 import ./kitchen { Listed, Piece, length_of }
 
 // What an extra or a missing piece counts as, in millimeters of movement. With these, a 500 mm unit
@@ -32,8 +33,13 @@ fn Cost.plus(self, other: Cost) -> Cost {
   }
 }
 
-// The slots before `slot` are done. `is_resizing` means that this one has a cabinet already.
-data State { slot: Int, filled: Int, is_resizing: Bool = false }
+data State {
+  slot: Int,  // The slots before this one are done.
+  filled: Int,
+  is_resizing: Bool = false,  // This slot has a cabinet already.
+  has_merged: Bool = false,   // Two units of this slot's bank have merged, if it's a watched one.
+  banked: u32 = 0,            // The width of that bank's cabinets, up to what a merge needs.
+}
 
 State is Ordered
 
@@ -41,7 +47,14 @@ State is Ordered
 data Move { to: State, option: Int?, cost: Cost }
 
 // The cheapest way that's known to reach a state: its whole cost, and its last move.
-data Route { cost: Cost, slot: Int, was_resizing: Bool, option: Int? }
+data Route {
+  cost: Cost,
+  slot: Int,
+  was_resizing: Bool,
+  had_merged: Bool,
+  banked: u32,
+  option: Int?,
+}
 
 const start = State { slot: 0, filled: 0 }
 
@@ -49,8 +62,9 @@ pub spec fn is_offered(listed: Listed, slots: [Slot]) -> Bool {
   any slot in slots { slot.line == listed.line and slot.options.has(listed.piece) }
 }
 
-// Returns the pieces from left to right, each with the line of its slot.
-pub fn fill(slots: [Slot]) -> List<Listed>? {
+// Returns the pieces from left to right, each with the line of its slot. Units only merge in a
+// `watched` bank if it stays wide enough, and elsewhere they merge freely.
+pub fn fill(slots: [Slot], watched: [Bank] = []) -> List<Listed>? {
   claim if result is some(pieces) { length_of(pieces) == slots.sum(slot => slot.width) }
   claim if result is some(pieces) {
     every listed in pieces { is_offered(listed, slots) }
@@ -59,11 +73,12 @@ pub fn fill(slots: [Slot]) -> List<Listed>? {
   var edges: List<Int> = [0]
   for slot in slots { edges.push(edges[edges.size - 1] + slot.width) }
   goal = State { slot: slots.size, filled: slots.sum(slot => slot.width) }
-  trace_back(slots, try find_routes(slots, edges, goal), goal)
+  trace_back(slots, try find_routes(slots, watched, edges, goal), goal)
 }
 
 // Slot i used to run from edges[i] to edges[i + 1].
-fn find_routes(slots: [Slot], edges: [Int], goal: State) -> Map<State, Route>? {
+fn find_routes(slots: [Slot], watched: [Bank], edges: [Int], goal: State) -> Map<State, Route>? {
+  limits = List.filled_by(slots.size, at => limit_at(slots, at, watched))
   var routes = Map<State, Route>(), queue = Heap<(Cost, State)>()
   queue.push((Cost {}, start), (a, b) => a < b)
   while queue.pop((a, b) => a < b) is some((spent, state)) {
@@ -74,19 +89,44 @@ fn find_routes(slots: [Slot], edges: [Int], goal: State) -> Map<State, Route>? {
     for move in moves(state, slots[state.slot], old_end: edges[state.slot + 1]) {
       cost = spent.plus(move.cost)
       if move.to.filled > goal.filled { continue }
-      if routes.get(move.to) is some(known) and known.cost <= cost { continue }
-      routes[move.to] = Route {
+      var to = move.to
+      if limits[state.slot] is some(limit) {
+        to = within_limit(state, to, slots[state.slot].role, limit) else continue
+      }
+
+      if routes.get(to) is some(known) and known.cost <= cost { continue }
+      routes[to] = Route {
         cost,
         slot: state.slot,
         was_resizing: state.is_resizing,
+        had_merged: state.has_merged,
+        banked: state.banked,
         option: move.option,
       }
 
-      queue.push((cost, move.to), (a, b) => a < b)
+      queue.push((cost, to), (a, b) => a < b)
     }
   }
 
   none
+}
+
+// What a watched bank asks of one of its slots.
+data Limit { min_width: Int, is_last_slot: Bool }
+
+fn limit_at(slots: [Slot], at: Int, watched: [Bank]) -> Limit? {
+  bank = try watched.first_where(bank => bank.spans(slots[at].line))
+  goes_on = slots.get(at + 1) is some(next) and bank.spans(next.line)
+  Limit { min_width: bank.min_merged_width(), is_last_slot: not goes_on }
+}
+
+// Adds a move to its bank's tally. Returns none if it leaves the bank merged and too narrow.
+fn within_limit(from: State, to: State, role: Role, limit: Limit) -> State? {
+  added = if role is :unit(_) { to.filled - from.filled } else { 0 }
+  banked = u32(min(from.banked + added, limit.min_width))
+  has_merged = from.has_merged or (to.slot > from.slot and to.is_resizing)
+  if to.slot == from.slot or not limit.is_last_slot { return State { ..to, has_merged, banked } }
+  if has_merged and banked < limit.min_width { none } else { to }
 }
 
 fn moves(state: State, slot: Slot, old_end: Int) -> List<Move> {
@@ -150,7 +190,14 @@ fn trace_back(slots: [Slot], routes: Map<State, Route>, goal: State) -> List<Lis
     invariant state.filled + length_of(pieces) == goal.filled
 
     route = routes.get(state) else panic("every state that was reached has a route")
-    state = State { slot: route.slot, filled: state.filled, is_resizing: route.was_resizing }
+    state = State {
+      slot: route.slot,
+      filled: state.filled,
+      is_resizing: route.was_resizing,
+      has_merged: route.had_merged,
+      banked: route.banked,
+    }
+
     if route.option is some(option) {
       slot = slots[route.slot]
       pieces.insert(0, Listed { line: slot.line, piece: slot.options[option] })
