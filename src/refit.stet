@@ -190,7 +190,7 @@ fn own_slot(listed: Listed, next: read Listed?, target: Catalog, room: Int) -> S
       :unit(next?.piece is some(:cabinet(neighbor)) and neighbor.purpose == original.purpose),
       equivalents(original, target, listed.line).map(cabinet => Piece.cabinet(cabinet)),
     )
-    :filler(strip, _) => (:old_filler, cut_strips(target, strip.level, room))
+    :filler(strip, _) => (:old_filler, cut_strips(target, strip.level, room, strip.product.code))
     :appliance(_) | :gap(_) => panic("a stretch has nothing fixed in it")
   }
 
@@ -209,17 +209,19 @@ fn end_slot(last: Listed, beyond: read Listed?, target: Catalog, room: Int) -> L
       line: last.line,
       role,
       width: 0,
-      options: cut_strips(target, cabinet.purpose.level, room),
+      options: cut_strips(target, cabinet.purpose.level, room, none),
     },
   ]
 }
 
-// Returns a filler of each width up to `room` that can be cut, from the cheapest strip that can.
-fn cut_strips(target: Catalog, level: Level, room: Int) -> List<Piece> {
+// Returns a filler of each width up to `room` that can be cut: from the original strip if that
+// will do, and otherwise from the cheapest.
+fn cut_strips(target: Catalog, level: Level, room: Int, original_code: Str?) -> List<Piece> {
   claim every piece in result { piece is :filler(..) }
 
-  strips =
-    target.strips.filter(strip => strip.level == level).sorted_by(strip => strip.product.price)
+  strips = target.strips
+    .filter(strip => strip.level == level)
+    .sorted_by(strip => (strip.product.code != original_code, strip.product.price))
   var fillers = List<Piece>(), widths = Set<Int>()
   for strip in strips {
     for width in strip.min_width..=min(strip.max_width, room) {

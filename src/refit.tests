@@ -78,6 +78,11 @@ test "the cheapest equivalent is chosen, unless the original is on offer" {
   expect outcome(["wall 600", "unit H-B600 600"], same) == "2:H-B600"
 }
 
+test "a filler that's on offer isn't swapped for a cheaper one" {
+  same = catalog.parse("Heritage", samples.heritage_csv + "Y,filler,,base,60,40,,,5.00,")
+  expect outcome(["wall 650", "unit H-B600 600", "filler H-FB 50"], same) == "2:H-B600 3:H-FB/50"
+}
+
 test "says why a wall can't be fitted" {
   expect outcome(["wall 150", "unit H-R150 150"], metro()) == "2: Metro has no wine rack (base)"
   expect outcome(["wall 1000", "sink H-S1000 1000"], metro())
