@@ -3,7 +3,7 @@
 import ./catalog { Catalog }
 import ./quote
 import ./samples { heritage, metro }
-import ./switch { CannotFit }
+import ./switch
 
 table Part   | line: Str                 | width: Int {
   narrow     | "unit H-B300 300 1.00"    | 300
@@ -96,9 +96,10 @@ fn switched(text: Str, source: Catalog, target: Catalog) -> Text {
   switch.switch(quote.parse(text), source, target).text
 }
 
+// Any five of these parts can be fitted in Metro, so a refusal fails this test.
 test "a switched quote keeps every rule" (first: [Part; 5], second: [Part; 2], is_crlf: Bool) {
   before = quote_text([copy first[..], copy second[..]], if is_crlf { "\r\n" } else { "\n" })
-  after = switched(before, heritage(), metro()) catch CannotFit(_) { return }
+  after = switched(before, heritage(), metro())
   expect plan(after) == plan(before)
   expect notes(after) == notes(before)
   expect charges(after) == charges(before)

@@ -1,0 +1,94 @@
+// Random ranges and walls. They're built directly, and not by the code that reads files. Every
+// width is a multiple of `grid`, and there are few of them, so that fits and ties are common.
+import random { Rng }
+import ./catalog { Cabinet, Catalog, Handle, Level, Panel, Product, Purpose, Strip }
+import ./kitchen { Listed, Piece, Wall }
+import ./numbers { Money }
+
+pub const grid = 50
+
+table Job  | purpose: Str | level: Level | pin_chance: F64 {
+  cupboard | "cupboard"   | :base        | 0.02
+  drawers  | "drawers"    | :base        | 0.02
+  overhead | "cupboard"   | :upper       | 0.02
+  larder   | "larder"     | :tall        | 0.02
+  sink     | "sink"       | :base        | 0.4
+}
+
+pub fn pick<T: Copy>(edit rng: Rng, items: [T]) -> T { items[rng.below(items.size)] }
+
+// Ranges share their codes, so a product is often in both, at different prices.
+fn product(edit rng: Rng, range: Str, code: Str) -> Product {
+  Product { code, description: "{range} {code}", price: Money.units(rng.between(0, 12) * 1005) }
+}
+
+pub fn range(edit rng: Rng, name: Str) -> Catalog {
+  var made = Catalog { name }
+  for job in Job.all { made.cabinets.append(cabinets(edit rng, name, job)) }
+  for level in Level.all {
+    for variant in 0..pick(edit rng, [0, 1, 1, 2, 2]) {
+      min_width = grid * rng.between(1, 2)
+      max_width = min_width + grid * rng.between(0, 2)
+      strip = product(edit rng, name, "filler-{level.name}-{variant}")
+      made.strips.push(Strip { product: strip, level, min_width, max_width })
+    }
+
+    for variant in 0..2 {
+      panel = product(edit rng, name, "panel-{level.name}-{variant}")
+      made.panels.push(Panel { product: panel, level })
+    }
+  }
+
+  for style in rng.sample(["bar", "cup", "knob"], 2) {
+    made.handles.push(Handle { product: product(edit rng, name, style), style })
+  }
+
+  made
+}
+
+fn cabinets(edit rng: Rng, name: Str, job: Job) -> List<Cabinet> {
+  var made = List<Cabinet>()
+  for variant in 0..rng.between(1, 7) {
+    width = pick(edit rng, [150, 200, 300, 450])
+    made.push(Cabinet {
+      product: product(edit rng, name, "{job.name}-{width}-{variant}"),
+      purpose: Purpose { name: job.purpose, level: job.level },
+      width,
+      is_fixed: rng.chance(job.pin_chance),
+      handles: u8(rng.below(4)),
+      has_finished_sides: rng.chance(0.25),
+    })
+  }
+
+  made
+}
+
+// The pieces are numbered from line 1. Neighbors often have one purpose, so that they can merge.
+pub fn wall(edit rng: Rng, source: Catalog) -> Wall {
+  var pieces = List<Listed>(), purpose = pick(edit rng, source.cabinets).purpose, length = 0
+  count = rng.between(1, 5)
+  while pieces.size < count or length == 0 {
+    if rng.chance(0.3) { purpose = pick(edit rng, source.cabinets).purpose }
+    next = piece(edit rng, source, purpose)
+    length += next.width()
+    pieces.push(Listed { line: pieces.size + 1, piece: next })
+  }
+
+  Wall { line: 0, name: "", length, pieces }
+}
+
+fn piece(edit rng: Rng, source: Catalog, purpose: Purpose) -> Piece {
+  match rng.below(14) {
+    0 => :appliance(600)
+    1 => :gap(900)
+    2 => :gap(0)
+    3 | 4 if not source.strips.is_empty() => {
+      strip = pick(edit rng, source.strips)
+      :filler(strip, grid * rng.between(strip.min_width / grid, strip.max_width / grid))
+    }
+    else => {
+      cabinet = pick(edit rng, source.cabinets.filter(other => other.purpose == purpose))
+      :cabinet(Cabinet { ..cabinet, is_fixed: cabinet.is_fixed or rng.chance(0.08) })
+    }
+  }
+}
