@@ -1,0 +1,273 @@
+// Types up generated ranges and walls, with every kind of line, and works out the whole quote that
+// a switch should give. The layouts come from `checked_refit`, and the rest from NOTES.md.
+import random { Rng }
+import ./catalog { Cabinet, Catalog, Level, Product }
+import ./generated { pick }
+import ./kitchen { Listed, Piece }
+import ./layouts
+import ./quote
+import ./switch { CannotFit }
+
+fn money(cents: Int) -> Text {
+  (if cents < 0 { "-" } else { "" }) + "{cents.abs() / 100}.{(cents.abs() % 100).zero_pad(2)}"
+}
+
+fn csv_row(product: Product, rest: Str) -> Text {
+  "{product.code},{product.description},{money(product.price.units)},{rest}\n"
+}
+
+fn read_from_csv(range: Catalog) -> Catalog {
+  var text = "code,description,price,kind,purpose,level,width,min_width,handles,sides\n"
+  for unit in range.cabinets {
+    kind = if not unit.is_fixed {
+      "unit"
+    } else if unit.purpose.name == "sink" {
+      "sink"
+    } else {
+      "fixed"
+    }
+
+    purpose = "{unit.purpose.name},{unit.purpose.level.name}"
+    sides = if unit.has_finished_sides { "finished" } else { "" }
+    text.add(csv_row(unit.product, "{kind},{purpose},{unit.width},,{unit.handles},{sides}"))
+  }
+
+  for strip in range.strips {
+    text.add(
+      csv_row(strip.product, "filler,,{strip.level.name},{strip.max_width},{strip.min_width},,")
+    )
+  }
+
+  for handle in range.handles {
+    text.add(csv_row(handle.product, "handle,{handle.style},,,,,"))
+  }
+
+  for panel in range.panels {
+    text.add(csv_row(panel.product, "panel,,{panel.level.name},,,,"))
+  }
+
+  catalog.parse(range.name, text)
+}
+
+type Amount = nothing | cents(Int) | tenths_of_a_percent(Int) | subtotal | total
+
+// A line that the switched quote should have.
+data Row { words: Text = "", amount: Amount = :nothing, note: Text = "" }
+
+fn product_row(keyword: Str, product: Product, number: Int, count: Int) -> Row {
+  Row {
+    words: "{keyword} {product.code} {number} {product.description}",
+    amount: :cents(product.price.units * count),
+  }
+}
+
+fn piece_row(piece: Piece, cabinet_keyword: Str) -> Row {
+  match piece {
+    :cabinet(cabinet) => product_row(cabinet_keyword, cabinet.product, cabinet.width, 1)
+    :filler(strip, width) => product_row("filler", strip.product, width, 1)
+    :appliance(width) => Row { words: "appliance DW {width} Dishwasher", amount: :cents(44900) }
+    :gap(0) => Row { words: "open" }
+    :gap(width) => Row { words: "gap {width} Window" }
+  }
+}
+
+// A quote as it's typed, beside what it should become.
+data Case { typed: List<Text> = [], expected: List<Row> = [] }
+
+// Types a line, usually with a numbered note, which it returns.
+fn Case.type_line(edit self, edit rng: Rng, words: Str) -> Text {
+  note = if rng.chance(0.7) { "# note {@typed.size}" } else { "" }
+  space = pick(edit rng, [" ", "   ", "\t"])
+  @typed.push(pick(edit rng, ["", "  "]) + words.replace(" ", space) + " " + note)
+  note
+}
+
+// Adds a line that stays, though if it's a sum it's typed wrong.
+fn Case.keep(edit self, edit rng: Rng, row: Row) {
+  amount: Text = match row.amount {
+    :nothing => ""
+    :cents(cents) => money(cents)
+    else => "7.77"
+  }
+
+  note = @type_line(edit rng, "{row.words} {amount}")
+  @expected.push(Row { ..row, note })
+}
+
+// Adds a product's line, at the wrong price, that should become `rows`.
+fn Case.replace(edit self, edit rng: Rng, was: Row, take rows: List<Row>) {
+  is_reworded = rng.chance(0.2)
+  words = was.words + if is_reworded { " in blue" } else { "" }
+  var note = @type_line(edit rng, "{words} 1,000.01")
+  if is_reworded { note.add(" # was: {words.words().list()[3..].join(" ")}") }
+  match rows.find_where(row => row.words.cut(' ').0 == words.cut(' ').0) {
+    some(at) => rows[at].note = note
+    none => if not note.is_empty() { @expected.push(Row { note }) }
+  }
+
+  @expected.append(rows)
+}
+
+fn Case.add_other_lines(edit self, edit rng: Rng) {
+  while rng.chance(0.3) {
+    row = pick(edit rng, [
+      Row {},
+      Row { words: "charge Plumbing", amount: :cents(9005) },
+      Row { words: "charge Deposit", amount: :cents(-100_000) },
+      Row { words: "percent 17.5% VAT", amount: :tenths_of_a_percent(175) },
+      Row { words: "percent -10 Sale", amount: :tenths_of_a_percent(-100) },
+      Row { words: "subtotal", amount: :subtotal },
+      Row { words: "total so far", amount: :total },
+    ])
+    @keep(edit rng, row)
+  }
+}
+
+// Adds a wall, and returns its new pieces, or none if it can't be fitted.
+fn Case.add_wall(edit self, edit rng: Rng, source: Catalog, target: Catalog) -> List<Piece>? {
+  wall = generated.wall(edit rng, source)
+  fitted = layouts.checked_refit(wall, target)
+  pieces: List<Listed> = copy fitted else []
+  @keep(edit rng, Row { words: "wall {wall.length} North" })
+  for listed in wall.pieces {
+    // If the catalog pins a cabinet, the quote needn't.
+    keyword = match listed.piece {
+      :cabinet(Cabinet { is_fixed: false, .. }) => "unit"
+      :cabinet(cabinet) if source.cabinets.has(cabinet) => pick(edit rng, ["unit", "sink", "fixed"])
+      else => pick(edit rng, ["sink", "fixed"])
+    }
+
+    @add_other_lines(edit rng)
+    was = piece_row(listed.piece, keyword)
+    if listed.piece is :appliance(_) | :gap(_) {
+      @keep(edit rng, was)
+    } else {
+      own = pieces.filter(new => new.line == listed.line)
+      @replace(edit rng, was, own.map(new => piece_row(new.piece, keyword)))
+    }
+  }
+
+  (try fitted).map(new => copy new.piece)
+}
+
+// Counts the panels at each joint between two neighbors.
+fn panels_needed(wall: [Piece], level: Level) -> Int {
+  row = wall.filter(piece => piece is not :filler(..))
+  var count = 0
+  for at in 1..row.size {
+    if shows_side(row[at - 1], row[at], level) { count += 1 }
+    if shows_side(row[at], row[at - 1], level) { count += 1 }
+  }
+
+  count
+}
+
+fn shows_side(piece: Piece, beside: Piece, level: Level) -> Bool {
+  :cabinet(cabinet) = piece else return false
+  cabinet.purpose.level == level and not cabinet.has_finished_sides and match beside {
+    :cabinet(other) => other.purpose.level != level and other.purpose.level != :tall
+    :appliance(_) => level == :tall
+    else => true
+  }
+}
+
+// Types none, one or two lines for a fitting. Returns what's still to be added to the quote.
+fn Case.add_fitting(
+  edit self,
+  edit rng: Rng,
+  was: Row,
+  take rows: List<Row>,
+  lines: Int,
+) -> List<Row> {
+  for _ in 0..lines {
+    @add_other_lines(edit rng)
+    @replace(edit rng, was, replace(edit rows, []))
+  }
+
+  rows
+}
+
+fn fitting_rows(keyword: Str, product: Product, count: Int) -> List<Row> {
+  if count == 0 { [] } else { [product_row(keyword, product, count, count)] }
+}
+
+fn Case.add_fittings(
+  edit self,
+  edit rng: Rng,
+  source: Catalog,
+  target: Catalog,
+  walls: [List<Piece>],
+) {
+  (handle, handle_lines) = (pick(edit rng, source.handles), rng.below(3))
+  style = target.handles.find_where(new => handle_lines > 0 and new.style == handle.style) else 0
+  count = walls.sum(wall => wall.sum(piece => if piece is :cabinet(unit) {
+    Int(unit.handles)
+  } else {
+    0
+  }))
+
+  handles = fitting_rows("handles", target.handles[style].product, count)
+  var missing =
+    @add_fitting(edit rng, product_row("handles", handle.product, 9, 9), handles, handle_lines)
+
+  for level in Level.all {
+    (panel, lines) = (pick(edit rng, source.panels.filter(was => was.level == level)), rng.below(3))
+    options = target.panels.filter(new => new.level == level)
+    chosen = options.find_where(new => lines > 0 and new == panel) else 0
+    panels =
+      fitting_rows("panels", options[chosen].product, walls.sum(wall => panels_needed(wall, level)))
+    missing.append(
+      @add_fitting(edit rng, product_row("panels", panel.product, 9, 9), panels, lines)
+    )
+  }
+
+  @expected.append(missing)
+}
+
+fn tidy(line: Str) -> Text { line.words().list().join(" ") }
+
+fn Case.expected_lines(self) -> List<Text> {
+  var lines = List<Text>(), total = 0, at_last_sum = 0
+  for row in @expected {
+    cents = match row.amount {
+      :nothing => 0
+      :cents(amount) => amount
+      :tenths_of_a_percent(rate) => (total * rate + 500 * (total * rate).sign()) / 1000
+      :subtotal => total - at_last_sum
+      :total => total
+    }
+
+    if row.amount is :subtotal | :total { at_last_sum = total } else { total += cents }
+    lines.push(
+      tidy("{row.words} {if row.amount is :nothing { "" } else { money(cents) }} {row.note}")
+    )
+  }
+
+  lines
+}
+
+test "a generated quote becomes just what it should, line for line" (seed: u64, is_crlf: Bool) {
+  set_time_limit(120s)
+  var rng = random.new(seed)
+  source = generated.range(edit rng, "Old")
+  target = if rng.chance(0.15) { copy source } else { generated.range(edit rng, "New") }
+  var case = Case { typed: ["range Old"], expected: [Row { words: "range {target.name}" }] }
+  walls = List.filled_by(rng.between(1, 2), _ => case.add_wall(edit rng, source, target))
+  case.add_fittings(edit rng, source, target, walls.filter_map(wall => copy wall))
+  case.keep(edit rng, Row { words: "total", amount: :total })
+
+  ending = if is_crlf { "\r\n" } else { "\n" }
+  original = quote.parse(case.typed.join(ending))
+  misfits = walls.count(wall => wall is none)
+  switched = switch.switch(
+    original,
+    read_from_csv(source),
+    read_from_csv(target),
+  ) catch CannotFit(refusal) {
+    expect refusal.problems.size == misfits
+    return
+  }
+
+  expect misfits == 0
+  expect switched.text.split_text(ending).map(tidy) == case.expected_lines()
+}
