@@ -1,6 +1,6 @@
 // Refits a wall from another catalog. Its fixed pieces divide it into stretches, and each stretch
 // is filled by itself to the same length, so nothing that's fixed can move.
-import ./banks { Bank }
+import ./banks { Bank, has_own_cabinet, has_room_for_all }
 import ./catalog { Cabinet, Catalog, Level }
 import ./kitchen { Listed, Piece, Wall, length_of }
 import ./problem { Problem }
@@ -14,7 +14,7 @@ pub fn Misfit.new(line: Int, take message: Text) -> Misfit {
 }
 
 // A cabinet only ever replaces one with the same purpose, and nothing replaces an appliance or a
-// gap.
+// gap. A filler may have a unit's line, since a new one takes the line of the unit beside it.
 spec fn may_replace(new: Piece, original: Piece) -> Bool {
   match new {
     :cabinet(cabinet) => original is :cabinet(was) and cabinet.purpose == was.purpose
@@ -54,6 +54,17 @@ pub fn refit(wall: Wall, target: Catalog) -> List<Listed> {
   claim if succeeds { length_of(result) == length_of(wall.pieces) }
   claim if succeeds { all_replace(result, wall.pieces) }
   claim if succeeds { keeps_fixed_pieces(result, wall.pieces) }
+
+  // No unit is dropped. Each has a cabinet of its own, or is in a bank that has room for it.
+  claim if succeeds {
+    every unit in wall.pieces {
+      if unit.piece is :cabinet(_) {
+        has_own_cabinet(unit, result) or any bank in banks.of(wall.pieces) {
+          bank.units.has(unit) and has_room_for_all(bank, result)
+        }
+      }
+    }
+  }
 
   // Watching a bank makes the search much larger, so it's only done once a fit has cut that bank
   // short. A best fit that cuts none short is also the best of those that don't.
