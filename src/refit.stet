@@ -48,6 +48,16 @@ spec fn keeps_fixed_pieces(fitted: [Listed], originals: [Listed]) -> Bool {
   }
 }
 
+// The range has no cabinet for this purpose, or none of this width for one that has to stay put.
+spec fn lacks_equivalent(piece: Piece, target: Catalog) -> Bool {
+  :cabinet(was) = piece else return false
+  is_pinned = was.is_fixed
+    or any new in target.cabinets { new.purpose == was.purpose and new.is_fixed }
+  every new in target.cabinets {
+    new.purpose != was.purpose or (is_pinned and new.width != was.width)
+  }
+}
+
 // Each new piece has the line of the piece that it replaces. A filler that wasn't there before has
 // the line of the unit beside it.
 pub fn refit(wall: Wall, target: Catalog) -> List<Listed> {
@@ -64,6 +74,12 @@ pub fn refit(wall: Wall, target: Catalog) -> List<Listed> {
         }
       }
     }
+  }
+
+  // A wall is only refused for want of a cabinet, or because the search found no fit.
+  claim if fails {
+    search.fill returned none
+      or any listed in wall.pieces { lacks_equivalent(listed.piece, target) }
   }
 
   // Watching a bank makes the search much larger, so it's only done once a fit has cut that bank
@@ -83,6 +99,10 @@ fn lay_out(wall: Wall, target: Catalog, watched: [Bank]) -> List<Listed> {
   claim if succeeds { length_of(result) == length_of(wall.pieces) }
   claim if succeeds { all_replace(result, wall.pieces) }
   claim if succeeds { keeps_fixed_pieces(result, wall.pieces) }
+  claim if fails {
+    search.fill returned none
+      or any listed in wall.pieces { lacks_equivalent(listed.piece, target) }
+  }
 
   var fitted = List<Listed>(), start = 0
   for at, listed in wall.pieces {
@@ -116,6 +136,8 @@ fn replace_in_place(listed: Listed, target: Catalog) -> Listed {
     replaces(result, listed) and result.piece.width() == listed.piece.width()
   }
 
+  claim if fails and stays_put(listed.piece, target) { lacks_equivalent(listed.piece, target) }
+
   :cabinet(original) = listed.piece else return listed
   options = equivalents(original, target, listed.line)
   cabinet = options.first_where(option => option.width == original.width) else {
@@ -130,6 +152,15 @@ fn replace_in_place(listed: Listed, target: Catalog) -> Listed {
 fn equivalents(original: Cabinet, target: Catalog, line: Int) -> List<Cabinet> {
   claim if succeeds {
     every cabinet in result { cabinet.purpose == original.purpose }
+  }
+
+  claim fails == every new in target.cabinets { new.purpose != original.purpose }
+  claim if succeeds {
+    every new in target.cabinets {
+      if new.purpose == original.purpose {
+        any cabinet in result { cabinet.width == new.width }
+      }
+    }
   }
 
   var found = target.cabinets.filter(cabinet => cabinet.purpose == original.purpose)
@@ -153,6 +184,16 @@ fn refit_stretch(
   proved require every i in start..end { not pieces[i].piece.is_fixed() }
   claim if succeeds { length_of(result) == length_of(pieces[start..end]) }
   claim if succeeds { all_replace(result, pieces) }
+  claim if fails {
+    search.fill returned none or any listed in pieces { lacks_equivalent(listed.piece, target) }
+  }
+
+  // The search is offered every width that the range has for each unit.
+  claim before search.fill(offered, _) {
+    every i in start..end {
+      any slot in offered { has_every_width(slot, pieces[i], target) }
+    }
+  }
 
   stretch = pieces[start..end]
   if stretch.is_empty() { return [] }
@@ -169,6 +210,14 @@ spec fn is_slot_for(slot: Slot, original: Listed) -> Bool {
   slot.line == original.line and every piece in slot.options { may_replace(piece, original.piece) }
 }
 
+spec fn has_every_width(slot: Slot, original: Listed, target: Catalog) -> Bool {
+  slot.line == original.line and every new in target.cabinets {
+    if original.piece is :cabinet(was) and new.purpose == was.purpose {
+      any piece in slot.options { piece is :cabinet(cabinet) and cabinet.width == new.width }
+    }
+  }
+}
+
 fn slots_for(pieces: [Listed], start: Int, end: Int, target: Catalog, room: Int) -> List<Slot> {
   require 0 <= start < end <= pieces.size
   proved require every i in start..end { not pieces[i].piece.is_fixed() }
@@ -180,6 +229,16 @@ fn slots_for(pieces: [Listed], start: Int, end: Int, target: Catalog, room: Int)
     every slot in result {
       any original in pieces { is_slot_for(slot, original) }
     }
+  }
+
+  claim if succeeds {
+    every i in start..end {
+      any slot in result { has_every_width(slot, pieces[i], target) }
+    }
+  }
+
+  claim if fails {
+    any listed in pieces { lacks_equivalent(listed.piece, target) }
   }
 
   var slots = end_slot(pieces[start], pieces.get(start - 1), target, room)
@@ -194,6 +253,12 @@ fn own_slot(listed: Listed, next: read Listed?, target: Catalog, room: Int) -> S
   proved require not listed.piece.is_fixed()
   claim if succeeds {
     is_slot_for(result, listed) and result.width == listed.piece.width()
+  }
+
+  claim if succeeds {
+    has_every_width(result, listed, target)
+  } else {
+    lacks_equivalent(listed.piece, target)
   }
 
   (role, options): (Role, List<Piece>) = match listed.piece {

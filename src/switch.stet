@@ -40,6 +40,7 @@ pub fn switch(original: Quote, source: Catalog, target: Catalog) -> Switched {
 
 fn refit_walls(walls: [Wall], target: Catalog) -> List<Wall> {
   claim if succeeds { refit.refit never failed and result.size == walls.size }
+  claim if fails { refit.refit failed _ }
 
   var fitted = List<Wall>(), problems = List<Problem>()
   for wall in walls {
