@@ -2,7 +2,7 @@
 import ./catalog { Cabinet, Catalog, Product, Strip }
 import ./numbers { Millimeters }
 import ./problem { Problem }
-import ./quote { Item, Quote }
+import ./quote { Entry, Item, Line, Quote }
 
 // Anything that takes up part of a wall.
 pub type Piece =
@@ -46,10 +46,63 @@ pub fn Wall.title(self) -> Text {
   if @name.is_empty() { "the wall at line {@line}" } else { @name }
 }
 
+spec fn typed_width(entry: Entry) -> Int {
+  match entry {
+    :item(item) if item.kind is not :handles | :panels => item.number
+    :gap(width) => width
+    else => 0
+  }
+}
+
+// How far along its wall the line after these is.
+spec fn distance_along(lines: [Line]) -> Int {
+  last = lines.last() else return 0
+  if last.entry is :wall(..) { return 0 }
+  distance_along(lines[..lines.size - 1]) + typed_width(last.entry)
+}
+
+spec fn must_stay(entry: Entry, catalog: Catalog) -> Bool {
+  :item(item) = entry else return entry is :gap(_)
+  listing = catalog.cabinets.first_where(cabinet => cabinet.product.code == item.code)
+  item.kind is :sink | :fixed | :appliance
+    or (item.kind == :unit and listing is some(cabinet) and cabinet.is_fixed)
+}
+
+// The wall's piece at `at` has the place, the width and the pin that its line gives it.
+spec fn is_as_typed(wall: Wall, at: Int, quote: Quote, catalog: Catalog) -> Bool {
+  wall.pieces.get(at) is some(listed)
+    and 1 <= listed.line <= quote.lines.size
+    and length_of(wall.pieces[..at]) == distance_along(quote.lines[..listed.line - 1])
+    and listed.piece.width() == typed_width(quote.lines[listed.line - 1].entry)
+    and listed.piece.is_fixed() == must_stay(quote.lines[listed.line - 1].entry, catalog)
+}
+
+spec fn are_as_typed(walls: [Wall], quote: Quote, catalog: Catalog) -> Bool {
+  every wall in walls {
+    every at in 0..wall.pieces.size { is_as_typed(wall, at, quote, catalog) }
+  }
+}
+
+spec fn has_line(walls: [Wall], line: Int) -> Bool {
+  any wall in walls {
+    any listed in wall.pieces { listed.line == line }
+  }
+}
+
+spec fn has_every_piece(walls: [Wall], lines: [Line]) -> Bool {
+  every at, line in lines {
+    if typed_width(line.entry) > 0 { has_line(walls, at + 1) }
+  }
+}
+
 // A wall that doesn't add up is refused, since there's no telling where its sink really is.
 pub fn walls(quote: Quote, catalog: Catalog) -> List<Wall> {
   claim if succeeds {
     every wall in result { length_of(wall.pieces) == wall.length }
+  }
+
+  claim if succeeds {
+    has_every_piece(result, quote.lines) and are_as_typed(result, quote, catalog)
   }
 
   found = list_walls(quote, catalog)
@@ -67,8 +120,17 @@ pub fn walls(quote: Quote, catalog: Catalog) -> List<Wall> {
 }
 
 fn list_walls(quote: Quote, catalog: Catalog) -> List<Wall> {
+  claim if succeeds {
+    has_every_piece(result, quote.lines) and are_as_typed(result, quote, catalog)
+  }
+
   var found = List<Wall>()
   for at, text_line in quote.lines {
+    invariant has_every_piece(found, quote.lines[..at])
+    invariant are_as_typed(found, quote, catalog)
+    invariant distance_along(quote.lines[..at])
+      == if found.last() is some(wall) { length_of(wall.pieces) } else { 0 }
+
     line = at + 1
     piece: Piece = match text_line.entry {
       :wall(length, name) => {
@@ -91,6 +153,11 @@ fn list_walls(quote: Quote, catalog: Catalog) -> List<Wall> {
 }
 
 fn look_up(item: Item, catalog: Catalog, line: Int) -> Piece {
+  require item.kind.is_on_wall
+  claim if succeeds {
+    result.width() == item.number and result.is_fixed() == must_stay(:item(item), catalog)
+  }
+
   width = Int(item.number)
   if item.kind == :appliance { return :appliance(width) }
   if item.kind == :filler {
