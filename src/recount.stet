@@ -1,7 +1,7 @@
 // Brings a quote's lines for handles and end panels up to date with its refitted walls.
 import ./catalog { Catalog, Handle, Level, Product }
 import ./draft { Draft }
-import ./fittings
+import ./fittings { handles_needed, panels_needed }
 import ./kitchen { Wall }
 import ./problem { Problem }
 import ./quote { Item, Kind, Quote }
@@ -69,8 +69,23 @@ fn chosen_handle(existing: [Existing], source: Catalog) -> Handle? {
   source.handles.first_where(handle => handle.product == first.product)
 }
 
+spec fn bills_for(item: Item, product: Product, count: Int) -> Bool {
+  item.code == product.code
+    and item.number == count
+    and item.price.units == count * product.price.units
+}
+
 // Prefers the handle that was chosen, then one of its style, and then the first in the catalog.
 fn handles_item(fitted: [Wall], target: Catalog, chosen: Handle?) -> Item? {
+  spec needed = handles_needed(fitted)
+  claim if succeeds { (result is none) == (needed == 0) }
+  claim if succeeds and result is some(item) {
+    item.kind == :handles
+      and any listing in target.handles { bills_for(item, listing.product, needed) }
+  }
+
+  claim (fails Misfit) == (needed != 0 and target.handles.is_empty())
+
   count = fittings.count_handles(fitted)
   if count == 0 { return none }
   line = fitted[0].line
@@ -81,7 +96,18 @@ fn handles_item(fitted: [Wall], target: Catalog, chosen: Handle?) -> Item? {
 
 // Prefers the panel that was chosen, and then the first of its level in the catalog.
 fn panels_item(fitted: [Wall], target: Catalog, level: Level, chosen: Product?) -> Item? {
-  sides = fitted.flat_map(fittings.bare_sides).filter(side => side.level == level)
+  spec needed = fitted.sum(wall => panels_needed(wall, level))
+  claim if succeeds { (result is none) == (needed == 0) }
+  claim if succeeds and result is some(item) {
+    item.kind == :panels and any listing in target.panels {
+      listing.level == level and bills_for(item, listing.product, needed)
+    }
+  }
+
+  claim (fails Misfit)
+    == (needed != 0 and every listing in target.panels { listing.level != level })
+
+  sides = fittings.bare_sides_at_level(fitted, level)
   line = (try sides.first()).line
   panels = target.panels.filter(panel => panel.level == level)
   panel = panels.min_by(panel => panel.product != chosen)
