@@ -2,7 +2,7 @@
 import ./columns { Columns }
 import ./numbers { Money }
 import ./problem { Problem }
-import ./quote { Entry, Quote }
+import ./quote { Entry, Percentage, Quote }
 
 // Returns the quote's text with its sums put right. A line that's right already isn't touched.
 pub fn recount(quote: Quote) -> Text {
@@ -30,11 +30,37 @@ spec fn cents_charged(entry: Entry) -> Int {
   }
 }
 
+spec fn cents_since_last_sum(entries: [Entry]) -> Int {
+  last = entries.last() else return 0
+  if last is :subtotal(_) | :total(_) { return 0 }
+  cents_since_last_sum(entries[..entries.size - 1]) + cents_charged(last)
+}
+
+// The amount is within half a cent. A rate's units are thousandths of a percent.
+spec fn is_share_of(amount: Money, rate: Percentage, cents: Int) -> Bool {
+  -50_000 <= amount.units * 100_000 - cents * rate.units <= 50_000
+}
+
 fn with_sums(entries: [Entry]) -> List<Entry> {
   // Every total is the sum of all the products, charges and percentages above it.
   claim if succeeds {
     every at, entry in result {
       if entry is :total(amount) { amount.units == result[..at].sum(cents_charged) }
+    }
+  }
+
+  claim if succeeds {
+    every at, entry in result {
+      if entry is :subtotal(amount) { amount.units == cents_since_last_sum(result[..at]) }
+    }
+  }
+
+  claim if succeeds {
+    every at, entry in entries {
+      if entry is :percent(rate, _) {
+        result.get(at) is some(:percent(_, amount))
+          and is_share_of(amount, rate, result[..at].sum(cents_charged))
+      }
     }
   }
 
@@ -48,6 +74,7 @@ fn with_sums(entries: [Entry]) -> List<Entry> {
   var counted = List<Entry>(), total = Money(0), subtotal = Money(0)
   for at, entry in entries {
     invariant total.units == counted.sum(cents_charged)
+    invariant subtotal.units == cents_since_last_sum(counted)
 
     updated: Entry = match entry {
       :percent(rate, _) =>
