@@ -1,58 +1,70 @@
-// Reads a switched quote back, and compares it with the original. This shares nothing with the code
-// that fits walls or writes lines, so that a bug there can't reach the salesperson's file.
-import ./catalog { Catalog, Purpose }
-import ./kitchen { Piece, Wall }
+// Reads a switched quote back, and compares it with the original. This shares only the readers of
+// the files with the code that makes the switch, so that a bug there can't reach the saved quote.
+import ./catalog { Catalog }
 import ./quote { Quote }
+import ./survey { Plan, Spot }
 
-pub type Breach = unreadable | wall_changed | fixed_piece_moved | purpose_changed | line_lost
+pub type Breach =
+  | unreadable
+  | wall_changed
+  | fixed_piece_moved
+  | purpose_changed
+  | unit_dropped
+  | line_lost
 
-pub fn find_breach(original: Quote, walls: [Wall], text: Str, target: Catalog) -> Breach? {
-  // This also checks that every product is in the catalog, and that every wall adds up.
+pub fn find_breach(original: Quote, source: Catalog, text: Str, target: Catalog) -> Breach? {
   switched = quote.parse(text) catch _ { return :unreadable }
-  new_walls = kitchen.walls(switched, target) catch _ { return :unreadable }
-  if new_walls.map(wall => wall.length) != walls.map(wall => wall.length) { return :wall_changed }
-
-  for at, wall in walls {
-    placed = Set.of(spots(new_walls[at], _ => true))
-    if not spots(wall, piece => piece.is_fixed()).all(spot => placed.has(spot)) {
-      return :fixed_piece_moved
-    }
-
-    if uses(wall) != uses(new_walls[at]) { return :purpose_changed }
+  old_walls = survey.walls(original, source) else return :unreadable
+  new_walls = survey.walls(switched, target) else return :unreadable
+  if new_walls.map(wall => wall.length) != old_walls.map(wall => wall.length) {
+    return :wall_changed
   }
 
-  if keeps_unrelated_lines(original, switched) { none } else { :line_lost }
-}
-
-type Use = cabinet(Purpose) | filler | appliance | gap
-
-fn use_of(piece: Piece) -> Use {
-  match piece {
-    :cabinet(cabinet) => :cabinet(cabinet.purpose)
-    :filler(..) => :filler
-    :appliance(_) => :appliance
-    :gap(_) => :gap
-  }
-}
-
-data Spot { use: Use, start: Int, width: Int }
-
-fn spots(wall: Wall, is_wanted: fn(Piece) -> Bool) -> List<Spot> {
-  var found = List<Spot>(), start = 0
-  for listed in wall.pieces {
-    width = listed.piece.width()
-    if is_wanted(listed.piece) { found.push(Spot { use: use_of(listed.piece), start, width }) }
-    start += width
+  for at, wall in old_walls {
+    if compare_walls(wall, new_walls[at], target) is some(breach) { return breach }
   }
 
-  found
+  if not keeps_unrelated_lines(original, switched) { return :line_lost }
+  none
 }
 
-// What the wall offers from left to right, however that's divided into cabinets.
-fn uses(wall: Wall) -> List<Use> {
-  var found = wall.pieces.map(listed => use_of(listed.piece)).filter(use => use != :filler)
-  found.dedup()
-  found
+fn compare_walls(was: Plan, now: Plan, target: Catalog) -> Breach? {
+  pinned = was.spots.filter(spot => is_pinned(spot, target))
+  if not pinned.all(spot => has_spot(now.spots, spot)) { return :fixed_piece_moved }
+
+  (old_rows, new_rows) = (rows(was, pinned), rows(now, pinned))
+  if old_rows.map(row => copy row[0].use) != new_rows.map(row => copy row[0].use) {
+    return :purpose_changed
+  }
+
+  for at, row in old_rows {
+    lost = row.sum(spot => spot.width) - new_rows[at].sum(spot => spot.width)
+    if new_rows[at].size < row.size and row.any(spot => spot.width <= lost) { return :unit_dropped }
+  }
+
+  none
+}
+
+fn is_pinned(spot: Spot, target: Catalog) -> Bool {
+  :cabinet(:unit, purpose) = spot.use else return spot.use != :filler
+  spot.listing?.is_fixed == true
+    or target.cabinets.any(cabinet => cabinet.purpose == purpose and cabinet.is_fixed)
+}
+
+fn has_spot(spots: [Spot], wanted: Spot) -> Bool {
+  spots.any(
+    spot => spot.start == wanted.start and spot.width == wanted.width and spot.use == wanted.use
+  )
+}
+
+// Groups the neighbors that have one use, looking past fillers. What's pinned stands alone.
+fn rows(wall: Plan, pinned: [Spot]) -> List<List<Spot>> {
+  spots = wall.spots.filter(spot => spot.use != :filler)
+  spots
+    .chunks_by(
+      spot => (copy spot.use, if has_spot(pinned, spot) { some(spot.start) } else { none })
+    )
+    .map(row => copy row)
 }
 
 fn keeps_unrelated_lines(original: Quote, switched: Quote) -> Bool {

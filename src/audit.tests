@@ -15,7 +15,7 @@ const text = """
 
 fn breach_after(from: Str, to: Str) -> Breach? {
   original = quote.parse(text)
-  find_breach(original, kitchen.walls(original, heritage()), text.replace(from, to), heritage())
+  find_breach(original, heritage(), text.replace(from, to), heritage())
 }
 
 test "a fair refit passes" {
@@ -34,4 +34,53 @@ test "each broken rule is noticed" {
   expect breach_after("appliance - 600", "unit H-B600 600") == :fixed_piece_moved
   expect breach_after("H-D600", "H-B600") == :purpose_changed
   expect breach_after(each("# a note", "Delivery"), "") == :line_lost
+}
+
+// Takes one wall's lines without their prices, before and after.
+fn breach_between(
+  length: Int,
+  before: [Str],
+  after: [Str],
+  source: Catalog,
+  target: Catalog,
+) -> Breach? {
+  was = survey.walls(wall_quote(length, before), source) else return :unreadable
+  now = survey.walls(wall_quote(length, after), target) else return :unreadable
+  compare_walls(was[0], now[0], target)
+}
+
+fn wall_quote(length: Int, lines: [Str]) -> Quote {
+  quote.parse(samples.quote_of(["wall {length}", lines.map(line => "{line} 0.00").join("\n")]))
+}
+
+test "one of two like neighbors can't go, though they may merge" {
+  before = ["unit H-B300 300", "unit H-B300 300"]
+  dropped = ["filler H-FB 150", "unit H-B300 300", "filler H-FB 150"]
+  merged = ["unit H-B500 500", "filler H-FB 100"]
+  expect breach_between(600, before, dropped, heritage(), heritage()) == :unit_dropped
+  expect breach_between(600, before, merged, heritage(), heritage()) is none
+}
+
+test "the quote or either catalog can pin a cabinet" {
+  pinning = catalog.parse("Heritage", samples.heritage_csv.replace("H-D600,unit", "H-D600,fixed"))
+  (keyword, is_in_source, is_in_target) =
+    (each("unit", "sink", "fixed"), each(true, false), each(true, false))
+  (drawers, filler) = ("{keyword} H-D600 600", "filler H-FB 50")
+  source = if is_in_source { copy pinning } else { heritage() }
+  target = if is_in_target { copy pinning } else { heritage() }
+  expect breach_between(650, [drawers, filler], [filler, drawers], source, target)
+    == if keyword != "unit" or is_in_source or is_in_target {
+      some(Breach.fixed_piece_moved)
+    } else {
+      none
+    }
+}
+
+test "a width that the catalog doesn't sell is noticed" {
+  after = each(
+    ["unit H-B300 300", "filler H-FB 200"],
+    ["unit H-B300 450", "filler H-FB 50"],
+    ["gap 495", "filler H-FB 5"],
+  )
+  expect survey.walls(wall_quote(500, after), heritage()) is none
 }

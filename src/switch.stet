@@ -31,7 +31,7 @@ pub fn switch(original: Quote, source: Catalog, target: Catalog) -> Switched {
 
   edited = quote.parse(draft.text()) catch problem { panic("wrote a bad line: {problem.message}") }
   text = totals.recount(edited)
-  if audit.find_breach(original, walls, text, target) is some(breach) {
+  if audit.find_breach(original, source, text, target) is some(breach) {
     panic("the switched quote failed its audit: {breach}")
   }
 

@@ -1,0 +1,51 @@
+// The audit's own reading of a quote's walls. It repeats some of the kitchen module on purpose, so
+// that one slip about where a sink is, or whether it's fixed, can't fool both a refit and its
+// audit.
+import ./catalog { Cabinet, Catalog, Purpose }
+import ./quote { Item, Kind, Quote }
+
+pub type Use = cabinet(Kind, Purpose) | filler | appliance | gap
+
+pub data Spot { use: Use, start: Int, width: Int, listing: Cabinet? = none }
+
+pub data Plan { length: Int, spots: List<Spot> = [] }
+
+fn Plan.filled(self) -> Int {
+  if @spots.last() is some(last) { last.start + last.width } else { 0 }
+}
+
+// Returns none if a wall doesn't add up, or has something that the catalog doesn't sell.
+pub fn walls(quote: Quote, catalog: Catalog) -> List<Plan>? {
+  var plans = List<Plan>()
+  for line in quote.lines {
+    start = plans.last()?.filled() else 0
+    spot = match line.entry {
+      :wall(length, _) => {
+        plans.push(Plan { length })
+        continue
+      }
+      :gap(width) => Spot { use: :gap, start, width }
+      :item(item) if item.kind is not :handles | :panels => try spot_for(item, start, catalog)
+      else => continue
+    }
+
+    if plans.is_empty() { return none }
+    plans[plans.size - 1].spots.push(spot)
+  }
+
+  if plans.all(plan => plan.filled() == plan.length) { plans } else { none }
+}
+
+fn spot_for(item: Item, start: Int, catalog: Catalog) -> Spot? {
+  width = Int(item.number)
+  if item.kind == :appliance { return Spot { use: :appliance, start, width } }
+  if item.kind == :filler {
+    strip = try catalog.strips.first_where(strip => strip.product.code == item.code)
+    if width < strip.min_width or width > strip.max_width { return none }
+    return Spot { use: :filler, start, width }
+  }
+
+  listing = try catalog.cabinets.first_where(cabinet => cabinet.product.code == item.code)
+  if listing.width != width { return none }
+  Spot { use: :cabinet(item.kind, listing.purpose), start, width, listing }
+}
