@@ -1,5 +1,6 @@
 // Reads a switched quote back, and compares it with the original. This shares only the readers of
 // the files with the code that makes the switch, so that a bug there can't reach the saved quote.
+import ./bill_audit
 import ./catalog { Catalog }
 import ./quote { Quote }
 import ./survey { Plan, Spot }
@@ -11,6 +12,11 @@ pub type Breach =
   | purpose_changed
   | unit_dropped
   | line_lost
+  | wrong_range
+  | wrong_price
+  | wrong_handles
+  | wrong_panels
+  | wrong_sum
 
 pub fn find_breach(original: Quote, source: Catalog, text: Str, target: Catalog) -> Breach? {
   switched = quote.parse(text) catch _ { return :unreadable }
@@ -25,6 +31,11 @@ pub fn find_breach(original: Quote, source: Catalog, text: Str, target: Catalog)
   }
 
   if not keeps_unrelated_lines(original, switched) { return :line_lost }
+  if switched.range != target.name { return :wrong_range }
+  if not bill_audit.has_catalog_prices(switched, target) { return :wrong_price }
+  if not bill_audit.has_needed_handles(switched, new_walls) { return :wrong_handles }
+  if not bill_audit.has_needed_panels(switched, new_walls, target) { return :wrong_panels }
+  if not bill_audit.has_right_sums(switched) { return :wrong_sum }
   none
 }
 

@@ -1,4 +1,4 @@
-import ./samples { heritage }
+import ./samples { heritage, metro }
 
 const text = """
   range Heritage
@@ -8,14 +8,19 @@ const text = """
   filler H-FB 50 0.00
   sink H-S800 800 0.00
   appliance - 600 0.00
+  handles H-CUP 6 0.00
   # a note
   charge Delivery 60.00
   total 60.00
   """
 
 fn breach_after(from: Str, to: Str) -> Breach? {
-  original = quote.parse(text)
-  find_breach(original, heritage(), text.replace(from, to), heritage())
+  // With everything free, a wall can change and leave the bill right.
+  var free = heritage()
+  for edit cabinet in free.cabinets { cabinet.product.price = 0 }
+  for edit strip in free.strips { strip.product.price = 0 }
+  for edit handle in free.handles { handle.product.price = 0 }
+  find_breach(quote.parse(text), free, text.replace(from, to), free)
 }
 
 test "a fair refit passes" {
@@ -83,4 +88,36 @@ test "a width that the catalog doesn't sell is noticed" {
     ["gap 495", "filler H-FB 5"],
   )
   expect survey.walls(wall_quote(500, after), heritage()) is none
+}
+
+const example: Str = embed "../example/quote.txt"
+const example_in_metro: Str = embed "../example/quote-metro.txt"
+
+// Audits the example's switch, with its result single-spaced and then edited.
+fn breach_in_example(from: Str, to: Str) -> Breach? {
+  edited = single_spaced(example_in_metro).replace(from, to)
+  find_breach(quote.parse(single_spaced(example)), heritage(), edited, metro())
+}
+
+fn single_spaced(lines: Str) -> Text {
+  lines.lines().map(line => line.words().list().join(" ")).join("\n")
+}
+
+test "each mistake in a bill is noticed" {
+  expect breach_in_example("Metro", "Metro") is none
+  (from, to, breach) = each(
+    ("range Metro", "range Heritage", Breach.wrong_range),
+    ("larder 229.00", "larder 229.01", Breach.wrong_price),
+    ("wall filler 14.00", "wall filler 38.00", Breach.wrong_price),
+    ("knob 55.20", "knob 2.40", Breach.wrong_price),
+    ("panel 72.00", "panel 24.00", Breach.wrong_price),
+    ("M-KNOB", "H-KNOB", Breach.wrong_price),
+    ("23 Steel knob 55.20", "21 Steel knob 50.40", Breach.wrong_handles),
+    ("3 White wall end panel 72.00", "4 White wall end panel 96.00", Breach.wrong_panels),
+    ("M-PT 1 White tall end panel 75.00", "M-PB 1 White base end panel 32.00", Breach.wrong_panels),
+    ("2429.20", "2429.21", Breach.wrong_sum),
+    ("547.84\ntotal 3287.04", "547.85\ntotal 3287.05", Breach.wrong_sum),
+    ("3287.04", "6162.60", Breach.wrong_sum),
+  )
+  expect breach_in_example(from, to) == breach
 }

@@ -1,7 +1,7 @@
 // The audit's own reading of a quote's walls. It repeats some of the kitchen module on purpose, so
 // that one slip about where a sink is, or whether it's fixed, can't fool both a refit and its
 // audit.
-import ./catalog { Cabinet, Catalog, Purpose }
+import ./catalog { Cabinet, Catalog, Product, Purpose }
 import ./quote { Item, Kind, Quote }
 
 pub type Use = cabinet(Kind, Purpose) | filler | appliance | gap
@@ -48,4 +48,15 @@ fn spot_for(item: Item, start: Int, catalog: Catalog) -> Spot? {
   listing = try catalog.cabinets.first_where(cabinet => cabinet.product.code == item.code)
   if listing.width != width { return none }
   Spot { use: :cabinet(item.kind, listing.purpose), start, width, listing }
+}
+
+pub fn product_for(item: Item, catalog: Catalog) -> Product? {
+  match item.kind {
+    :unit | :sink | :fixed =>
+      catalog.cabinets.first_where(unit => unit.product.code == item.code)?.product
+    :filler => catalog.strips.first_where(strip => strip.product.code == item.code)?.product
+    :handles => catalog.handles.first_where(handle => handle.product.code == item.code)?.product
+    :panels => catalog.panels.first_where(panel => panel.product.code == item.code)?.product
+    :appliance => none
+  }
 }
