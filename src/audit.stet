@@ -12,6 +12,7 @@ pub type Breach =
   | purpose_changed
   | unit_dropped
   | line_lost
+  | wording_changed
   | wrong_range
   | wrong_price
   | wrong_handles
@@ -36,6 +37,7 @@ pub fn find_breach(original: Quote, source: Catalog, text: Str, target: Catalog)
   if not bill_audit.has_needed_handles(switched, new_walls) { return :wrong_handles }
   if not bill_audit.has_needed_panels(switched, new_walls, target) { return :wrong_panels }
   if not bill_audit.has_right_sums(switched) { return :wrong_sum }
+  if own_words(original, source) != own_words(switched, target) { return :wording_changed }
   none
 }
 
@@ -93,4 +95,32 @@ fn keeps_unrelated_lines(original: Quote, switched: Quote) -> Bool {
   }
 
   true
+}
+
+// All that the salesperson wrote, in order, less the products and amounts that a switch works out.
+// A description that isn't the catalog's counts as the note that it becomes.
+fn own_words(quote: Quote, catalog: Catalog) -> List<Text> {
+  var found = List<Text>()
+  for line in quote.lines {
+    words = line.text.words().list()
+    note_at = words.find_where(word => word.starts_with("#")) else words.size
+    note = words[note_at..].join(" ")
+    kept: Text = match line.entry {
+      :item(item) if item.kind != :appliance => {
+        listed = survey.product_for(item, catalog)?.description
+        if item.description.is_empty() or listed == item.description {
+          note
+        } else {
+          "{note} # was: {item.description}"
+        }
+      }
+      :range(_) => note
+      :percent(..) | :subtotal(_) | :total(_) => "{words[..note_at - 1].join(" ")} {note}"
+      :item(_) | :note | :wall(..) | :gap(_) | :charge(_) => words.join(" ")
+    }
+
+    if not kept.is_empty() { found.push(kept.trim_chars(" ")) }
+  }
+
+  found
 }

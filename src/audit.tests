@@ -121,3 +121,19 @@ test "each mistake in a bill is noticed" {
   )
   expect breach_in_example(from, to) == breach
 }
+
+test "a note that's lost, changed, repeated or moved is noticed, and so is a new charge or rate" {
+  (from, to) = each(
+    (" # cutlery tray", ""),
+    ("cutlery tray", "cutlery"),
+    ("larder 229.00", "larder 229.00 # the hob goes here"),
+    (
+      " # scribe to the wall\nunit M-D600 600 White drawers 169.00 # cutlery tray",
+      " # cutlery tray\nunit M-D600 600 White drawers 169.00 # scribe to the wall",
+    ),
+    ("Furniture and appliances", "Furniture"),
+    ("percent 20%", "charge 0.00\npercent 20%"),
+    ("20% VAT 547.84\ntotal 3287.04", "0% VAT 0.00\ntotal 2739.20"),
+  )
+  expect breach_in_example(from, to) == :wording_changed
+}

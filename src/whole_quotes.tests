@@ -129,3 +129,30 @@ test "a damaged quote is switched or refused" (position: u16, new_byte: u8?) {
   if new_byte is some(byte) { bytes[at] = byte } else { _ = bytes.remove(at) }
   _ = switched(bytes.utf8_lossy(), heritage(), metro()) catch _ {}
 }
+
+table Stray       | text: Str {
+  space           | " "
+  tab             | "\t"
+  carriage_return | "\r"
+  line_feed       | "\n"
+  vertical_tab    | "\u{b}"
+  form_feed       | "\u{c}"
+  no_break_space  | "\u{a0}"
+  byte_order_mark | "\u{feff}"
+  hash            | "#"
+  letter          | "é"
+}
+
+// The audit splits lines for itself, so this also checks that it never raises a false alarm.
+test "stray characters anywhere get a quote switched or refused" (strays: [Stray; 3], count: u8) {
+  set_time_limit(120s)
+  text = "range Heritage\nwall 600\nfiller H-FB 100 1.00 #a\nunit H-B500 500 Bin 1.00\ntotal 0.00"
+  extra = strays[..count % 3 + 1].map(stray => stray.text).join("")
+  (source, target) = (heritage(), metro())
+  for at in 0..=text.size {
+    is_inside_word = 0 < at < text.size and not text[at - 1].is_space() and not text[at].is_space()
+    if not is_inside_word {
+      _ = switched(text[..at] + extra + text[at..], source, target) catch _ {}
+    }
+  }
+}
