@@ -3,6 +3,7 @@ import cli
 import file_changes
 import io
 import system
+import ./audit
 import ./catalog { Catalog }
 import ./problem { Problem }
 import ./quote
@@ -11,6 +12,16 @@ import ./switch { CannotFit, Switched }
 // The quote is only ever replaced whole, by the result of a switch that fitted every wall.
 claim before file_changes.Snapshot.replace_if_unchanged(_, _, bytes) {
   last switch.switch returned switched and bytes == switched.text.bytes
+}
+
+// What's saved has passed the audit, against the very bytes that it replaces.
+claim before file_changes.Snapshot.replace_if_unchanged(seen, _, bytes) {
+  last audit.find_breach(original, _, text, _) returned none
+    and bytes == text.bytes
+    and seen.bytes is some(old_bytes)
+    and old_bytes.utf8() is some(old_text)
+    and quote.parse(old_text) returns parsed
+    and parsed == original
 }
 
 claim never uses files except [files.read, file_changes.Snapshot.replace_if_unchanged]

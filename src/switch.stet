@@ -18,6 +18,9 @@ pub data Switched { text: Text, summary: Text }
 pub fn switch(original: Quote, source: Catalog, target: Catalog) -> Switched {
   // There's no result unless every wall was fitted.
   claim if succeeds { refit.refit never failed }
+  claim if succeeds {
+    audit.find_breach(original, source, result.text, target) is none
+  }
 
   walls = kitchen.walls(original, source)
   fitted = refit_walls(walls, target)
