@@ -5,6 +5,7 @@ import ./catalog { Cabinet, Catalog, Level }
 import ./generated { grid }
 import ./kitchen { Listed, Piece, Wall }
 import ./refit
+import ./samples
 
 // What each old piece of a stretch becomes, and the fillers that are added at its ends.
 data Layout { left: List<Piece>, shares: List<List<Piece>>, right: List<Piece> }
@@ -208,5 +209,18 @@ test "a wall gets the best of all its layouts, and is only refused if it has non
   set_time_limit(120s)
   var rng = random.new(seed)
   (source, target) = (generated.range(edit rng, "Old"), generated.range(edit rng, "New"))
+  for _ in 0..5 { _ = checked_refit(generated.wall(edit rng, source), target) }
+}
+
+fn range_with_widths(edit rng: random.Rng, widths: [Int]) -> Catalog {
+  samples.range_of(rng.sample(widths, 3), rng.sample(widths, 2), min_filler: grid)
+}
+
+// Ordinary ranges seldom tempt the search to drop a unit, so here the new range is always wider.
+test "narrow units get the best layout that drops none of them" (seed: u64) {
+  set_time_limit(120s)
+  var rng = random.new(seed)
+  source = range_with_widths(edit rng, [100, 150, 300, 400])
+  target = range_with_widths(edit rng, [300, 350, 400, 500, 600])
   for _ in 0..5 { _ = checked_refit(generated.wall(edit rng, source), target) }
 }

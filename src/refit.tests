@@ -1,4 +1,4 @@
-import ./samples { metro, walls_of }
+import ./samples { metro, range_of, walls_of }
 
 fn label(listed: Listed) -> Text {
   match listed.piece {
@@ -36,14 +36,6 @@ test "only neighbors with the same purpose merge" {
   expect outcome(["wall 600", "unit H-B300 300", "unit H-B300 300"], target) == "2:M-B600"
   expect outcome(["wall 800", "unit H-B300 300", "unit H-D500 500"], target)
     == "2: no Metro units and fillers make up the 800 mm of lines 2 to 3"
-}
-
-// A range of base units with these widths, and a filler that closes up to 300 mm.
-fn range_of(cupboards: [Int], drawers: [Int] = []) -> Catalog {
-  var rows: List<Text> = [samples.metro_csv.lines()[0], "F,filler,,base,300,20,,,1.00,"]
-  for width in cupboards { rows.push("B{width},unit,cupboard,base,{width},,,,1.00,") }
-  for width in drawers { rows.push("D{width},unit,drawers,base,{width},,,,1.00,") }
-  catalog.parse("Test", rows.join("\n"))
 }
 
 test "a merge doesn't give a unit up for a filler" {
