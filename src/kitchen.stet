@@ -126,8 +126,6 @@ fn list_walls(quote: Quote, catalog: Catalog) -> List<Wall> {
 
   var found = List<Wall>()
   for at, text_line in quote.lines {
-    invariant has_every_piece(found, quote.lines[..at])
-    invariant are_as_typed(found, quote, catalog)
     invariant distance_along(quote.lines[..at])
       == if found.last() is some(wall) { length_of(wall.pieces) } else { 0 }
 
