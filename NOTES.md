@@ -7,7 +7,7 @@
   unit. For now neighbors with the same purpose may merge, since some walls fit in no other way.
   But a row of them that merges has to lose less than the width of its narrowest unit, or that unit
   has really been dropped. So 600 + 150 may become 700 and a filler, but not 600 and a filler.
-  Units that don't merge may shrink by any amount.
+  A row in which nothing merges may shrink by any amount.
 - **Do end panels take up wall?** The spec adds up only units and fillers, so for now they don't.
 
 ## Rules that must always hold
@@ -34,6 +34,7 @@
 - A description that isn't the old catalog's is kept as a note, `# was: …`.
 - A line's note goes to its first replacement, or onto a line of its own if it has none.
 - A quote has one kind of handle. It becomes the new range's handle of that style, or else its first.
+- An end panel stays if the new range lists it unchanged, and else becomes the first of its level.
 - A side needs an end panel beside a gap, an open end or a cabinet of another level that isn't
   tall. A tall cabinet also needs one beside an appliance.
 - Handles get one line, and panels one for each level. Repeats are merged into the first, and a line

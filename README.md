@@ -49,22 +49,42 @@ Both the old and the new one are needed. See [metro.csv](example/catalogs/metro.
 | `sides` | `finished` if a cabinet needs no end panels, and otherwise blank. |
 
 ## What's proved and what's tested
-**Proved** of the layout and the sums that it works out:
+**Proved.** The proofs of layouts and amounts start from the lines and catalogs as they've been
+read, and stop before the results are written as text.
+- Each piece has the place and width that the quote's lines give it. It's fixed if its line says
+  `sink`, `fixed`, `appliance` or `gap`, or if the old catalog pins it.
 - A wall that doesn't add up is refused, and a refitted wall is exactly as long as it was.
-- Every piece that's marked as fixed keeps its position and its width. Reading the marks from the
-  files is only tested.
+- Every fixed piece keeps its position and its width.
 - Every new cabinet has the purpose of the one that it replaces.
-- Each total is the sum of the products, charges and percentages above it.
-- The quote is only written with the result of a switch that fitted every wall, and never in a dry
-  run. No other file is changed.
+- A wall is only said not to fit if the range lacks a cabinet for it, or the search finds no fit.
+  The search is offered every width that the range has for each unit. That it misses no fit is only
+  tested.
+- The handles and end panels that it counts are just those that the new cabinets need, at the new
+  catalog's prices.
+- Each total and subtotal is the sum of the lines that it covers, and each percentage is right to
+  the nearest cent.
+- What's saved comes from a switch that fitted every wall, and is the very text that passed the
+  audit below, against the quote that was read. A dry run saves nothing. No other file is changed.
 
-**Checked on every run,** by reading the new text back before it's saved: the walls add up, fixed
-pieces haven't moved, each wall has the same purposes in the same order, and lines of notes, charges
-and appliances are intact and in order.
+**Checked on every run.** If one of these checks fails, the command stops and saves nothing.
+- No unit is dropped: each has a cabinet of its own, or is in a row of like units that merged and
+  lost less than the width of its narrowest. It's proved that every refit has passed this check.
+- An audit reads the new text back. The walls add up, fixed pieces haven't moved, purposes are in
+  the same order, and no unit is dropped. Prices are the catalog's, and the counts of handles and
+  end panels, the percentages and the sums are right. Notes, including those at the ends of lines,
+  and charges and appliances are there word for word and in order. The audit finds places, pins and
+  counts for itself, but it shares the code that reads quotes and catalogs.
 
-**Only tested:** that a fit is found whenever there is one, and is the best (against a search of
-every layout); reading the files; notes at the ends of lines; prices, handles, end panels,
-percentages, subtotals and how sums are written; and that a crash leaves the old quote or the new.
+**Only tested:**
+- That a fit is found whenever there is one, and is the best. Walls in generated ranges are compared
+  with a model that tries every layout.
+- Reading the files, and which equivalent, filler, handle or panel is chosen. Generated quotes with
+  every kind of line are compared with what they should become, line for line.
+- Which replacement gets a note, where new lines go, the columns and the summary.
+- That the audit notices each kind of mistake.
+- That a crash leaves the old quote or the new, and that two switches at once don't mix.
 
 A kitchen takes milliseconds. The search grows with the square of the longest run that has nothing
-fixed in it: 10 m takes 0.1 s, and 100 m takes 20 s and 2 GB.
+fixed in it: 10 m takes 0.1 s, and 100 m takes 20 s and 2 GB. If its best fit would drop a unit, a
+stricter search follows, which can grow with the cube: 5 m takes 0.2 s, 10 m takes 2 s, and 20 m
+takes 23 s and 1.6 GB.

@@ -66,6 +66,7 @@ pub fn refit(wall: Wall, target: Catalog) -> List<Listed> {
   claim if succeeds { keeps_fixed_pieces(result, wall.pieces) }
 
   // No unit is dropped. Each has a cabinet of its own, or is in a bank that has room for it.
+  // This holds because each fit is checked below. That the search avoids a drop is only tested.
   claim if succeeds {
     every unit in wall.pieces {
       if unit.piece is :cabinet(_) {
