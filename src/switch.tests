@@ -54,3 +54,16 @@ test "every wall that can't be fitted is reported" {
 
   panic("the quote was switched")
 }
+
+test "a sink that only the first catalog pins can't move in a second switch" {
+  rows = samples.metro_csv.lines()[0] + "\nS800,unit,sink,base,800,,,,1.00,\n"
+  plain = catalog.parse("Plain", rows + "B500,unit,cupboard,base,500,,,,1.00,")
+  other = catalog.parse(
+    "Other",
+    rows + "B400,unit,cupboard,base,400,,,,1.00,\nB600,unit,cupboard,base,600,,,,1.00,",
+  )
+  cupboard = "unit H-B500 500 0.00"
+  text = samples.quote_of(["wall 1800", cupboard, "unit H-S800 800 0.00", cupboard])
+  once = switch(quote.parse(text), heritage(), plain).text
+  expect switch(quote.parse(once), plain, other) fails CannotFit { .. }
+}
