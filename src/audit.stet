@@ -9,6 +9,7 @@ pub type Breach =
   | unreadable
   | wall_changed
   | fixed_piece_moved
+  | pin_changed
   | purpose_changed
   | unit_dropped
   | line_lost
@@ -44,6 +45,7 @@ pub fn find_breach(original: Quote, source: Catalog, text: Str, target: Catalog)
 fn compare_walls(was: Plan, now: Plan, target: Catalog) -> Breach? {
   pinned = was.spots.filter(spot => is_pinned(spot, target))
   if not pinned.all(spot => has_spot(now.spots, spot)) { return :fixed_piece_moved }
+  if not now.spots.all(spot => has_right_pin(spot, pinned)) { return :pin_changed }
 
   (old_rows, new_rows) = (rows(was, pinned), rows(now, pinned))
   if old_rows.map(row => copy row[0].use) != new_rows.map(row => copy row[0].use) {
@@ -59,16 +61,22 @@ fn compare_walls(was: Plan, now: Plan, target: Catalog) -> Breach? {
 }
 
 fn is_pinned(spot: Spot, target: Catalog) -> Bool {
-  :cabinet(:unit, purpose) = spot.use else return spot.use != :filler
-  spot.listing?.is_fixed == true
+  :cabinet(purpose) = spot.use else return spot.use != :filler
+  spot.pin is not none
     or target.cabinets.any(cabinet => cabinet.purpose == purpose and cabinet.is_fixed)
 }
 
-fn has_spot(spots: [Spot], wanted: Spot) -> Bool {
-  spots.any(
-    spot => spot.start == wanted.start and spot.width == wanted.width and spot.use == wanted.use
-  )
+// A pin has to last, or the next switch could move its cabinet. Only what stayed put may gain one.
+fn has_right_pin(spot: Spot, pinned: [Spot]) -> Bool {
+  was = pinned.first_where(other => is_same_place(other, spot)) else return spot.pin is none
+  was.pin is none or spot.pin == was.pin
 }
+
+fn is_same_place(one: Spot, other: Spot) -> Bool {
+  one.start == other.start and one.width == other.width and one.use == other.use
+}
+
+fn has_spot(spots: [Spot], wanted: Spot) -> Bool { spots.any(spot => is_same_place(spot, wanted)) }
 
 // Groups the neighbors that have one use, looking past fillers. What's pinned stands alone.
 fn rows(wall: Plan, pinned: [Spot]) -> List<List<Spot>> {

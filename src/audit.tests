@@ -81,6 +81,19 @@ test "the quote or either catalog can pin a cabinet" {
     }
 }
 
+test "a pin that's lost, changed or made up is noticed" {
+  loose = catalog.parse("Heritage", samples.heritage_csv.replace("sink,sink", "unit,sink"))
+  (before, after, breach): (Str, Str, Breach?) = each(
+    ("unit H-S800 800", "fixed H-S800 800", none),
+    ("unit H-S800 800", "unit H-S800 800", some(Breach.pin_changed)),
+    ("sink H-S800 800", "unit H-S800 800", some(Breach.pin_changed)),
+    ("sink H-S800 800", "fixed H-S800 800", some(Breach.pin_changed)),
+  )
+  expect breach_between(800, [before], [after], heritage(), loose) == breach
+  expect breach_between(800, ["unit H-S800 800"], ["fixed H-S800 800"], loose, loose)
+    == :pin_changed
+}
+
 test "a width that the catalog doesn't sell is noticed" {
   after = each(
     ["unit H-B300 300", "filler H-FB 200"],

@@ -47,7 +47,7 @@ fn panel_facing(spot: Spot, neighbor: Spot) -> Level? {
   cabinet = try spot.listing
   level = cabinet.purpose.level
   is_hidden = match neighbor.use {
-    :cabinet(_, purpose) => purpose.level == level or purpose.level == :tall
+    :cabinet(purpose) => purpose.level == level or purpose.level == :tall
     :appliance => level != :tall
     :gap | :filler => false
   }

@@ -4,9 +4,10 @@
 import ./catalog { Cabinet, Catalog, Product, Purpose }
 import ./quote { Item, Kind, Quote }
 
-pub type Use = cabinet(Kind, Purpose) | filler | appliance | gap
+pub type Use = cabinet(Purpose) | filler | appliance | gap
 
-pub data Spot { use: Use, start: Int, width: Int, listing: Cabinet? = none }
+// `pin` is the keyword that holds a cabinet in place, or :fixed if only its catalog does.
+pub data Spot { use: Use, start: Int, width: Int, listing: Cabinet? = none, pin: Kind? = none }
 
 pub data Plan { length: Int, spots: List<Spot> = [] }
 
@@ -47,7 +48,13 @@ fn spot_for(item: Item, start: Int, catalog: Catalog) -> Spot? {
 
   listing = try catalog.cabinets.first_where(cabinet => cabinet.product.code == item.code)
   if listing.width != width { return none }
-  Spot { use: :cabinet(item.kind, listing.purpose), start, width, listing }
+  pin: Kind? = match item.kind {
+    :unit if listing.is_fixed => :fixed
+    :unit => none
+    else => item.kind
+  }
+
+  Spot { use: :cabinet(listing.purpose), start, width, listing, pin }
 }
 
 pub fn product_for(item: Item, catalog: Catalog) -> Product? {
