@@ -29,6 +29,7 @@
   wall or beside something fixed, and beside a gap or an open end it counts like a resized unit.
 - Among equivalents of one width, the same code wins, and then the cheapest.
 - A cabinet stays put if the quote or its catalog pins it, or the new catalog pins its purpose.
+  A `unit` that only the old catalog pinned is written as `fixed`, so that it stays pinned.
 - Cabinets, fillers, handles and panels take the new catalog's price, even if the old one was edited
   by hand. A discount that should last belongs on a `charge` or `percent` line.
 - A description that isn't the old catalog's is kept as a note, `# was: …`.

@@ -143,7 +143,10 @@ fn Case.add_wall(edit self, edit rng: Rng, source: Catalog, target: Catalog) -> 
       @keep(edit rng, was)
     } else {
       own = pieces.filter(new => new.line == listed.line)
-      @replace(edit rng, was, own.map(new => piece_row(new.piece, keyword)))
+      needs_pin =
+        keyword == "unit" and listed.piece.is_fixed() and not own.any(new => new.piece.is_fixed())
+      new_keyword = if needs_pin { "fixed" } else { keyword }
+      @replace(edit rng, was, own.map(new => piece_row(new.piece, new_keyword)))
     }
   }
 

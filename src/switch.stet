@@ -2,7 +2,7 @@
 import ./audit
 import ./catalog { Catalog, Product }
 import ./draft { Draft }
-import ./kitchen { Listed, Wall }
+import ./kitchen { Listed, Piece, Wall }
 import ./problem { Problem }
 import ./quote { Item, Kind, Quote }
 import ./recount
@@ -65,14 +65,21 @@ fn write_wall(edit draft: Draft, original: Quote, wall: Wall, fitted: Wall) {
     was = listed.piece.product() else continue
     :item(typed) = original.lines[listed.line - 1].entry else panic("a product has an item's line")
     replacements = fitted.pieces.filter(other => other.line == listed.line)
-    draft.replace(listed.line, was, replacements.map(other => item_for(other, typed.kind)))
+    items = replacements.map(new => item_for(new.piece, listed.piece, typed.kind))
+    draft.replace(listed.line, was, items)
   }
 }
 
-// A cabinet keeps the keyword that it was listed under, so that one that's pinned stays pinned.
-fn item_for(listed: Listed, typed: Kind) -> Item {
+// A cabinet that was pinned has to stay pinned for the next switch. So it keeps the keyword that it
+// was listed under, and becomes `fixed` if only the old catalog pinned it.
+fn item_for(piece: Piece, was: Piece, typed: Kind) -> Item {
   Product { code, description, price } =
-    listed.piece.product() else panic("only products replace products")
-  kind: Kind = if listed.piece is :filler(..) { :filler } else { typed }
-  Item { kind, code, number: u32(listed.piece.width()), description, price }
+    piece.product() else panic("only products replace products")
+  kind: Kind = match piece {
+    :filler(..) => :filler
+    :cabinet(cabinet) if typed == :unit and was.is_fixed() and not cabinet.is_fixed => :fixed
+    else => typed
+  }
+
+  Item { kind, code, number: u32(piece.width()), description, price }
 }
