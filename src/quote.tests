@@ -51,3 +51,9 @@ test "the lines make up the file again" {
   quote = parse(text)
   expect quote.text_with(quote.lines.map(line => copy line.text)) == text
 }
+
+test "a line that only happens to begin with the word open is refused" {
+  line = each("Open shelves in oak 85.00", "Open the boxes on delivery")
+  expect refusal("range Oak\n{line}\ntotal 0.00")
+    == "2: expected open by itself, or a # before a note"
+}
