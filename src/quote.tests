@@ -57,3 +57,35 @@ test "a line that only happens to begin with the word open is refused" {
   expect refusal("range Oak\n{line}\ntotal 0.00")
     == "2: expected open by itself, or a # before a note"
 }
+
+table Word | text: Str {
+  name     | "Oak"
+  number   | "600"
+  amount   | "85.00"
+}
+
+// The forms in README.md's table.
+fn has_its_form(keyword: Str, words: [Word]) -> Bool {
+  is_priced = words.last() == :amount
+  match keyword {
+    "range" => words is [_, ..]
+    "wall" | "gap" => words is [:number, ..]
+    "open" => words is []
+    "charge" | "subtotal" | "total" => is_priced
+    "percent" => words is [:number | :amount, _, ..] and is_priced
+    else => words is [_, :number, _, ..] and is_priced
+  }
+}
+
+test "a line is read just if it has the form of its keyword" (drawn: [Word; 4]) {
+  keywords = "range wall unit sink fixed filler appliance gap open handles panels charge percent "
+    + "subtotal total"
+  for keyword in keywords.words() {
+    for count in 0..=drawn.size {
+      var is_read = true
+      words: List<Text> = drawn[..count].map(word => copy word.text)
+      _ = parse_entry([copy keyword] + words) catch _ { is_read = false }
+      expect (keyword, is_read) == (keyword, has_its_form(keyword, drawn[..count]))
+    }
+  }
+}
