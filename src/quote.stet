@@ -77,7 +77,8 @@ fn parse_entry(words: [Text]) -> Entry {
     "wall" =>
       :wall(first_width(rest) else fail Expected { form: "wall LENGTH NAME" }, rest[1..].join(" "))
     "gap" => :gap(first_width(rest) else fail Expected { form: "gap WIDTH DESCRIPTION" })
-    "open" => :gap(0)
+    "open" if rest.is_empty() => :gap(0)
+    "open" => fail Expected { form: "open by itself, or a # before a note" }
     "charge" => :charge(last_amount(rest) else fail priced(keyword))
     "percent" => parse_percent(rest) else fail priced("percent RATE")
     "subtotal" => :subtotal(last_amount(rest) else fail priced(keyword))

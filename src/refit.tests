@@ -10,7 +10,7 @@ fn label(listed: Listed) -> Text {
 
 // Takes a wall's lines without their prices.
 fn outcome(lines: [Str], target: Catalog) -> Text {
-  priced = lines.map(line => "{line} 0.00")
+  priced = lines.map(line => if line == "open" { "open" } else { "{line} 0.00" })
   wall = walls_of(priced.map(line => line[..]))[0]
   fitted = refit(wall, target) catch e { return "{e.problem.line}: {e.problem.message}" }
   fitted.map(label).join(" ")
