@@ -89,3 +89,8 @@ test "a line is read just if it has the form of its keyword" (drawn: [Word; 4]) 
     }
   }
 }
+
+test "an amount in a note isn't charged because the note lacks a space" {
+  line = "charge Delivery 60.00{each("", "\u{a0}")}# was 80.00"
+  expect refusal("range Oak\n{line}\ntotal 0.00") == "2: expected a plain space before the #"
+}
