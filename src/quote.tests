@@ -94,3 +94,35 @@ test "an amount in a note isn't charged because the note lacks a space" {
   line = "charge Delivery 60.00{each("", "\u{a0}")}# was 80.00"
   expect refusal("range Oak\n{line}\ntotal 0.00") == "2: expected a plain space before the #"
 }
+
+table Spacing    | text: Str {
+  space          | " "
+  tab            | "\t"
+  no_break_space | "\u{a0}"
+  thin_space     | "\u{2009}"
+  wide_space     | "\u{3000}"
+}
+
+const priced_lines: List<Text> = [
+  "unit B#6 600 Base unit 189.00",
+  "appliance DW 600 1,449.00",
+  "charge Flat no#4 -60.00",
+  "percent 20% VAT 3.00",
+  "subtotal 1.00",
+  "total 1.00",
+]
+
+test "a note never changes what its line means" (gap: [Spacing; 2], note: List<Word>) {
+  words = note.map(word => word.text).join(" ")
+  for line in priced_lines {
+    for size in 0..=gap.size {
+      spaces = gap[..size].map(space => space.text).join("")
+      entry = entry_of("{line}{spaces}# {words}") catch _ {
+        expect size == 0 or not spaces.is_ascii()
+        continue
+      }
+
+      expect entry == entry_of(line)
+    }
+  }
+}
