@@ -14,9 +14,10 @@ reprices and recounts it. The exit code is 1 if the kitchen can't be fitted, and
 option that's wrong.
 
 ## The quote
-[example/quote.txt](example/quote.txt) is a whole one. Each line begins with a keyword, and a `#`
-begins a note. List each wall from left to right, with its upper cupboards as a wall of their own.
-Lengths are in millimeters, and an amount has two decimals and covers its whole line.
+[example/quote.txt](example/quote.txt) is a whole one. Each line begins with a keyword, and a word
+that begins with `#` begins a note. List each wall from left to right, with its upper cupboards as a
+wall of their own. Lengths are in millimeters. An amount is one word with two decimals, such as
+`-1,250.00`, and covers its whole line.
 
 | Line | Meaning |
 |-|-|

@@ -2,6 +2,7 @@
 import csv
 import ./numbers { Millimeters, Money }
 import ./problem { Problem }
+import ./quote
 
 pub type Level = base | upper | tall
 
@@ -101,6 +102,10 @@ fn Row.product(self) -> Product {
   words = @cell("description")
   if words.words().any(word => word.starts_with("#")) {
     fail @invalid("description", "free of words that begin with #")
+  }
+
+  for column in ["code", "description"] {
+    if quote.hides_note(@cell(column)) { fail @invalid(column, "free of a # after an amount") }
   }
 
   price = numbers.read_money(@cell("price")) else fail @invalid("price", "an amount like 189.00")

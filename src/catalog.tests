@@ -54,6 +54,8 @@ test "says which cell is wrong" {
     ("A,unit,door,base,600,,1,,,x", "price has to be an amount like 189.00"),
     ("A,unit,door,base,600,,1,,-1.00,x", "price has to be 0.00 or more"),
     ("A,handle,bar,,,,,,1.00,Bar #4", "description has to be free of words that begin with #"),
+    ("A,handle,bar,,,,,,1.00,Bar 1.50#4", "description has to be free of a # after an amount"),
+    ("1.50#4,handle,bar,,,,,,1.00,Bar", "code has to be free of a # after an amount"),
     ("A,filler,,base,100,150,,,1.00,x", "min_width has to be no more than width"),
   )
   expect refusal(header + row) == "2: {message}"

@@ -80,8 +80,9 @@ test "a file that's missing or wrong is named" with scenarios {
 test "a range's name can't begin a note or leave the catalogs' folder" with scenarios {
   with_quote(oak_quote, () => {
     write_file("catalogs/#2.csv", samples.metro_csv)
+    write_file("catalogs/1.50#2.csv", samples.metro_csv)
     write_file("metro.csv", samples.metro_csv)
-    expect run_command("quote --to={each("#2", "../metro", "")}").exit_code == 2
+    expect run_command("quote --to={each("#2", "1.50#2", "../metro", "")}").exit_code == 2
     expect read_file("quote") == oak_quote
   })
 }

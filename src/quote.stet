@@ -1,4 +1,5 @@
 // A quote as its lines, each with the text that was typed and what that means.
+import unicode
 import ./columns { Columns }
 import ./numbers { Millimeters, Money }
 import ./problem { Problem }
@@ -57,7 +58,16 @@ pub fn Quote.text_with(self, lines: [Text]) -> Text {
 }
 
 pub fn is_range_name(name: Str) -> Bool {
-  not name.is_empty() and Columns(name).words().join(" ") == name
+  not name.is_empty() and Columns(name).words().join(" ") == name and not hides_note(name)
+}
+
+// A # inside a word doesn't begin a note, as in no#4. But one that follows an amount was meant to,
+// and the line's last word mustn't then be taken for its amount.
+pub fn hides_note(text: Str) -> Bool {
+  parts = text.split('#').list()
+  parts[..parts.size - 1].any(before => {
+    unicode.words(before).last() is some(word) and numbers.read_money(word) is not none
+  })
 }
 
 type Expected { form: Text }
@@ -65,6 +75,7 @@ type Expected { form: Text }
 // A line that isn't understood is refused. As a note, a misspelled charge would go unpaid.
 fn parse_entry(words: [Text]) -> Entry {
   first = words.first() else return :note
+  if hides_note(words.join(" ")) { fail Expected { form: "a plain space before the #" } }
   (keyword, rest) = (first.lower_ascii(), words[1..])
   if Kind.from_name(keyword) is some(kind) {
     number = if kind.is_on_wall { "WIDTH" } else { "QUANTITY" }
