@@ -126,3 +126,10 @@ test "a note never changes what its line means" (gap: [Spacing; 2], note: List<W
     }
   }
 }
+
+test "a charge isn't lost behind another kind of line break" {
+  lines =
+    each("# Ask first\rcharge Delivery 60.00", "charge Fitting 900.00\u{2028}charge Skip 90.00")
+  expect refusal("range Oak\n{lines}\ntotal 0.00")
+    == "2: this line has an unusual line break in it, which has to be retyped"
+}
