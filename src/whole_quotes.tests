@@ -1,6 +1,7 @@
 // Switches generated quotes, and checks the rules on the text that comes out. The checks split the
 // text themselves, and tell what a product is from its code.
 import ./catalog { Catalog }
+import ./problem { Problem }
 import ./quote
 import ./samples { heritage, metro }
 import ./switch
@@ -137,7 +138,10 @@ table Stray       | text: Str {
   line_feed       | "\n"
   vertical_tab    | "\u{b}"
   form_feed       | "\u{c}"
+  next_line       | "\u{85}"
   no_break_space  | "\u{a0}"
+  line_break      | "\u{2028}"
+  paragraph_break | "\u{2029}"
   byte_order_mark | "\u{feff}"
   hash            | "#"
   letter          | "é"
@@ -154,5 +158,29 @@ test "stray characters anywhere get a quote switched or refused" (strays: [Stray
     if not is_inside_word {
       _ = switched(text[..at] + extra + text[at..], source, target) catch _ {}
     }
+  }
+}
+
+fn Stray.ends_line(self) -> Bool {
+  self is not :space | :tab | :no_break_space | :byte_order_mark | :hash | :letter
+}
+
+test "however a line ends, the bill is the same or the quote is refused" (
+  parts: [Part; 5],
+  position: u8,
+) {
+  set_time_limit(120s)
+  (source, target) = (heritage(), metro())
+  lines = quote_text([copy parts[..]], "\n").lines()
+  total = rows(switched(lines.join("\n"), source, target)).last()
+  at = Int(position) % (lines.size - 1) + 1
+  for ending in Stray.all.filter(stray => stray.ends_line()) {
+    text = lines[..at].join("\n") + ending.text + lines[at..].join("\n")
+    after = switched(text, source, target) catch Problem(_) {
+      expect ending != :line_feed
+      continue
+    }
+
+    expect rows(after).last() == total
   }
 }
