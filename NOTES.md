@@ -44,5 +44,6 @@
 - A code that isn't in the old catalog, a width that disagrees with it, or a line that isn't
   understood gets the quote refused.
 - A `#` inside a word, as in `no#4`, is just text. After an amount, as in `60.00#`, it's refused.
+- Lines end with LF or CR LF. Any other line break inside a line gets the quote refused.
 - A percentage is rounded to the nearest cent, with halves away from zero.
 - If the quote is saved by someone else during a switch, the switch is refused.

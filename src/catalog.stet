@@ -95,11 +95,12 @@ fn Row.invalid(self, column: Str, expected: Str) -> Problem {
 // A product is written into a line of the quote, so it mustn't end that line or begin a note.
 fn Row.product(self) -> Product {
   code = @cell("code")
-  if code.words().count() != 1 or code.starts_with("#") {
+  if code.words().count() != 1 or quote.hides_line(code) or code.starts_with("#") {
     fail @invalid("code", "one word that doesn't begin with #")
   }
 
-  words = @cell("description")
+  var words = @cell("description")
+  for odd in quote.odd_line_breaks { words = words.replace(odd, " ") }
   if words.words().any(word => word.starts_with("#")) {
     fail @invalid("description", "free of words that begin with #")
   }

@@ -6,6 +6,9 @@ import ./problem { Problem }
 
 const byte_order_mark = "\u{feff}"
 
+// An editor may show any of these as the end of a line, though only a line feed ends one here.
+pub const odd_line_breaks: List<Text> = ["\r", "\u{b}", "\u{c}", "\u{85}", "\u{2028}", "\u{2029}"]
+
 pub type Percentage = Decimal(3)
 
 // The lines that name a product. The number after its code is a width or a quantity.
@@ -40,6 +43,13 @@ pub data Quote { lines: List<Line>, range: Text, has_byte_order_mark: Bool }
 pub fn parse(text: Str) -> Quote {
   var lines = List<Line>()
   for line in text.trim_prefix(byte_order_mark).split('\n') {
+    if hides_line(line) {
+      fail Problem(
+        lines.size + 1,
+        "this line has an unusual line break in it, which has to be retyped",
+      )
+    }
+
     entry = parse_entry(Columns(line).words()) catch Expected(expected) {
       fail Problem(lines.size + 1, "expected {expected.form}")
     }
@@ -58,8 +68,13 @@ pub fn Quote.text_with(self, lines: [Text]) -> Text {
 }
 
 pub fn is_range_name(name: Str) -> Bool {
-  not name.is_empty() and Columns(name).words().join(" ") == name and not hides_note(name)
+  not name.is_empty()
+    and Columns(name).words().join(" ") == name
+    and not hides_note(name)
+    and not hides_line(name)
 }
+
+pub fn hides_line(text: Str) -> Bool { odd_line_breaks.any(odd => text.trim().contains(odd)) }
 
 // A # inside a word doesn't begin a note, as in no#4. But one that follows an amount was meant to,
 // and the line's last word mustn't then be taken for its amount.

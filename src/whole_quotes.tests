@@ -184,3 +184,15 @@ test "however a line ends, the bill is the same or the quote is refused" (
     expect rows(after).last() == total
   }
 }
+
+// These are written into the quote, so a panic means that a line was written that can't be read.
+test "a catalog or a range's name with stray characters is used or refused" (strays: [Stray; 2]) {
+  set_time_limit(120s)
+  word = "1.50{strays[0].text}{strays[1].text}2"
+  (text, source) = (quote_text([[:narrow]], "\n"), heritage())
+  name = if quote.is_range_name(word) { word[..] } else { "Metro" }
+  for cell in ["M-B300", "White base unit"] {
+    target = catalog.parse(name, samples.metro_csv.replace(cell, word)) catch _ { continue }
+    expect switched(text, source, target).ends_with("total 75.90\n")
+  }
+}
