@@ -66,3 +66,17 @@ test "refuses a file that isn't a catalog" {
   expect refusal("code,kind\nP,panel\n") == "1: there's no column named description"
   expect refusal(header + "\"P,panel\n") == "2: a quote isn't closed"
 }
+
+fn purpose_of(name: Str) -> Purpose {
+  parse("Test", header + "A,unit,{name},base,600,,,,1.00,").cabinets[0].purpose
+}
+
+test "the same words are the same purpose, however they're typed" {
+  (one, other) = each(
+    ("cupboard\u{a0}", "cupboard"),
+    ("Wine  rack", "wine\u{a0}rack"),
+    ("Évier", "évier"),
+    ("e\u{301}vier", "évier"),
+  )
+  expect purpose_of(one) == purpose_of(other)
+}

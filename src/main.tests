@@ -95,3 +95,11 @@ test "two switches at once act as if one ran after the other" with scenarios {
   second = each("quote --to Metro", "quote --to Heritage", "quote --to Heritage --dry-run")
   with_quote(oak_quote, () => check_concurrent("quote --to Metro", second, busy: ["changed"]))
 }
+
+test "a catalog is named in lower case, in any alphabet" with scenarios {
+  with_quote(oak_quote, () => {
+    write_file("catalogs/élan.csv", samples.metro_csv)
+    expect run_command("quote --to Élan").stderr == ""
+    expect read_file("quote") == white_quote.replace("Metro", "Élan")
+  })
+}
