@@ -27,6 +27,7 @@
 - Units with a filler between them don't merge with each other, but count as one row.
 - A filler is one strip. An old one may be recut or removed. A new one only goes at the end of a
   wall or beside something fixed, and beside a gap or an open end it counts like a resized unit.
+- Purposes and styles match whatever their case and spacing.
 - Among equivalents of one width, the same code wins, and then the cheapest.
 - A cabinet stays put if the quote or its catalog pins it, or the new catalog pins its purpose.
   A `unit` that only the old catalog pinned is written as `fixed`, so that it stays pinned.

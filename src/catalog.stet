@@ -1,5 +1,6 @@
 // The products of one cabinet range, read from a CSV file.
 import csv
+import unicode
 import ./numbers { Millimeters, Money }
 import ./problem { Problem }
 import ./quote
@@ -132,7 +133,7 @@ fn Row.strip(self, take product: Product) -> Strip {
 }
 
 fn Row.purpose_name(self) -> Text {
-  name = @word("purpose")
+  name = unicode.name_key(unicode.words(@cell("purpose")).join(" "))
   if name.is_empty() { fail @invalid("purpose", "filled in") }
   name
 }

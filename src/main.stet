@@ -3,6 +3,7 @@ import cli
 import file_changes
 import io
 import system
+import unicode
 import ./audit
 import ./catalog { Catalog }
 import ./problem { Problem }
@@ -45,7 +46,7 @@ data BadCatalog { file: Text, problem: Problem }
 
 fn read_catalog(options: Options, range: Str) -> Catalog {
   folder: Path = if options.catalogs is some(named) { named.path() } else { "catalogs" }
-  name = "{range.lower_ascii()}.csv"
+  name = "{unicode.lower(range)}.csv"
   text = io.read_text("{folder}/{name}")
   catalog.parse(range, text) catch problem {
     fail BadCatalog { file: "{options.catalogs?.text() else "catalogs"}/{name}", problem }
