@@ -103,3 +103,11 @@ test "a catalog is named in lower case, in any alphabet" with scenarios {
     expect read_file("quote") == white_quote.replace("Metro", "Élan")
   })
 }
+
+test "an empty catalog is a wrong file, and not a kitchen that won't fit" with scenarios {
+  with_quote(oak_quote, () => {
+    write_file("catalogs/metro.csv", each("", "<html>Not found</html>\n"))
+    stderr = "switch-range: catalogs/metro.csv:1: there are no products in this catalog\n"
+    expect run_command("quote --to Metro") == CommandResult { exit_code: 2, stderr }
+  })
+}
