@@ -38,7 +38,14 @@ pub data Catalog {
   panels: List<Panel> = [],
 }
 
+spec fn has_products(catalog: Catalog) -> Bool {
+  catalog.cabinets.size + catalog.strips.size + catalog.handles.size + catalog.panels.size > 0
+}
+
 pub fn parse(name: Str, text: Str) -> Catalog {
+  // A file that isn't a catalog never passes for a range that sells nothing.
+  claim if succeeds { has_products(result) }
+
   var catalog = Catalog { name }, codes = Set<Text>()
   for row in read_rows(text) {
     product = row.product()
@@ -51,6 +58,8 @@ pub fn parse(name: Str, text: Str) -> Catalog {
 }
 
 fn Catalog.add(edit self, row: Row, take product: Product) {
+  claim if succeeds { has_products(self) }
+
   match row.word("kind") {
     "unit" => @cabinets.push(row.cabinet(product, is_fixed: false))
     "sink" | "fixed" => @cabinets.push(row.cabinet(product, is_fixed: true))
