@@ -46,8 +46,10 @@ pub fn parse(name: Str, text: Str) -> Catalog {
   // A file that isn't a catalog never passes for a range that sells nothing.
   claim if succeeds { has_products(result) }
 
+  rows = read_rows(text)
+  if rows.is_empty() { fail Problem(1, "there are no products in this catalog") }
   var catalog = Catalog { name }, codes = Set<Text>()
-  for row in read_rows(text) {
+  for row in rows {
     product = row.product()
     if codes.has(product.code) { fail Problem(row.line, "{product.code} is listed twice") }
     codes.add(product.code)
