@@ -67,3 +67,8 @@ test "a sink that only the first catalog pins can't move in a second switch" {
   once = switch(quote.parse(text), heritage(), plain).text
   expect switch(quote.parse(once), plain, other) fails CannotFit { .. }
 }
+
+test "a sum that's too large is reported at its line in the unchanged quote" {
+  text = samples.quote_of(["wall 1000", "unit H-B1000 1000 0.00", "charge 92233720368547758.07"])
+  expect to_metro(text) fails Problem { line: 3, .. }
+}
