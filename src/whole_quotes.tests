@@ -196,3 +196,20 @@ test "a catalog or a range's name with stray characters is used or refused" (str
     expect switched(text, source, target).ends_with("total 75.90\n")
   }
 }
+
+test "a refusal names its line in the quote as it was typed" (parts: [Part; 5], position: u8) {
+  set_time_limit(120s)
+  (source, target) = (heritage(), metro())
+  text = "charge 1.00\n" + quote_text([copy parts[..]], "\n")
+  at = Int(position) % (text.count("\n") - 1) + 1
+  for wrong in ["chrage 1.00", "unit X 1 1.00", "panels X 1 1.00", "charge 92233720368547758.07"] {
+    var typed = text.lines()
+    typed.insert(at, wrong)
+    _ = switched(typed.join("\n"), source, target) catch Problem(problem) {
+      expect problem.line == at + 1
+      continue
+    }
+
+    panic("the quote was switched")
+  }
+}
