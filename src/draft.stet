@@ -14,6 +14,17 @@ pub fn Draft.new(take original: Quote) -> Draft {
 
 pub fn Draft.text(self) -> Text { @original.text_with(@lines.flat_map(lines => copy lines)) }
 
+// Returns the line of the original that a line of `text()` replaces, or was added below.
+pub fn Draft.original_line(self, line: Int) -> Int {
+  var written = 0
+  for at, lines in @lines {
+    written += lines.size
+    if written >= line { return at + 1 }
+  }
+
+  panic("the draft has this line")
+}
+
 pub fn Draft.rename_range(edit self, name: Str) {
   for at, line in @original.lines {
     if line.entry is not :range(_) { continue }

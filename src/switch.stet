@@ -33,7 +33,10 @@ pub fn switch(original: Quote, source: Catalog, target: Catalog) -> Switched {
   }
 
   edited = quote.parse(draft.text()) catch problem { panic("wrote a bad line: {problem.message}") }
-  text = totals.recount(edited)
+  text = totals.recount(edited) catch problem {
+    fail Problem(draft.original_line(problem.line), problem.message)
+  }
+
   if audit.find_breach(original, source, text, target) is some(breach) {
     panic("the switched quote failed its audit: {breach}")
   }
