@@ -64,10 +64,15 @@ fn with_sums(entries: [Entry]) -> List<Entry> {
     }
   }
 
-  // No line is lost, and only sums are changed.
+  // No line is lost, and only the amounts of sums are changed.
   claim if succeeds {
     result.size == entries.size and every at, entry in entries {
-      entry is :percent(..) | :subtotal(_) | :total(_) or result[at] == entry
+      match entry {
+        :percent(rate, _) => result[at] is :percent(kept, _) and kept == rate
+        :subtotal(_) => result[at] is :subtotal(_)
+        :total(_) => result[at] is :total(_)
+        else => result[at] == entry
+      }
     }
   }
 
