@@ -68,10 +68,26 @@ spec fn must_stay(entry: Entry, catalog: Catalog) -> Bool {
     or (item.kind == :unit and listing is some(cabinet) and cabinet.is_fixed)
 }
 
-// The wall's piece at `at` has the place, the width and the pin that its line gives it.
+// The piece is what its line names, as the catalog lists it. Only a cabinet's pin may differ.
+spec fn is_named_by(piece: Piece, entry: Entry, catalog: Catalog) -> Bool {
+  :item(item) = entry else return entry is :gap(_) and piece is :gap(_)
+  match piece {
+    :cabinet(cabinet) => item.kind is :unit | :sink | :fixed and any listing in catalog.cabinets {
+      listing.product.code == item.code
+        and cabinet == Cabinet { ..listing, is_fixed: cabinet.is_fixed }
+    }
+    :filler(strip, _) =>
+      item.kind == :filler and strip.product.code == item.code and catalog.strips.has(strip)
+    :appliance(_) => item.kind == :appliance
+    :gap(_) => false
+  }
+}
+
+// The wall's piece at `at` has the product, place, width and pin that its line gives it.
 spec fn is_as_typed(wall: Wall, at: Int, quote: Quote, catalog: Catalog) -> Bool {
   wall.pieces.get(at) is some(listed)
     and 1 <= listed.line <= quote.lines.size
+    and is_named_by(listed.piece, quote.lines[listed.line - 1].entry, catalog)
     and length_of(wall.pieces[..at]) == distance_along(quote.lines[..listed.line - 1])
     and listed.piece.width() == typed_width(quote.lines[listed.line - 1].entry)
     and listed.piece.is_fixed() == must_stay(quote.lines[listed.line - 1].entry, catalog)
@@ -79,7 +95,9 @@ spec fn is_as_typed(wall: Wall, at: Int, quote: Quote, catalog: Catalog) -> Bool
 
 spec fn are_as_typed(walls: [Wall], quote: Quote, catalog: Catalog) -> Bool {
   every wall in walls {
-    every at in 0..wall.pieces.size { is_as_typed(wall, at, quote, catalog) }
+    quote.lines.get(wall.line - 1) is some(heading)
+      and heading.entry == :wall(wall.length, wall.name)
+      and every at in 0..wall.pieces.size { is_as_typed(wall, at, quote, catalog) }
   }
 }
 
@@ -91,7 +109,7 @@ spec fn has_line(walls: [Wall], line: Int) -> Bool {
 
 spec fn has_every_piece(walls: [Wall], lines: [Line]) -> Bool {
   every at, line in lines {
-    if typed_width(line.entry) > 0 { has_line(walls, at + 1) }
+    if typed_width(line.entry) > 0 or line.entry is :gap(_) { has_line(walls, at + 1) }
   }
 }
 
@@ -152,6 +170,7 @@ fn list_walls(quote: Quote, catalog: Catalog) -> List<Wall> {
 
 fn look_up(item: Item, catalog: Catalog, line: Int) -> Piece {
   require item.kind.is_on_wall
+  claim if succeeds { is_named_by(result, :item(item), catalog) }
   claim if succeeds {
     result.width() == item.number and result.is_fixed() == must_stay(:item(item), catalog)
   }
