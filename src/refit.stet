@@ -48,6 +48,20 @@ spec fn keeps_fixed_pieces(fitted: [Listed], originals: [Listed]) -> Bool {
   }
 }
 
+// A cabinet is just as the range lists it, and a filler can be cut from one of the range's strips.
+spec fn is_available(piece: Piece, target: Catalog) -> Bool {
+  match piece {
+    :cabinet(cabinet) => target.cabinets.has(cabinet)
+    :filler(strip, width) =>
+      target.strips.has(strip) and strip.min_width <= width <= strip.max_width
+    :appliance(_) | :gap(_) => true
+  }
+}
+
+spec fn all_available(fitted: [Listed], target: Catalog) -> Bool {
+  every new in fitted { is_available(new.piece, target) }
+}
+
 // The range has no cabinet for this purpose, or none of this width for one that has to stay put.
 spec fn lacks_equivalent(piece: Piece, target: Catalog) -> Bool {
   :cabinet(was) = piece else return false
@@ -63,6 +77,7 @@ spec fn lacks_equivalent(piece: Piece, target: Catalog) -> Bool {
 pub fn refit(wall: Wall, target: Catalog) -> List<Listed> {
   claim if succeeds { length_of(result) == length_of(wall.pieces) }
   claim if succeeds { all_replace(result, wall.pieces) }
+  claim if succeeds { all_available(result, target) }
   claim if succeeds { keeps_fixed_pieces(result, wall.pieces) }
 
   // No unit is dropped. Each has a cabinet of its own, or is in a bank that has room for it.
@@ -99,6 +114,7 @@ pub fn refit(wall: Wall, target: Catalog) -> List<Listed> {
 fn lay_out(wall: Wall, target: Catalog, watched: [Bank]) -> List<Listed> {
   claim if succeeds { length_of(result) == length_of(wall.pieces) }
   claim if succeeds { all_replace(result, wall.pieces) }
+  claim if succeeds { all_available(result, target) }
   claim if succeeds { keeps_fixed_pieces(result, wall.pieces) }
   claim if fails {
     search.fill returned none
@@ -137,6 +153,7 @@ fn replace_in_place(listed: Listed, target: Catalog) -> Listed {
     replaces(result, listed) and result.piece.width() == listed.piece.width()
   }
 
+  claim if succeeds { is_available(result.piece, target) }
   claim if fails and stays_put(listed.piece, target) { lacks_equivalent(listed.piece, target) }
 
   :cabinet(original) = listed.piece else return listed
@@ -152,7 +169,9 @@ fn replace_in_place(listed: Listed, target: Catalog) -> Listed {
 // Returns one cabinet of each width: the original if it's there, and otherwise the cheapest.
 fn equivalents(original: Cabinet, target: Catalog, line: Int) -> List<Cabinet> {
   claim if succeeds {
-    every cabinet in result { cabinet.purpose == original.purpose }
+    every cabinet in result {
+      cabinet.purpose == original.purpose and target.cabinets.has(cabinet)
+    }
   }
 
   claim fails == every new in target.cabinets { new.purpose != original.purpose }
@@ -185,6 +204,7 @@ fn refit_stretch(
   proved require every i in start..end { not pieces[i].piece.is_fixed() }
   claim if succeeds { length_of(result) == length_of(pieces[start..end]) }
   claim if succeeds { all_replace(result, pieces) }
+  claim if succeeds { all_available(result, target) }
   claim if fails {
     search.fill returned none or any listed in pieces { lacks_equivalent(listed.piece, target) }
   }
@@ -211,6 +231,10 @@ spec fn is_slot_for(slot: Slot, original: Listed) -> Bool {
   slot.line == original.line and every piece in slot.options { may_replace(piece, original.piece) }
 }
 
+spec fn offers_only_available(slot: Slot, target: Catalog) -> Bool {
+  every piece in slot.options { is_available(piece, target) }
+}
+
 spec fn has_every_width(slot: Slot, original: Listed, target: Catalog) -> Bool {
   slot.line == original.line and every new in target.cabinets {
     if original.piece is :cabinet(was) and new.purpose == was.purpose {
@@ -228,7 +252,7 @@ fn slots_for(pieces: [Listed], start: Int, end: Int, target: Catalog, room: Int)
 
   claim if succeeds {
     every slot in result {
-      any original in pieces { is_slot_for(slot, original) }
+      offers_only_available(slot, target) and any original in pieces { is_slot_for(slot, original) }
     }
   }
 
@@ -257,7 +281,7 @@ fn own_slot(listed: Listed, next: read Listed?, target: Catalog, room: Int) -> S
   }
 
   claim if succeeds {
-    has_every_width(result, listed, target)
+    has_every_width(result, listed, target) and offers_only_available(result, target)
   } else {
     lacks_equivalent(listed.piece, target)
   }
@@ -278,6 +302,7 @@ fn own_slot(listed: Listed, next: read Listed?, target: Catalog, room: Int) -> S
 fn end_slot(last: Listed, beyond: read Listed?, target: Catalog, room: Int) -> List<Slot> {
   proved require not last.piece.is_fixed()
   claim every slot in result { is_slot_for(slot, last) and slot.width == 0 }
+  claim every slot in result { offers_only_available(slot, target) }
 
   :cabinet(cabinet) = last.piece else return []
   role = Role.new_filler(beyond?.piece is some(:gap(_)))
@@ -294,7 +319,7 @@ fn end_slot(last: Listed, beyond: read Listed?, target: Catalog, room: Int) -> L
 // Returns a filler of each width up to `room` that can be cut: from the original strip if that
 // will do, and otherwise from the cheapest.
 fn cut_strips(target: Catalog, level: Level, room: Int, original_code: Str?) -> List<Piece> {
-  claim every piece in result { piece is :filler(..) }
+  claim every piece in result { piece is :filler(..) and is_available(piece, target) }
 
   strips = target.strips
     .filter(strip => strip.level == level)
