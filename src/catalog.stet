@@ -43,6 +43,8 @@ spec fn has_products(catalog: Catalog) -> Bool {
 }
 
 pub fn parse(name: Str, text: Str) -> Catalog {
+  claim if succeeds { result.name == name }
+
   // A file that isn't a catalog never passes for a range that sells nothing.
   claim if succeeds { has_products(result) }
 

@@ -45,6 +45,8 @@ Options is cli.Cli {
 data BadCatalog { file: Text, problem: Problem }
 
 fn read_catalog(options: Options, range: Str) -> Catalog {
+  claim if succeeds { result.name == range }
+
   folder: Path = if options.catalogs is some(named) { named.path() } else { "catalogs" }
   name = "{unicode.lower(range)}.csv"
   text = io.read_text("{folder}/{name}")
@@ -55,6 +57,14 @@ fn read_catalog(options: Options, range: Str) -> Catalog {
 
 fn run(options: Options) {
   claim if options.dry_run { file_changes.Snapshot.replace_if_unchanged never called }
+
+  // The switch is from the quote's own range to the one that was asked for.
+  claim before switch.switch(typed, from, to) { from.name == typed.range and to.name == options.to }
+
+  // The only file that's replaced is the one that was read.
+  claim before file_changes.Snapshot.replace_if_unchanged(_, saved, _) {
+    file_changes.snapshot(path: saved) returned _
+  }
 
   path = options.quote.path()
   seen = file_changes.snapshot(path)
