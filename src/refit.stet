@@ -124,6 +124,8 @@ fn lay_out(wall: Wall, target: Catalog, watched: [Bank]) -> List<Listed> {
   var fitted = List<Listed>(), start = 0
   for at, listed in wall.pieces {
     invariant 0 <= start <= at and length_of(fitted) == length_of(wall.pieces[..start])
+
+    // Each fixed piece so far is before this stretch, and has been put in its place.
     invariant every i in start..at { not wall.pieces[i].piece.is_fixed() }
     invariant every i in 0..start {
       if wall.pieces[i].piece.is_fixed() {
