@@ -6,8 +6,23 @@
 - **May two narrow units become one wide one?** The spec only speaks of combinations that replace a
   unit. For now neighbors with the same purpose may merge, since some walls fit in no other way.
   But a row of them that merges has to lose less than the width of its narrowest unit, or that unit
-  has really been dropped. So 600 + 150 may become 700 and a filler, but not 600 and a filler.
-  A row in which nothing merges may shrink by any amount.
+  has really been dropped. So 600 + 150 may become 610 and a filler, but not 600 and a filler.
+- **How far may a unit shrink?** For now by any amount, if nothing merges. A 600 mm cupboard beside
+  600 mm drawers can become 150 mm beside 1000 mm. A limit, such as half, would refuse more
+  kitchens.
+- **Should tall units stay put?** Each wall is fitted by itself, so a larder can move or change
+  width while the `gap` that's left for it in the upper row doesn't. For now the salesperson has to
+  list it as `fixed`. Pinning every tall unit would refuse the example quote.
+- **May two filler strips go side by side?** For now none is added beside another. So a 150 mm
+  filler between a wall and a sink can't go into Metro, whose strips are at most 120 mm.
+- **Do appliances take handles or end panels?** For now only cabinets do. So a panel for a
+  dishwasher at an open end, or a handle for its door, is recounted away unless it's on a `charge`
+  line.
+- **Should end panels count in choosing a cabinet?** For now the cheapest cabinet wins, even if a
+  finished one would save a panel, or the range has no panel and is then refused.
+- **Should a quote whose total was already wrong be refused?** For now it's just recounted, since
+  it's edited by hand, and the summary shows the old total as typed. But that hides a slip such as
+  `1 250.00` or `- 250.00`, where only the last word is the amount, and 250.00 is charged.
 - **Do end panels take up wall?** The spec adds up only units and fillers, so for now they don't.
 
 ## Rules that must always hold
@@ -35,7 +50,8 @@
   by hand. A discount that should last belongs on a `charge` or `percent` line.
 - A description that isn't the old catalog's is kept as a note, `# was: …`.
 - A line's note goes to its first replacement, or onto a line of its own if it has none.
-- A quote has one kind of handle. It becomes the new range's handle of that style, or else its first.
+- A quote has one kind of handle. It becomes the new range's handle of that style, or else its
+  first.
 - An end panel stays if the new range lists it unchanged, and else becomes the first of its level.
 - A side needs an end panel beside a gap, an open end or a cabinet of another level that isn't
   tall. A tall cabinet also needs one beside an appliance.

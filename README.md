@@ -11,7 +11,8 @@ totals. If a wall can't be fitted, it says why and leaves the quote unchanged.
 That prints the new quote, [quote-metro.txt](example/quote-metro.txt), and a summary of each wall
 before and after. Without `--dry-run` it edits the quote in place. Naming the quote's own range
 reprices and recounts it. The exit code is 1 if the kitchen can't be fitted, and 2 for a file or an
-option that's wrong.
+option that's wrong. The summary is printed after the save, so if it can't be written (exit code
+101, or 141 for a closed pipe), the quote has still been switched.
 
 ## The quote
 [example/quote.txt](example/quote.txt) is a whole one. Each line begins with a keyword, and a word
@@ -52,11 +53,13 @@ Both the old and the new one are needed. See [metro.csv](example/catalogs/metro.
 ## What's proved and what's tested
 **Proved.** The proofs of layouts and amounts start from the lines and catalogs as they've been
 read, and stop before the results are written as text.
-- Each piece has the place and width that the quote's lines give it. It's fixed if its line says
-  `sink`, `fixed`, `appliance` or `gap`, or if the old catalog pins it.
+- Each wall has the length, and each piece the product, place and width, that the quote's lines give
+  it. A piece is fixed if its line says `sink`, `fixed`, `appliance`, `gap` or `open`, or if the old
+  catalog pins it.
 - A wall that doesn't add up is refused, and a refitted wall is exactly as long as it was.
 - Every fixed piece keeps its position and its width.
-- Every new cabinet has the purpose of the one that it replaces.
+- Every new cabinet is in the new catalog, and has the purpose of the one that it replaces. Every
+  filler can be cut from one of that catalog's strips.
 - A wall is only said not to fit if the range lacks a cabinet for it, or the search finds no fit.
   The search is offered every width that the range has for each unit. That it misses no fit is only
   tested.
@@ -64,23 +67,24 @@ read, and stop before the results are written as text.
   catalog's prices.
 - Each total and subtotal is the sum of the lines that it covers, and each percentage is right to
   the nearest cent.
-- What's saved comes from a switch that fitted every wall, and is the very text that passed the
-  audit below, against the quote that was read. A dry run saves nothing. No other file is changed.
+- What's saved comes from a switch to the range that was named, which fitted every wall. It's the
+  very text that passed the audit below, against the quote that was read. A dry run saves nothing.
+  No other file is changed.
 
 **Checked on every run.** If one of these checks fails, the command stops and saves nothing.
 - No unit is dropped: each has a cabinet of its own, or is in a row of like units that merged and
   lost less than the width of its narrowest. It's proved that every refit has passed this check.
-- An audit reads the new text back. The walls add up, fixed pieces haven't moved, purposes are in
-  the same order, and no unit is dropped. Prices are the catalog's, and the counts of handles and
-  end panels, the percentages and the sums are right. Notes, including those at the ends of lines,
-  and charges and appliances are there word for word and in order. The audit finds places, pins and
-  counts for itself, but it shares the code that reads quotes and catalogs.
+- An audit reads the new text back. The walls add up, fixed pieces haven't moved and are still
+  pinned, purposes are in the same order, and no unit is dropped. Prices are the catalog's, and the
+  counts of handles and end panels, the percentages and the sums are right. Notes, including those
+  at the ends of lines, and charges and appliances are there word for word and in order. The audit
+  finds places, pins and counts for itself, but it shares the code that reads quotes and catalogs.
 
 **Only tested:**
 - That a fit is found whenever there is one, and is the best. Walls in generated ranges are compared
   with a model that tries every layout.
-- Reading the files, and which equivalent, filler, handle or panel is chosen. Generated quotes with
-  every kind of line are compared with what they should become, line for line.
+- Finding and reading the files, and which equivalent, filler, handle or panel is chosen. Generated
+  quotes with every kind of line are compared with what they should become, line for line.
 - Which replacement gets a note, where new lines go, the columns and the summary.
 - That the audit notices each kind of mistake.
 - That a crash leaves the old quote or the new, and that two switches at once don't mix.
