@@ -2,7 +2,7 @@
 import ./audit
 import ./catalog { Catalog, Product }
 import ./draft { Draft }
-import ./kitchen { Listed, Piece, Wall }
+import ./kitchen { Piece, Wall }
 import ./problem { Problem }
 import ./quote { Item, Kind, Quote }
 import ./recount
