@@ -21,6 +21,14 @@ fn is_pinned(piece: Piece, target: Catalog) -> Bool {
   }
 }
 
+fn level_of(piece: Piece) -> Level? {
+  match piece {
+    :cabinet(cabinet) => cabinet.purpose.level
+    :filler(strip, _) => strip.level
+    :appliance(_) | :gap(_) => none
+  }
+}
+
 fn equivalent(was: Cabinet, width: Int, target: Catalog) -> Piece? {
   options = target.cabinets.filter(new => new.purpose == was.purpose and new.width == width)
   same = options.first_where(new => new.product.code == was.product.code)
@@ -59,13 +67,16 @@ fn selections(offered: [Piece], room: Int) -> List<List<Piece>> {
 // The units that changed, the distance, and the price of the cabinets.
 type Score = (Int, Int, Int)
 
-// A stretch has nothing pinned in it. An end is exposed if it's beside a gap.
+// A stretch has nothing pinned in it, and is either all tall or not tall at all. An end is exposed
+// if it's beside a gap.
 data Stretch { pieces: List<Listed>, is_exposed: [Bool; 2] }
 
 fn stretches(wall: Wall, target: Catalog) -> List<Stretch> {
-  parts = wall.pieces.split_where(listed => is_pinned(listed.piece, target))
+  parts = wall.pieces
+    .split_where(listed => is_pinned(listed.piece, target))
+    .flat_map(part => part.chunks_by(listed => level_of(listed.piece) == :tall))
   gaps = wall.pieces.filter(listed => listed.piece is :gap(_)).map(listed => listed.line)
-  parts.filter(part => not part.is_empty()).map(part => Stretch {
+  parts.map(part => Stretch {
     pieces: part,
     is_exposed: [gaps.has(part[0].line - 1), gaps.has(part[part.size - 1].line + 1)],
   })

@@ -1,7 +1,7 @@
 // Refits a wall from another catalog. Its fixed pieces divide it into stretches, and each stretch
 // is filled by itself to the same length, so nothing that's fixed can move.
 import ./banks { Bank, has_own_cabinet, has_room_for_all }
-import ./catalog { Cabinet, Catalog, Level }
+import ./catalog { Cabinet, Catalog, Level, Purpose, Strip }
 import ./kitchen { Listed, Piece, Wall, length_of }
 import ./problem { Problem }
 import ./search { Role, Slot }
@@ -48,6 +48,16 @@ spec fn keeps_fixed_pieces(fitted: [Listed], originals: [Listed]) -> Bool {
   }
 }
 
+spec fn stands_tall(piece: Piece) -> Bool {
+  piece is :cabinet(Cabinet { purpose: Purpose { level: :tall, .. }, .. })
+    or piece is :filler(Strip { level: :tall, .. }, _)
+}
+
+// For each millimeter of a wall, whether a tall cabinet or a tall filler covers it.
+spec fn skyline(pieces: [Listed]) -> [Bool] {
+  pieces.flat_map(listed => range_list(0, listed.piece.width()).map(_ => stands_tall(listed.piece)))
+}
+
 // A cabinet is just as the range lists it, and a filler can be cut from one of the range's strips.
 spec fn is_available(piece: Piece, target: Catalog) -> Bool {
   match piece {
@@ -79,6 +89,9 @@ pub fn refit(wall: Wall, target: Catalog) -> List<Listed> {
   claim if succeeds { all_replace(result, wall.pieces) }
   claim if succeeds { all_available(result, target) }
   claim if succeeds { keeps_fixed_pieces(result, wall.pieces) }
+
+  // What's tall covers just the wall that it did, so it still suits the gaps in the upper row.
+  claim if succeeds { skyline(result) == skyline(wall.pieces) }
 
   // No unit is dropped. Each has a cabinet of its own, or is in a bank that has room for it.
   // This holds because each fit is checked below. That the search avoids a drop is only tested.
