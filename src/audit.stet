@@ -10,6 +10,7 @@ pub type Breach =
   | wall_changed
   | fixed_piece_moved
   | pin_changed
+  | tall_edge_moved
   | purpose_changed
   | unit_dropped
   | line_lost
@@ -46,8 +47,10 @@ fn compare_walls(was: Plan, now: Plan, target: Catalog) -> Breach? {
   pinned = was.spots.filter(spot => is_pinned(spot, target))
   if not pinned.all(spot => has_spot(now.spots, spot)) { return :fixed_piece_moved }
   if not now.spots.all(spot => has_right_pin(spot, pinned)) { return :pin_changed }
+  if tall_stretches(was) != tall_stretches(now) { return :tall_edge_moved }
 
-  (old_rows, new_rows) = (rows(was, pinned), rows(now, pinned))
+  old_rows = sides(was).flat_map(side => rows(side, pinned))
+  new_rows = sides(now).flat_map(side => rows(side, pinned))
   if old_rows.map(row => copy row[0].use) != new_rows.map(row => copy row[0].use) {
     return :purpose_changed
   }
@@ -78,9 +81,19 @@ fn is_same_place(one: Spot, other: Spot) -> Bool {
 
 fn has_spot(spots: [Spot], wanted: Spot) -> Bool { spots.any(spot => is_same_place(spot, wanted)) }
 
+// Splits a wall wherever something tall meets something that isn't.
+fn sides(wall: Plan) -> List<[Spot]> { wall.spots.chunks_by(spot => spot.is_tall) }
+
+// The start and the width of each stretch that tall cabinets and tall fillers cover.
+fn tall_stretches(wall: Plan) -> List<(Int, Int)> {
+  sides(wall)
+    .filter(side => side[0].is_tall)
+    .map(side => (side[0].start, side.sum(spot => spot.width)))
+}
+
 // Groups the neighbors that have one use, looking past fillers. What's pinned stands alone.
-fn rows(wall: Plan, pinned: [Spot]) -> List<List<Spot>> {
-  spots = wall.spots.filter(spot => spot.use != :filler)
+fn rows(side: [Spot], pinned: [Spot]) -> List<List<Spot>> {
+  spots = side.filter(spot => spot.use != :filler)
   spots
     .chunks_by(
       spot => (copy spot.use, if has_spot(pinned, spot) { some(spot.start) } else { none })

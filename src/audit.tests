@@ -66,6 +66,27 @@ test "one of two like neighbors can't go, though they may merge" {
   expect breach_between(600, before, merged, heritage(), heritage()) is none
 }
 
+test "what's tall may change within its stretch, but has to cover just that" {
+  (cupboard, larder) = ("unit H-B500 500", "unit H-L500 500")
+  before = ["filler H-FB 50", cupboard, larder, "filler H-FT 100"]
+  moved = some(Breach.tall_edge_moved)
+  (after, breach): (List<Str>, Breach?) = each(
+    ([cupboard, "filler H-FB 50", "filler H-FT 100", larder], none),
+    (["filler H-FB 100", cupboard, larder, "filler H-FT 50"], moved),
+    ([cupboard, larder, "filler H-FT 100", "filler H-FB 50"], moved),
+    (["filler H-FB 50", cupboard, larder, "filler H-FB 100"], moved),
+    (["filler H-FT 50", cupboard, larder, "filler H-FT 100"], moved),
+  )
+  expect breach_between(1150, before, after, heritage(), heritage()) == breach
+}
+
+test "a unit can't be dropped because one beyond a tall filler has grown" {
+  (narrow, strip) = ("unit H-B300 300", "filler H-FB 150")
+  before = [narrow, narrow, "filler H-FT 50", narrow, strip, strip]
+  after = [strip, narrow, strip, "filler H-FT 50", "unit H-B600 600"]
+  expect breach_between(1250, before, after, heritage(), heritage()) == :unit_dropped
+}
+
 test "the quote or either catalog can pin a cabinet" {
   pinning = catalog.parse("Heritage", samples.heritage_csv.replace("H-D600,unit", "H-D600,fixed"))
   (keyword, is_in_source, is_in_target) =

@@ -7,7 +7,14 @@ import ./quote { Item, Kind, Quote }
 pub type Use = cabinet(Purpose) | filler | appliance | gap
 
 // `pin` is the keyword that holds a cabinet in place, or :fixed if only its catalog does.
-pub data Spot { use: Use, start: Int, width: Int, listing: Cabinet? = none, pin: Kind? = none }
+pub data Spot {
+  use: Use,
+  start: Int,
+  width: Int,
+  is_tall: Bool = false,
+  listing: Cabinet? = none,
+  pin: Kind? = none,
+}
 
 pub data Plan { length: Int, spots: List<Spot> = [] }
 
@@ -43,7 +50,7 @@ fn spot_for(item: Item, start: Int, catalog: Catalog) -> Spot? {
   if item.kind == :filler {
     strip = try catalog.strips.first_where(strip => strip.product.code == item.code)
     if width < strip.min_width or width > strip.max_width { return none }
-    return Spot { use: :filler, start, width }
+    return Spot { use: :filler, start, width, is_tall: strip.level == :tall }
   }
 
   listing = try catalog.cabinets.first_where(cabinet => cabinet.product.code == item.code)
@@ -54,7 +61,8 @@ fn spot_for(item: Item, start: Int, catalog: Catalog) -> Spot? {
     else => item.kind
   }
 
-  Spot { use: :cabinet(listing.purpose), start, width, listing, pin }
+  is_tall = listing.purpose.level == :tall
+  Spot { use: :cabinet(listing.purpose), start, width, is_tall, listing, pin }
 }
 
 pub fn product_for(item: Item, catalog: Catalog) -> Product? {
