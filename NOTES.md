@@ -10,11 +10,6 @@
 - **How far may a unit shrink?** For now by any amount, if nothing merges. A 600 mm cupboard beside
   600 mm drawers can become 150 mm beside 1000 mm. A limit, such as half, would refuse more
   kitchens.
-- **Should tall units stay put?** Each wall is fitted by itself, so a larder can move or change
-  width while the `gap` that's left for it in the upper row doesn't. For now the salesperson has to
-  list it as `fixed`. Pinning every tall unit would refuse the example quote.
-- **May two filler strips go side by side?** For now none is added beside another. So a 150 mm
-  filler between a wall and a sink can't go into Metro, whose strips are at most 120 mm.
 - **Do appliances take handles or end panels?** For now only cabinets do. So a panel for a
   dishwasher at an open end, or a handle for its door, is recounted away unless it's on a `charge`
   line.
@@ -32,6 +27,7 @@
 4. If any wall can't be fitted, my quote isn't touched.
 5. My notes and unrelated charges are still there, word for word and in order.
 6. I pay for the handles and end panels that the new units need, and the totals add up.
+7. Tall units and their fillers cover exactly the stretches of wall that they covered before.
 
 ## Other rules
 - The best fit keeps the most units at their width. Next it moves edges and grows fillers least,
@@ -39,9 +35,17 @@
   it has the cheapest cabinets.
 - A width that the range does have still changes if the wall fits in no other way, or if a better
   fit by that rule needs it.
-- Units with a filler between them don't merge with each other, but count as one row.
+- A *tall edge* is where a tall cabinet or filler meets a cabinet or filler that isn't tall. It
+  stays put, and each side is fitted by itself, as beside anything fixed. If a side can't be filled,
+  the wall can't be fitted, and that side's lines are named.
+- Tall units may change width within their side, and are still written as `unit`.
+- Units with a filler between them don't merge with each other, but count as one row. A row ends at
+  a tall edge.
 - A filler is one strip. An old one may be recut or removed. A new one only goes at the end of a
-  wall or beside something fixed, and beside a gap or an open end it counts like a resized unit.
+  wall, beside something fixed or at a tall edge, and has the level of its unit. Beside a gap or an
+  open end it counts like a resized unit.
+- No filler is added beside another, unless a tall edge is between them. So a 150 mm filler between
+  a wall and a sink can't go into Metro, whose strips are at most 120 mm.
 - Purposes and styles match whatever their case and spacing.
 - Among equivalents of one width, the same code wins, and then the cheapest.
 - A cabinet stays put if the quote or its catalog pins it, or the new catalog pins its purpose.

@@ -2,7 +2,8 @@
 
 Switches a hand-edited kitchen quote to another cabinet range. It refits each wall with the widths
 that the range has, leaves sinks and appliances where they are, and recounts handles, end panels and
-totals. If a wall can't be fitted, it says why and leaves the quote unchanged.
+totals. Tall units and their fillers keep to the stretch of wall that they had, so they still suit
+the upper row. If a wall can't be fitted, it says why and leaves the quote unchanged.
 
     stet build -o tmp/switch-range
     cd example
@@ -58,6 +59,9 @@ read, and stop before the results are written as text.
   catalog pins it.
 - A wall that doesn't add up is refused, and a refitted wall is exactly as long as it was.
 - Every fixed piece keeps its position and its width.
+- Tall cabinets and tall fillers cover exactly the millimeters of each wall that they covered
+  before. Walls aren't compared with each other, so it's up to the quote to leave a matching gap in
+  the upper row.
 - Every new cabinet is in the new catalog, and has the purpose of the one that it replaces. Every
   filler can be cut from one of that catalog's strips.
 - A wall is only said not to fit if the range lacks a cabinet for it, or the search finds no fit.
@@ -75,10 +79,11 @@ read, and stop before the results are written as text.
 - No unit is dropped: each has a cabinet of its own, or is in a row of like units that merged and
   lost less than the width of its narrowest. It's proved that every refit has passed this check.
 - An audit reads the new text back. The walls add up, fixed pieces haven't moved and are still
-  pinned, purposes are in the same order, and no unit is dropped. Prices are the catalog's, and the
-  counts of handles and end panels, the percentages and the sums are right. Notes, including those
-  at the ends of lines, and charges and appliances are there word for word and in order. The audit
-  finds places, pins and counts for itself, but it shares the code that reads quotes and catalogs.
+  pinned, tall pieces cover the same stretches, purposes are in the same order, and no unit is
+  dropped. Prices are the catalog's, and the counts of handles and end panels, the percentages and
+  the sums are right. Notes, including those at the ends of lines, and charges and appliances are
+  there word for word and in order. The audit finds places, pins and counts for itself, but it
+  shares the code that reads quotes and catalogs.
 
 **Only tested:**
 - That a fit is found whenever there is one, and is the best. Walls in generated ranges are compared
@@ -89,7 +94,7 @@ read, and stop before the results are written as text.
 - That the audit notices each kind of mistake.
 - That a crash leaves the old quote or the new, and that two switches at once don't mix.
 
-A kitchen takes milliseconds. The search grows with the square of the longest run that has nothing
-fixed in it: 10 m takes 0.1 s, and 100 m takes 20 s and 2 GB. If its best fit would drop a unit, a
-stricter search follows, which can grow with the cube: 5 m takes 0.2 s, 10 m takes 2 s, and 20 m
-takes 23 s and 1.6 GB.
+A kitchen takes milliseconds. The search grows with the square of the longest run with no fixed
+piece or tall edge in it: 10 m takes 0.1 s, and 100 m takes 20 s and 2 GB. If its best fit
+would drop a unit, a stricter search follows, which can grow with the cube: 5 m takes 0.2 s, 10 m
+takes 2 s, and 20 m takes 23 s and 1.6 GB.

@@ -1,6 +1,6 @@
-// A bank is a row of units with one purpose, and nothing but fillers between them. Its units may
-// merge into fewer cabinets, but a merge that loses a whole unit's width has just dropped that
-// unit.
+// A bank is a row of units with one purpose, and nothing but fillers between them. It ends where
+// something tall meets something that isn't. Its units may merge into fewer cabinets, but a merge
+// that loses a whole unit's width has just dropped that unit.
 import ./kitchen { Listed, Piece, length_of }
 
 pub type Bank { pub readonly units: List<Listed> } where units.size > 0
@@ -32,21 +32,21 @@ pub fn of(pieces: [Listed]) -> List<Bank> {
 
   var found = List<Bank>(), units = List<Listed>()
   for listed in pieces {
-    if listed.piece is :filler(..) { continue }
-    if units.first() is some(first) and not are_alike(first.piece, listed.piece) {
+    if units.first() is some(first) and not continues_bank(first.piece, listed.piece) {
       found.push(Bank { units })
       units = []
     }
 
-    if not listed.piece.is_fixed() { units.push(listed) }
+    if listed.piece is :cabinet(cabinet) and not cabinet.is_fixed { units.push(listed) }
   }
 
   if not units.is_empty() { found.push(Bank { units }) }
   found
 }
 
-fn are_alike(one: Piece, other: Piece) -> Bool {
-  one is :cabinet(a) and other is :cabinet(b) and a.purpose == b.purpose and not b.is_fixed
+fn continues_bank(first: Piece, next: Piece) -> Bool {
+  if next is :filler(..) { return next.is_tall() == first.is_tall() }
+  first is :cabinet(a) and next is :cabinet(b) and a.purpose == b.purpose and not b.is_fixed
 }
 
 pub fn Bank.spans(self, line: Int) -> Bool {

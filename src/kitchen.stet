@@ -26,6 +26,14 @@ pub fn Piece.is_fixed(self) -> Bool {
   }
 }
 
+pub fn Piece.is_tall(self) -> Bool {
+  match self {
+    :cabinet(cabinet) => cabinet.purpose.level == :tall
+    :filler(strip, _) => strip.level == :tall
+    :appliance(_) | :gap(_) => false
+  }
+}
+
 // Returns none for a piece that doesn't come from the range.
 pub fn Piece.product(self) -> Product? {
   match self {

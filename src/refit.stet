@@ -1,5 +1,6 @@
-// Refits a wall from another catalog. Its fixed pieces divide it into stretches, and each stretch
-// is filled by itself to the same length, so nothing that's fixed can move.
+// Refits a wall from another catalog. It's divided into stretches by its fixed pieces, and by each
+// edge where something tall meets something that isn't. Each stretch is filled by itself to the
+// same length, so none of those can move.
 import ./banks { Bank, has_own_cabinet, has_room_for_all }
 import ./catalog { Cabinet, Catalog, Level, Purpose, Strip }
 import ./kitchen { Listed, Piece, Wall, length_of }
@@ -18,7 +19,7 @@ pub fn Misfit.new(line: Int, take message: Text) -> Misfit {
 spec fn may_replace(new: Piece, original: Piece) -> Bool {
   match new {
     :cabinet(cabinet) => original is :cabinet(was) and cabinet.purpose == was.purpose
-    :filler(..) => not original.is_fixed()
+    :filler(..) => not original.is_fixed() and stands_tall(new) == stands_tall(original)
     :appliance(_) | :gap(_) => new == original
   }
 }
@@ -56,6 +57,12 @@ spec fn stands_tall(piece: Piece) -> Bool {
 // For each millimeter of a wall, whether a tall cabinet or a tall filler covers it.
 spec fn skyline(pieces: [Listed]) -> [Bool] {
   pieces.flat_map(listed => range_list(0, listed.piece.width()).map(_ => stands_tall(listed.piece)))
+}
+
+proof fn skyline_is_flat(pieces: [Listed], is_tall: Bool) {
+  require every listed in pieces { stands_tall(listed.piece) == is_tall }
+  claim skyline(pieces).size == length_of(pieces)
+  claim every covered in skyline(pieces) { covered == is_tall }
 }
 
 // A cabinet is just as the range lists it, and a filler can be cut from one of the range's strips.
@@ -129,6 +136,7 @@ fn lay_out(wall: Wall, target: Catalog, watched: [Bank]) -> List<Listed> {
   claim if succeeds { all_replace(result, wall.pieces) }
   claim if succeeds { all_available(result, target) }
   claim if succeeds { keeps_fixed_pieces(result, wall.pieces) }
+  claim if succeeds { skyline(result) == skyline(wall.pieces) }
   claim if fails {
     search.fill returned none
       or any listed in wall.pieces { lacks_equivalent(listed.piece, target) }
@@ -146,10 +154,21 @@ fn lay_out(wall: Wall, target: Catalog, watched: [Bank]) -> List<Listed> {
       }
     }
 
-    if not stays_put(listed.piece, target) { continue }
-    fitted.append(refit_stretch(wall.pieces, start, at, target, watched))
-    fitted.push(replace_in_place(listed, target))
-    start = at + 1
+    // This stretch is all tall, or not tall at all.
+    invariant every i in start..at {
+      stands_tall(wall.pieces[i].piece) == stands_tall(wall.pieces[start].piece)
+    }
+
+    invariant skyline(fitted) == skyline(wall.pieces[..start])
+
+    if stays_put(listed.piece, target) {
+      fitted.append(refit_stretch(wall.pieces, start, at, target, watched))
+      fitted.push(replace_in_place(listed, target))
+      start = at + 1
+    } else if listed.piece.is_tall() != wall.pieces[start].piece.is_tall() {
+      fitted.append(refit_stretch(wall.pieces, start, at, target, watched))
+      start = at
+    }
   }
 
   fitted + refit_stretch(wall.pieces, start, wall.pieces.size, target, watched)
@@ -217,7 +236,18 @@ fn refit_stretch(
 ) -> List<Listed> {
   require 0 <= start <= end <= pieces.size
   proved require every i in start..end { not pieces[i].piece.is_fixed() }
+  proved require every i in start..end {
+    stands_tall(pieces[i].piece) == stands_tall(pieces[start].piece)
+  }
+
   claim if succeeds { length_of(result) == length_of(pieces[start..end]) }
+  claim if succeeds { skyline(result) == skyline(pieces[start..end]) } by {
+    if succeeds and start < end {
+      skyline_is_flat(result, stands_tall(pieces[start].piece))
+      skyline_is_flat(pieces[start..end], stands_tall(pieces[start].piece))
+    }
+  }
+
   claim if succeeds { all_replace(result, pieces) }
   claim if succeeds { all_available(result, target) }
   claim if fails {
@@ -267,7 +297,7 @@ fn slots_for(pieces: [Listed], start: Int, end: Int, target: Catalog, room: Int)
 
   claim if succeeds {
     every slot in result {
-      offers_only_available(slot, target) and any original in pieces { is_slot_for(slot, original) }
+      offers_only_available(slot, target) and any i in start..end { is_slot_for(slot, pieces[i]) }
     }
   }
 
@@ -313,7 +343,7 @@ fn own_slot(listed: Listed, next: read Listed?, target: Catalog, room: Int) -> S
   Slot { line: listed.line, role, width: listed.piece.width(), options }
 }
 
-// A filler may be added at each end of a stretch, unless there's one there already.
+// A filler may be added at each end of a stretch, unless it has its own there already.
 fn end_slot(last: Listed, beyond: read Listed?, target: Catalog, room: Int) -> List<Slot> {
   proved require not last.piece.is_fixed()
   claim every slot in result { is_slot_for(slot, last) and slot.width == 0 }
@@ -334,7 +364,9 @@ fn end_slot(last: Listed, beyond: read Listed?, target: Catalog, room: Int) -> L
 // Returns a filler of each width up to `room` that can be cut: from the original strip if that
 // will do, and otherwise from the cheapest.
 fn cut_strips(target: Catalog, level: Level, room: Int, original_code: Str?) -> List<Piece> {
-  claim every piece in result { piece is :filler(..) and is_available(piece, target) }
+  claim every piece in result {
+    piece is :filler(strip, _) and strip.level == level and is_available(piece, target)
+  }
 
   strips = target.strips
     .filter(strip => strip.level == level)

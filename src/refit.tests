@@ -31,6 +31,26 @@ test "each side of a sink or an appliance is fitted by itself" {
   expect outcome(lines, metro()) == "2:M-FB/100 3:M-D450 4:M-S800 5:600 6:M-B400 6:M-B600 7:0"
 }
 
+test "each side of a tall edge may get a filler, even beside one on the other side" {
+  lines = ["wall 1000", "open", "unit H-D500 500", "unit H-L500 500", "open"]
+  expect outcome(lines, metro()) == "2:0 3:M-D450 3:M-FB/50 4:M-FT/100 4:M-L400 5:0"
+  expect outcome(["wall 550", "filler H-FB 50", "unit H-L500 500", "open"], metro())
+    == "2:M-FB/50 3:M-FT/100 3:M-L400 4:0"
+}
+
+test "a tall filler by itself keeps its place and its width" {
+  lines = ["wall 1050", "unit H-B500 500", "filler H-FT 50", "unit H-B500 500"]
+  expect outcome(lines, metro()) == "2:M-B400 2:M-FB/100 3:M-FT/50 4:M-B400 4:M-FB/100"
+  expect outcome(["wall 750", "unit H-B600 600", "filler H-FT 150"], metro())
+    == "3: no Metro units and fillers make up the 150 mm of this line"
+}
+
+test "a side that can't be filled is named by its own lines" {
+  lines = ["wall 1110", "unit H-B600 600", "unit H-L500 500", "filler H-FT 10"]
+  expect outcome(lines, catalog.parse("Metro", samples.metro_csv.replace("tall,400", "tall,700")))
+    == "3: no Metro units and fillers make up the 510 mm of lines 3 to 4"
+}
+
 test "only neighbors with the same purpose merge" {
   target = catalog.parse("Metro", samples.metro_csv.replace("base,300", "base,900"))
   expect outcome(["wall 600", "unit H-B300 300", "unit H-B300 300"], target) == "2:M-B600"
