@@ -220,3 +220,41 @@ test "a wall is refused if it only fits by moving a larder's edge" with scenario
     expect read_file("quote") == text
   })
 }
+
+test "a line with a split amount is refused, and the quote is unchanged" with scenarios {
+  cupboard = "wall 600 Base\nunit H-B600 600 Oak base unit 235.00"
+  (spaces, word) = ("put two spaces before it", "add a word after the -")
+  (lines, line, remedy) = each(
+    ("{cupboard}\ncharge Worktop 1 250.00\ntotal 1485.00", 4, "{spaces} to keep 1"),
+    ("{cupboard}\ncharge Discount -   50.00  # agreed\ntotal 185.00", 4, "{word} to keep it"),
+    (
+      "wall 900 Base\nappliance RC-90 900 Range cooker 1, 299.00\ntotal 1299.00",
+      3,
+      "{spaces} to keep 1,",
+    ),
+  )
+  text = "range Heritage\n{lines}\n"
+  stderr = "switch-range: quote:{line}: write the amount as one word, "
+    + "or {remedy} in the description\n"
+  with_quote(text, () => {
+    expect run_command("quote --to Metro{each("", " --dry-run")}")
+      == CommandResult { exit_code: 2, stderr }
+    expect read_file("quote") == text
+  })
+}
+
+test "a number or a dash that isn't part of the amount is left alone" with scenarios {
+  charges = """
+    charge Delivery zone 2  120.00
+    charge Parking bay 2 60.00
+    charge Worktop 3000 250.00
+    charge Fitting - two days 400.00
+    charge Discount -50.00
+    """
+  wall = "wall 1200 Base\nappliance DW-60 600 449.00"
+  expect_in_metro(
+    "range Heritage\n{wall}\nunit H-B600 600 Oak base unit 235.00\n{charges}\ntotal 1464.00\n",
+    "range Metro\n{wall}\nunit M-B600 600 White base unit 99.00\n"
+      + "handles M-BAR 1 Steel bar handle 3.90\n{charges}\ntotal 1331.90\n",
+  )
+}
