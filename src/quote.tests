@@ -133,3 +133,44 @@ test "a charge isn't lost behind another kind of line break" {
   expect refusal("range Oak\n{lines}\ntotal 0.00")
     == "2: this line has an unusual line break in it, which has to be retyped"
 }
+
+// The lines whose amounts are billed as they were typed, up to the end of their descriptions.
+const billed_as_typed: List<Text> = [
+  "charge",
+  "Charge Oak worktop",
+  "appliance RC 900",
+  "APPLIANCE - 90 Range cooker",
+]
+
+fn cents_billed(line: Str) -> Int? {
+  entry = entry_of(line) catch Problem(_) { return none }
+  match entry {
+    :charge(amount) => amount.units
+    :item(item) => item.price.units
+    else => panic("{line} bills nothing")
+  }
+}
+
+test "however an amount is spaced out, all of it is billed or its line is refused" (
+  number: u32,
+  scale: u8,
+  gap: [Spacing; 2],
+) {
+  set_time_limit(120s)
+  cents = Int(number) / 10.pow(Int(scale % 6)) + 1
+  var signs: List<Text> = ["", "-"]
+  for dash in ["-", "–", "−"] {
+    signs.extend(["{dash}{gap[0].text}", "{dash}{gap[0].text}{gap[1].text}"])
+  }
+
+  for sign in signs {
+    for separator in ["", ",", " ", ", "] {
+      amount = sign + Money.units(cents).text().with_commas().replace(",", separator)
+      for start in billed_as_typed {
+        billed = cents_billed("{start} {amount} # agreed")
+        if billed is none and unicode.words(amount).size > 1 { continue }
+        expect (amount, billed) == (amount, some(if sign.is_empty() { cents } else { -cents }))
+      }
+    }
+  }
+}
