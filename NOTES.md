@@ -15,9 +15,6 @@
   line.
 - **Should end panels count in choosing a cabinet?** For now the cheapest cabinet wins, even if a
   finished one would save a panel, or the range has no panel and is then refused.
-- **Should a quote whose total was already wrong be refused?** For now it's just recounted, since
-  it's edited by hand, and the summary shows the old total as typed. But that hides a slip such as
-  `1 250.00` or `- 250.00`, where only the last word is the amount, and 250.00 is charged.
 - **Do end panels take up wall?** The spec adds up only units and fillers, so for now they don't.
 
 ## Rules that must always hold
@@ -28,6 +25,7 @@
 5. My notes and unrelated charges are still there, word for word and in order.
 6. I pay for the handles and end panels that the new units need, and the totals add up.
 7. Tall units and their fillers cover exactly the stretches of wall that they covered before.
+8. A line whose amount is split in one of the two ways that README.md gives is never billed.
 
 ## Other rules
 - The best fit keeps the most units at their width. Next it moves edges and grows fillers least,
@@ -65,6 +63,9 @@
 - A code that isn't in the old catalog, a width that disagrees with it, or a line that isn't
   understood gets the quote refused.
 - A `#` inside a word, as in `no#4`, is just text. After an amount, as in `60.00#`, it's refused.
+- In looking for a split amount, a description's last word may follow any kind of space, such as a
+  no-break one. The one space before the amount is a plain one, so a tab there is accepted.
+- A quote whose old total is wrong is just recounted, and the summary shows the old total as typed.
 - Lines end with LF or CR LF. Any other line break inside a line gets the quote refused.
 - A percentage is rounded to the nearest cent, with halves away from zero.
 - If the quote is saved by someone else during a switch, the switch is refused.

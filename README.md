@@ -37,6 +37,17 @@ wall of their own. Lengths are in millimeters. An amount is one word with two de
 | `subtotal DESCRIPTION AMOUNT` | The sum since the last subtotal or total. |
 | `total DESCRIPTION AMOUNT` | The sum of everything above. A quote has to end with one. |
 
+A `charge` or `appliance` line is refused, with exit code 2, if its amount looks split in one of
+these two ways. Write the amount as one word, or keep the description's last word as follows.
+- That word is a lone `-`, `–` or `−`, however far from the amount, as in
+  `charge Discount - 250.00`. To keep the dash, add a word after it.
+- That word is one to three digits, with or without a `-` before them or a comma after them. Exactly
+  one space follows, and then an unsigned amount with three digits before its point, as in
+  `charge Worktop 1 250.00`. To keep the number, use two spaces: `charge Delivery zone 2  120.00`.
+
+No other split is noticed, so `charge Worktop 1  250.00` charges 250.00. An appliance's code and
+width aren't part of its description, so `appliance DW-60 600 449.00` is fine.
+
 ## The catalogs
 Each range is a CSV file, named in lower case, in `catalogs/` or the folder that `--catalogs` names.
 Both the old and the new one are needed. See [metro.csv](example/catalogs/metro.csv).
@@ -90,6 +101,8 @@ read, and stop before the results are written as text.
   with a model that tries every layout.
 - Finding and reading the files, and which equivalent, filler, handle or panel is chosen. Generated
   quotes with every kind of line are compared with what they should become, line for line.
+- That a split amount is refused. Generated amounts are typed in each of those ways, and have to be
+  billed whole or refused.
 - Which replacement gets a note, where new lines go, the columns and the summary.
 - That the audit notices each kind of mistake.
 - That a crash leaves the old quote or the new, and that two switches at once don't mix.

@@ -29,6 +29,7 @@ pub fn Columns.new(line: Str) -> Columns {
 }
 
 pub fn Columns.words(self) -> List<Text> { @cells.map(cell => copy cell.text) }
+pub fn Columns.gap_before(self, at: Int) -> Str { @cells[at].gap }
 
 // Replaces the words in `from..to`, which may be none, with a text that starts where they did.
 pub fn Columns.set_text(edit self, from: Int, to: Int, text: Str) {

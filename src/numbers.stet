@@ -16,6 +16,17 @@ pub fn read_money(text: Str) -> Money? {
   if text == amount.text() or text == amount.text().with_commas() { amount } else { none }
 }
 
+// Whether two words look like an amount that's split at its thousands, as 1 250.00 and -1, 000.00
+// do.
+pub fn may_be_one_amount(first: Str, second: Str) -> Bool {
+  thousands = first.trim_prefix("-").trim_suffix(",")
+  (whole, some(cents)) = second.cut('.') else return false
+  1 <= thousands.size <= 3
+    and whole.size == 3
+    and cents.size == 2
+    and (thousands + whole + cents).bytes.all(byte => byte.is_digit())
+}
+
 expect read_width("600") == 600
 expect read_width(each("0", "-600", "600.5", "600mm", "", "99999999999")) is none
 expect read_money(each("1234.50", "1,234.50")) == 1234.50

@@ -50,7 +50,12 @@ pub fn parse(text: Str) -> Quote {
       )
     }
 
-    entry = parse_entry(Columns(line).words()) catch Expected(expected) {
+    columns = Columns(line)
+    if split_amount_remedy(columns) is some(remedy) {
+      fail Problem(lines.size + 1, "write the amount as one word, or {remedy} in the description")
+    }
+
+    entry = parse_entry(columns.words()) catch Expected(expected) {
       fail Problem(lines.size + 1, "expected {expected.form}")
     }
 
@@ -83,6 +88,33 @@ pub fn hides_note(text: Str) -> Bool {
   parts[..parts.size - 1].any(before => {
     unicode.words(before).last() is some(word) and numbers.read_money(word) is not none
   })
+}
+
+// A charge or an appliance is billed as it's typed, so its description mustn't end in what may be
+// the start of its amount, as in `- 250.00` or `1 250.00`. If it does, this says how to keep that
+// word. Every other amount is worked out again.
+fn split_amount_remedy(columns: Columns) -> Text? {
+  words = columns.words()
+  description_at = match (try words.first()).lower_ascii() {
+    "charge" => 1
+    "appliance" => 3
+    else => return none
+  }
+
+  amount_at = words.size - 1
+  if amount_at <= description_at { return none }
+  (description, amount) = (words[description_at..amount_at].join(" "), words[amount_at])
+  last = try unicode.words(description).last()
+  if last is "-" | "–" | "−" and numbers.read_money(amount) is not none {
+    return "add a word after the {last} to keep it"
+  }
+
+  has_one_space = description.ends_with(last) and columns.gap_before(amount_at) == " "
+  if has_one_space and numbers.may_be_one_amount(last, amount) {
+    return "put two spaces before it to keep {last}"
+  }
+
+  none
 }
 
 type Expected { form: Text }

@@ -174,3 +174,46 @@ test "however an amount is spaced out, all of it is billed or its line is refuse
     }
   }
 }
+
+test "a description can't end in a lone dash, however far from the amount" {
+  (start, dash) = (each(billed_as_typed), each("-", "–", "−"))
+  for gap in [" ", "      ", "\t", "\u{a0} "] {
+    for amount in ["5.00", "-250.00", "1,250.00"] {
+      expect refusal("{start} {dash}{gap}{amount}")
+        == "1: write the amount as one word, "
+          + "or add a word after the {dash} to keep it in the description"
+      expect cents_billed("{start} {dash} oak{gap}{amount}") is not none
+    }
+  }
+}
+
+test "a description can't end in what looks like the amount's thousands" {
+  (start, space) = (each(billed_as_typed), each(" ", "\u{a0}"))
+  for word in ["0", "1", "12", "123", "007", "-1", "1,", "-123,"] {
+    for amount in ["250.00", "999.99", "050.00", "000.00"] {
+      expect refusal("{start} oak{space}{word} {amount}")
+        == "1: write the amount as one word, "
+          + "or put two spaces before it to keep {word} in the description"
+    }
+  }
+}
+
+test "any other end of a description is accepted" {
+  start = each(billed_as_typed)
+  for word in ["1234", "-1234,", "2a", "no2", "1.5", ",", "-,", "--1", "1,,", "+1", "--", "oak-"] {
+    expect cents_billed("{start} {word} 250.00") == 25000
+  }
+
+  for gap in ["  ", "\t", " \t", "\u{a0} "] { expect cents_billed("{start} 1{gap}250.00") == 25000 }
+
+  for amount in ["25.00", "1250.00", "1,250.00", "-25.00", "-250.00"] {
+    expect cents_billed("{start} 1 {amount}") == amount.replace(",", "").replace(".", "").to_int()
+  }
+}
+
+test "a line that's repriced may end its description in a number or a dash" {
+  priced = each("unit", "sink", "fixed", "filler", "handles", "panels")
+  for start in ["{priced} X 600", "percent 20", "subtotal", "total"] {
+    expect entry_of("{start} {each("1", "-")} 250.00") is not :note
+  }
+}
