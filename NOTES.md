@@ -1,21 +1,9 @@
 # Notes
 
 ## Open questions
-- **May a sink's cabinet change width?** The spec says that sinks never move. For now a sink, an
-  appliance housing or a corner keeps both of its edges, so a range without that width is refused.
-- **May two narrow units become one wide one?** The spec only speaks of combinations that replace a
-  unit. For now neighbors with the same purpose may merge, since some walls fit in no other way.
-  But a row of them that merges has to lose less than the width of its narrowest unit, or that unit
-  has really been dropped. So 600 + 150 may become 610 and a filler, but not 600 and a filler.
-- **How far may a unit shrink?** For now by any amount, if nothing merges. A 600 mm cupboard beside
-  600 mm drawers can become 150 mm beside 1000 mm. A limit, such as half, would refuse more
-  kitchens.
-- **Do appliances take handles or end panels?** For now only cabinets do. So a panel for a
-  dishwasher at an open end, or a handle for its door, is recounted away unless it's on a `charge`
-  line.
-- **Should end panels count in choosing a cabinet?** For now the cheapest cabinet wins, even if a
-  finished one would save a panel, or the range has no panel and is then refused.
-- **Do end panels take up wall?** The spec adds up only units and fillers, so for now they don't.
+- **Should other split amounts be refused too?** For now only the two ways in README.md are. So
+  `−1 250.00` with a long dash, `£1 250.00`, `Discount- 250.00` and `Discount — 250.00` with an em
+  dash are each billed as 250.00.
 
 ## Rules that must always hold
 1. Every wall's units and fillers add up to its exact length.
@@ -33,6 +21,11 @@
   it has the cheapest cabinets.
 - A width that the range does have still changes if the wall fits in no other way, or if a better
   fit by that rule needs it.
+- A sink's cabinet, an appliance housing or a corner keeps both of its edges, so a range without
+  that width is refused.
+- Neighbors with the same purpose may merge. A row of them that merges has to lose less than the
+  width of its narrowest unit. So 600 + 150 may become 610 and a filler, but not 600 and a filler.
+- A unit that doesn't merge may shrink by any amount.
 - A *tall edge* is where a tall cabinet or filler meets a cabinet or filler that isn't tall. It
   stays put, and each side is fitted by itself, as beside anything fixed. If a side can't be filled,
   the wall can't be fitted, and that side's lines are named.
@@ -45,13 +38,16 @@
 - No filler is added beside another, unless a tall edge is between them. So a 150 mm filler between
   a wall and a sink can't go into Metro, whose strips are at most 120 mm.
 - Purposes and styles match whatever their case and spacing.
-- Among equivalents of one width, the same code wins, and then the cheapest.
+- Among equivalents of one width, the same code wins, and then the cheapest, whatever end panels it
+  needs.
 - A cabinet stays put if the quote or its catalog pins it, or the new catalog pins its purpose.
   A `unit` that only the old catalog pinned is written as `fixed`, so that it stays pinned.
 - Cabinets, fillers, handles and panels take the new catalog's price, even if the old one was edited
   by hand. A discount that should last belongs on a `charge` or `percent` line.
 - A description that isn't the old catalog's is kept as a note, `# was: …`.
 - A line's note goes to its first replacement, or onto a line of its own if it has none.
+- Only cabinets take handles and end panels.
+- End panels take up no wall.
 - A quote has one kind of handle. It becomes the new range's handle of that style, or else its
   first.
 - An end panel stays if the new range lists it unchanged, and else becomes the first of its level.

@@ -37,6 +37,9 @@ wall of their own. Lengths are in millimeters. An amount is one word with two de
 | `subtotal DESCRIPTION AMOUNT` | The sum since the last subtotal or total. |
 | `total DESCRIPTION AMOUNT` | The sum of everything above. A quote has to end with one. |
 
+Only cabinets take handles and end panels. Those for an appliance or an island's back belong on a
+`charge` line, or they'll be recounted away.
+
 A `charge` or `appliance` line is refused, with exit code 2, if its amount looks split in one of
 these two ways. Write the amount as one word, or keep the description's last word as follows.
 - That word is a lone `-`, `–` or `−`, however far from the amount, as in
