@@ -1,10 +1,5 @@
 # Notes
 
-## Open questions
-- **Should other split amounts be refused too?** For now only the two ways in README.md are. So
-  `−1 250.00` with a long dash, `£1 250.00`, `Discount- 250.00` and `Discount — 250.00` with an em
-  dash are each billed as 250.00.
-
 ## Rules that must always hold
 1. Every wall's units and fillers add up to its exact length.
 2. My sink and appliances stay exactly where they were.

@@ -48,8 +48,9 @@ these two ways. Write the amount as one word, or keep the description's last wor
   one space follows, and then an unsigned amount with three digits before its point, as in
   `charge Worktop 1 250.00`. To keep the number, use two spaces: `charge Delivery zone 2  120.00`.
 
-No other split is noticed, so `charge Worktop 1  250.00` charges 250.00. An appliance's code and
-width aren't part of its description, so `appliance DW-60 600 449.00` is fine.
+No other split is noticed, so `charge Worktop 1  250.00` charges 250.00. So do `−1 250.00` with a
+long dash, `£1 250.00`, `Discount- 250.00` and `Discount — 250.00` with an em dash. An appliance's
+code and width aren't part of its description, so `appliance DW-60 600 449.00` is fine.
 
 ## The catalogs
 Each range is a CSV file, named in lower case, in `catalogs/` or the folder that `--catalogs` names.
