@@ -2,22 +2,32 @@
 
 ## Rules that must always hold
 1. Every wall's units and fillers add up to its exact length.
-2. My sink and appliances stay exactly where they were.
+2. My sink and appliances stay exactly where they were. So do their cabinets, unless they're held.
 3. Whatever replaces a unit does the same job, and no unit is dropped for a filler.
 4. If any wall can't be fitted, my quote isn't touched.
 5. My notes and unrelated charges are still there, word for word and in order.
 6. I pay for the handles and end panels that the new units need, and the totals add up.
 7. Tall units and their fillers cover exactly the stretches of wall that they covered before.
 8. A line whose amount is split in one of the two ways that README.md gives is never billed.
+9. However often I switch, each held span stays where I typed it, wholly inside one cabinet of the
+   same purpose, or inside its gap.
+10. A wall that would fit with no `holds` lines still fits with them, and none of its held pieces
+    changes place or width.
 
 ## Other rules
-- The best fit keeps the most units at their width. Next it moves edges and grows fillers least,
-  where an extra or a merged cabinet counts as 150 mm and an added or removed filler as 25 mm. Then
-  it has the cheapest cabinets.
+- The best fit changes the place or width of the fewest held pieces. Next it keeps the most units at
+  their width, held cabinets included. Next it moves edges and grows fillers least, where an extra
+  or a merged cabinet counts as 150 mm and an added or removed filler as 25 mm. Then it has the
+  cheapest cabinets.
+- An edge that a held piece shares with its neighbor counts once. If a new filler parts them, each
+  side of it counts from where that edge was.
 - A width that the range does have still changes if the wall fits in no other way, or if a better
   fit by that rule needs it.
-- A sink's cabinet, an appliance housing or a corner keeps both of its edges, so a range without
-  that width is refused.
+- A sink's cabinet, an appliance housing or a corner keeps both of its edges unless it's held, so a
+  range without that width is refused. If it isn't tall, the message suggests a `holds` line.
+- A held piece is fitted together with its neighbors, held or not, as far as the next tall edge or
+  piece that stays put. If they can't be fitted, all of their lines are named.
+- A held cabinet never merges, and ends a row of like units.
 - Neighbors with the same purpose may merge. A row of them that merges has to lose less than the
   width of its narrowest unit. So 600 + 150 may become 610 and a filler, but not 600 and a filler.
 - A unit that doesn't merge may shrink by any amount.
@@ -28,10 +38,13 @@
 - Units with a filler between them don't merge with each other, but count as one row. A row ends at
   a tall edge.
 - A filler is one strip. An old one may be recut or removed. A new one only goes at the end of a
-  wall, beside something fixed or at a tall edge, and has the level of its unit. Beside a gap or an
-  open end it counts like a resized unit.
+  wall, beside something fixed or held, or at a tall edge, and has the level of its unit. Beside a
+  gap or an open end it counts like a resized unit.
+- Between a held cabinet and a cabinet of another level, a new filler may have either level. On a
+  tie it has the level of the one that isn't held.
 - No filler is added beside another, unless a tall edge is between them. So a 150 mm filler between
-  a wall and a sink can't go into Metro, whose strips are at most 120 mm.
+  a wall and a sink can't go into Metro, whose strips are at most 120 mm. Nor is one added
+  in place of an old one that's removed.
 - Purposes and styles match whatever their case and spacing.
 - Among equivalents of one width, the same code wins, and then the cheapest, whatever end panels it
   needs.
@@ -41,6 +54,7 @@
   by hand. A discount that should last belongs on a `charge` or `percent` line.
 - A description that isn't the old catalog's is kept as a note, `# was: …`.
 - A line's note goes to its first replacement, or onto a line of its own if it has none.
+- A held gap's new width is lined up like any other new number, so padded columns stay in place.
 - Only cabinets take handles and end panels.
 - End panels take up no wall.
 - A quote has one kind of handle. It becomes the new range's handle of that style, or else its
