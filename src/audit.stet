@@ -105,7 +105,7 @@ fn keeps_unrelated_lines(original: Quote, switched: Quote) -> Bool {
   var rest = switched.lines[..]
   for line in original.lines {
     is_unrelated = match line.entry {
-      :note | :wall(..) | :gap(_) | :charge(_) => true
+      :note | :wall(..) | :gap(_) | :holds(_) | :charge(_) => true
       :item(item) => item.kind == :appliance
       :range(_) | :percent(..) | :subtotal(_) | :total(_) => false
     }
@@ -137,7 +137,7 @@ fn own_words(quote: Quote, catalog: Catalog) -> List<Text> {
       }
       :range(_) => note
       :percent(..) | :subtotal(_) | :total(_) => "{words[..note_at - 1].join(" ")} {note}"
-      :item(_) | :note | :wall(..) | :gap(_) | :charge(_) => words.join(" ")
+      :item(_) | :note | :wall(..) | :gap(_) | :holds(_) | :charge(_) => words.join(" ")
     }
 
     if not kept.is_empty() { found.push(kept.trim_chars(" ")) }

@@ -70,7 +70,7 @@ pub fn has_right_sums(quote: Quote) -> Bool {
       }
       :subtotal(amount) => if amount.units != cents - at_last_sum { return false }
       :total(amount) => if amount.units != cents { return false }
-      :note | :range(_) | :wall(..) | :gap(_) => {}
+      :note | :range(_) | :wall(..) | :gap(_) | :holds(_) => {}
     }
 
     if line.entry is :subtotal(_) | :total(_) { at_last_sum = cents }

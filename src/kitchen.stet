@@ -1,6 +1,6 @@
 // The walls that a quote describes, with each product looked up in the quote's catalog.
 import ./catalog { Cabinet, Catalog, Product, Strip }
-import ./numbers { Millimeters }
+import ./numbers { Millimeters, Span }
 import ./problem { Problem }
 import ./quote { Entry, Item, Line, Quote }
 
@@ -43,8 +43,11 @@ pub fn Piece.product(self) -> Product? {
   }
 }
 
+// A `holds` line, and the span that its piece has to cover.
+pub data Hold { line: Int, span: Span }
+
 // A piece, and the number of the line that lists it.
-pub data Listed { line: Int, piece: Piece }
+pub data Listed { line: Int, piece: Piece, hold: Hold? = none }
 
 pub spec fn length_of(pieces: [Listed]) -> Int { pieces.sum(listed => listed.piece.width()) }
 
@@ -52,6 +55,17 @@ pub data Wall { line: Int, name: Text, length: Millimeters, pieces: List<Listed>
 
 pub fn Wall.title(self) -> Text {
   if @name.is_empty() { "the wall at line {@line}" } else { @name }
+}
+
+// Returns where each piece starts and ends.
+pub fn Wall.places(self) -> List<Span> {
+  var places = List<Span>(), from = 0
+  for listed in @pieces {
+    places.push(Span { from, to: from + listed.piece.width() })
+    from += listed.piece.width()
+  }
+
+  places
 }
 
 spec fn typed_width(entry: Entry) -> Int {
@@ -140,9 +154,25 @@ pub fn walls(quote: Quote, catalog: Catalog) -> List<Wall> {
         "this wall is {wall.length} mm long, but its lines add up to {used} mm",
       )
     }
+
+    check_spans(wall)
   }
 
   found
+}
+
+fn check_spans(wall: Wall) {
+  for at, place in wall.places() {
+    Hold { line, span } = wall.pieces[at].hold else continue
+    if span.from < span.to and place.covers(span) { continue }
+    rule = if span.from < span.to {
+      "this span has to be"
+    } else {
+      "FROM has to be below TO, and both"
+    }
+
+    fail Problem(line, "{rule} inside the piece above, which is from {place.from} to {place.to} mm")
+  }
 }
 
 fn list_walls(quote: Quote, catalog: Catalog) -> List<Wall> {
@@ -163,6 +193,10 @@ fn list_walls(quote: Quote, catalog: Catalog) -> List<Wall> {
       }
       :gap(width) => :gap(width)
       :item(item) if item.kind.is_on_wall => look_up(item, catalog, line)
+      :holds(span) => {
+        hold_last_piece(edit found, quote.lines[..at], Hold { line, span })
+        continue
+      }
       else => continue
     }
 
@@ -174,6 +208,25 @@ fn list_walls(quote: Quote, catalog: Catalog) -> List<Wall> {
   }
 
   found
+}
+
+fn hold_last_piece(edit found: [Wall], above: [Line], hold: Hold) {
+  if not (above.last_where(line => line.entry is not :note) is some(owner)
+      and can_be_held(owner.entry)) {
+    fail Problem(hold.line, "a holds line has to be under a sink, fixed or gap line")
+  }
+
+  edit pieces = found[found.size - 1].pieces
+  edit listed = pieces[pieces.size - 1]
+  if listed.piece.is_tall() {
+    fail Problem(hold.line, "a holds line can't be under a tall cabinet")
+  }
+
+  listed.hold = hold
+}
+
+fn can_be_held(entry: Entry) -> Bool {
+  (entry is :item(item) and item.kind is :sink | :fixed) or (entry is :gap(width) and width > 0)
 }
 
 fn look_up(item: Item, catalog: Catalog, line: Int) -> Piece {

@@ -3,6 +3,11 @@
 pub type Millimeters = Int where 0 <= it <= 0xffff_ffff
 pub type Money = Decimal(2)
 
+// A part of a wall, in millimeters from its left end.
+pub data Span { from: Int, to: Int }
+
+pub fn Span.covers(self, other: Span) -> Bool { @from <= other.from and other.to <= @to }
+
 // Reads a whole number of millimeters above zero.
 pub fn read_width(text: Str) -> Millimeters? {
   width = try Millimeters.of(try text.parse_digits(10))

@@ -1,7 +1,7 @@
 // A quote as its lines, each with the text that was typed and what that means.
 import unicode
 import ./columns { Columns }
-import ./numbers { Millimeters, Money }
+import ./numbers { Millimeters, Money, Span }
 import ./problem { Problem }
 
 const byte_order_mark = "\u{feff}"
@@ -29,6 +29,7 @@ pub type Entry =
   | range(name: Text)
   | wall(length: Millimeters, name: Text)
   | gap(width: Millimeters)  // An open end is a gap of no width.
+  | holds(Span)
   | item(Item)
   | charge(Money)
   | percent(Percentage, Money)
@@ -137,6 +138,7 @@ fn parse_entry(words: [Text]) -> Entry {
     "gap" => :gap(first_width(rest) else fail Expected { form: "gap WIDTH DESCRIPTION" })
     "open" if rest.is_empty() => :gap(0)
     "open" => fail Expected { form: "open by itself, or a # before a note" }
+    "holds" => :holds(parse_span(rest) else fail Expected { form: "holds FROM TO DESCRIPTION" })
     "charge" => :charge(last_amount(rest) else fail priced(keyword))
     "percent" => parse_percent(rest) else fail priced("percent RATE")
     "subtotal" => :subtotal(last_amount(rest) else fail priced(keyword))
@@ -158,6 +160,11 @@ fn parse_item(kind: Kind, words: [Text]) -> Item? {
   if kind.is_on_wall and number == 0 { return none }
   description = words[2..words.size - 1].join(" ")
   Item { kind, code: words[0], number, description, price: try last_amount(words) }
+}
+
+fn parse_span(words: [Text]) -> Span? {
+  [from, to, ..] = words else return none
+  Span { from: try Int.of(try from.parse_digits(10)), to: try Int.of(try to.parse_digits(10)) }
 }
 
 fn parse_percent(words: [Text]) -> Entry? {

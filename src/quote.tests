@@ -10,6 +10,8 @@ test "reads each kind of line" {
   expect entry_of("Wall 3600 Window  wall") == :wall(3600, "Window wall")
   expect entry_of("gap 900 Doorway") == :gap(900)
   expect entry_of("open # by the door") == :gap(0)
+  expect entry_of(each("holds 0 760", "Holds 0 760 Sink 99.00 # ask"))
+    == :holds(Span { from: 0, to: 760 })
   expect entry_of("  unit B6 600 Base unit 189.00  # was 200.00")
     == :item(Item { kind: :unit, code: "B6", number: 600, description: "Base unit", price: 189 })
   expect entry_of("handles K 0 0.00")
@@ -33,6 +35,8 @@ test "a line that isn't understood is refused, and not taken for a note" {
     ("wall North 3600", "wall LENGTH NAME"),
     ("wall", "wall LENGTH NAME"),
     ("gap", "gap WIDTH DESCRIPTION"),
+    ("holds 620 Sink", "holds FROM TO DESCRIPTION"),
+    ("holds -20 700", "holds FROM TO DESCRIPTION"),
     ("range", "range NAME"),
   )
   expect refusal("range Oak\n{line}\ntotal 0.00\n") == "2: expected {form}"
@@ -71,6 +75,7 @@ fn has_its_form(keyword: Str, words: [Word]) -> Bool {
     "range" => words is [_, ..]
     "wall" | "gap" => words is [:number, ..]
     "open" => words is []
+    "holds" => words is [:number, :number, ..]
     "charge" | "subtotal" | "total" => is_priced
     "percent" => words is [:number | :amount, _, ..] and is_priced
     else => words is [_, :number, _, ..] and is_priced
@@ -79,7 +84,7 @@ fn has_its_form(keyword: Str, words: [Word]) -> Bool {
 
 test "a line is read just if it has the form of its keyword" (drawn: [Word; 4]) {
   keywords = "range wall unit sink fixed filler appliance gap open handles panels charge percent "
-    + "subtotal total"
+    + "subtotal total holds"
   for keyword in keywords.words() {
     for count in 0..=drawn.size {
       var is_read = true

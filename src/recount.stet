@@ -130,7 +130,7 @@ fn counted(kind: Kind, product: Product, count: Int, line: Int) -> Item {
 fn end_of_walls(original: Quote) -> Int {
   lines = original.lines
   last = lines.find_last_where(line => {
-    line.entry is :gap(_) or (line.entry is :item(item) and item.kind.is_on_wall)
+    line.entry is :gap(_) | :holds(_) or (line.entry is :item(item) and item.kind.is_on_wall)
   }) else panic("fittings are only needed by cabinets")
 
   below = lines[last + 1..].find_where(line => {

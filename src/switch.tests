@@ -72,3 +72,10 @@ test "a sum that's too large is reported at its line in the unchanged quote" {
   text = samples.quote_of(["wall 1000", "unit H-B1000 1000 0.00", "charge 92233720368547758.07"])
   expect to_metro(text) fails Problem { line: 3, .. }
 }
+
+test "a holds line is kept word for word, and no line is added between it and its piece" {
+  holds = "\n  Holds  20 780\tSink 99.00 # ask\n"
+  expect to_metro("range Heritage\nwall 800\nsink H-S800 800 Oak sink base 1.00\n{holds}total 1.00")
+    == "range Metro\nwall 800\nsink M-S800 800 White sink base 129.00\n{holds}"
+      + "handles M-BAR 2 Steel bar handle 7.80\ntotal 136.80"
+}
