@@ -2,13 +2,14 @@
 // the files with the code that makes the switch, so that a bug there can't reach the saved quote.
 import ./bill_audit
 import ./catalog { Catalog }
-import ./quote { Quote }
+import ./quote { Line, Quote }
 import ./survey { Plan, Spot }
 
 pub type Breach =
   | unreadable
   | wall_changed
   | fixed_piece_moved
+  | hold_broken
   | pin_changed
   | tall_edge_moved
   | purpose_changed
@@ -33,6 +34,7 @@ pub fn find_breach(original: Quote, source: Catalog, text: Str, target: Catalog)
     if compare_walls(wall, new_walls[at], target) is some(breach) { return breach }
   }
 
+  if has_stray_holds(switched) { return :hold_broken }
   if not keeps_unrelated_lines(original, switched) { return :line_lost }
   if switched.range != target.name { return :wrong_range }
   if not bill_audit.has_catalog_prices(switched, target) { return :wrong_price }
@@ -44,9 +46,13 @@ pub fn find_breach(original: Quote, source: Catalog, text: Str, target: Catalog)
 }
 
 fn compare_walls(was: Plan, now: Plan, target: Catalog) -> Breach? {
-  pinned = was.spots.filter(spot => is_pinned(spot, target))
+  if not keeps_holds(was, now) { return :hold_broken }
+  pinned = was.spots.filter(spot => spot.holds is none and is_pinned(spot, target))
   if not pinned.all(spot => has_spot(now.spots, spot)) { return :fixed_piece_moved }
-  if not now.spots.all(spot => has_right_pin(spot, pinned)) { return :pin_changed }
+  if not now.spots.all(spot => spot.holds is not none or has_right_pin(spot, pinned)) {
+    return :pin_changed
+  }
+
   if tall_stretches(was) != tall_stretches(now) { return :tall_edge_moved }
 
   old_rows = sides(was).flat_map(side => rows(side, pinned))
@@ -61,6 +67,39 @@ fn compare_walls(was: Plan, now: Plan, target: Catalog) -> Breach? {
   }
 
   none
+}
+
+fn keeps_holds(was: Plan, now: Plan) -> Bool {
+  before = was.spots.filter(spot => spot.holds is not none)
+  after = now.spots.filter(spot => spot.holds is not none)
+  before.size == after.size and every at, spot in before { keeps_hold(spot, after[at]) }
+}
+
+fn keeps_hold(was: Spot, now: Spot) -> Bool {
+  (old_end, end) = (was.start + was.width, now.start + now.width)
+  if now.use == :gap and (now.start < was.start - 150 or end > old_end + 150) { return false }
+  now.holds == was.holds
+    and now.use == was.use
+    and now.pin == was.pin
+    and now.holds is some(span)
+    and now.start <= span.from
+    and span.to <= end
+}
+
+// A holds line that's parted from its piece would get the next switch refused.
+fn has_stray_holds(quote: Quote) -> Bool {
+  var may_follow = false
+  for line in quote.lines {
+    may_follow = match line.entry {
+      :note => may_follow
+      :holds(_) if not may_follow => return true
+      :item(item) => item.kind is :sink | :fixed
+      :gap(width) => width > 0
+      else => false
+    }
+  }
+
+  false
 }
 
 fn is_pinned(spot: Spot, target: Catalog) -> Bool {
@@ -91,19 +130,20 @@ fn tall_stretches(wall: Plan) -> List<(Int, Int)> {
     .map(side => (side[0].start, side.sum(spot => spot.width)))
 }
 
-// Groups the neighbors that have one use, looking past fillers. What's pinned stands alone.
+// Groups the neighbors that have one use, looking past fillers. What's pinned or held stands alone.
 fn rows(side: [Spot], pinned: [Spot]) -> List<List<Spot>> {
   spots = side.filter(spot => spot.use != :filler)
   spots
-    .chunks_by(
-      spot => (copy spot.use, if has_spot(pinned, spot) { some(spot.start) } else { none })
-    )
+    .chunks_by(spot => {
+      is_alone = spot.holds is not none or has_spot(pinned, spot)
+      (copy spot.use, if is_alone { some(spot.start) } else { none })
+    })
     .map(row => copy row)
 }
 
 fn keeps_unrelated_lines(original: Quote, switched: Quote) -> Bool {
   var rest = switched.lines[..]
-  for line in original.lines {
+  for index, line in original.lines {
     is_unrelated = match line.entry {
       :note | :wall(..) | :gap(_) | :holds(_) | :charge(_) => true
       :item(item) => item.kind == :appliance
@@ -111,18 +151,35 @@ fn keeps_unrelated_lines(original: Quote, switched: Quote) -> Bool {
     }
 
     if not is_unrelated { continue }
-    at = rest.find(line) else return false
+    found = if is_held_gap(original, index) {
+      rest.find_where(new => new.entry is :gap(_) and without_width(new) == without_width(line))
+    } else {
+      rest.find(line)
+    }
+
+    at = found else return false
     rest = rest[at + 1..]
   }
 
   true
 }
 
+fn is_held_gap(quote: Quote, at: Int) -> Bool {
+  quote.lines[at].entry is :gap(_)
+    and quote.lines[at + 1..].first_where(line => line.entry is not :note)?.entry is some(:holds(_))
+}
+
+fn without_width(gap: Line) -> Text {
+  var words = gap.text.words().list()
+  _ = words.remove(1)
+  words.join(" ")
+}
+
 // All that the salesperson wrote, in order, less the products and amounts that a switch works out.
 // A description that isn't the catalog's counts as the note that it becomes.
 fn own_words(quote: Quote, catalog: Catalog) -> List<Text> {
   var found = List<Text>()
-  for line in quote.lines {
+  for at, line in quote.lines {
     words = line.text.words().list()
     note_at = words.find_where(word => word.starts_with("#")) else words.size
     note = words[note_at..].join(" ")
@@ -136,6 +193,7 @@ fn own_words(quote: Quote, catalog: Catalog) -> List<Text> {
         }
       }
       :range(_) => note
+      :gap(_) if is_held_gap(quote, at) => without_width(line)
       :percent(..) | :subtotal(_) | :total(_) => "{words[..note_at - 1].join(" ")} {note}"
       :item(_) | :note | :wall(..) | :gap(_) | :holds(_) | :charge(_) => words.join(" ")
     }

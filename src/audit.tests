@@ -14,13 +14,13 @@ const text = """
   total 60.00
   """
 
-fn breach_after(from: Str, to: Str) -> Breach? {
+fn breach_after(from: Str, to: Str, typed: Str = text) -> Breach? {
   // With everything free, a wall can change and leave the bill right.
   var free = heritage()
   for edit cabinet in free.cabinets { cabinet.product.price = 0 }
   for edit strip in free.strips { strip.product.price = 0 }
   for edit handle in free.handles { handle.product.price = 0 }
-  find_breach(quote.parse(text), free, text.replace(from, to), free)
+  find_breach(quote.parse(typed), free, typed.replace(from, to), free)
 }
 
 test "a fair refit passes" {
@@ -170,4 +170,56 @@ test "a note that's lost, changed, repeated or moved is noticed, and so is a new
     ("20% VAT 547.84\ntotal 3287.04", "0% VAT 0.00\ntotal 2739.20"),
   )
   expect breach_in_example(from, to) == :wording_changed
+}
+
+const hob = "filler H-FB 100 0.00\nfixed H-B500 500 0.00\nholds 150 500 Hob"
+
+const window =
+  "filler H-FB 150 0.00\ngap 1000 Window # tiled\nholds 1400 2100\nfiller H-FB 150 0.00"
+
+fn breach_when_held(from: Str, to: Str) -> Breach? {
+  wall =
+    "wall 2420\n{hob}\nunit H-B500 500 0.00\nfiller H-FB 10 0.00\n{window}\nfiller H-FB 10 0.00"
+  breach_after(
+    from,
+    to,
+    "range Heritage\n{wall}\nhandles H-CUP 2 0.00\npanels H-PB 1 85.00\ntotal 85.00",
+  )
+}
+
+test "a held cabinet may change, so long as it has its span, purpose and keyword" {
+  broken = some(Breach.hold_broken)
+  (after, breach): (Str, Breach?) = each(
+    ("fixed H-B600 600 0.00\nholds 150 500 Hob", none),
+    ("fixed H-B500 500 0.00\nholds 150 500 Hob\nfiller H-FB 100 0.00", none),
+    ("fixed H-B500 500 0.00\nfiller H-FB 100 0.00\nholds 150 500 Hob", broken),
+    ("fixed H-B300 300 0.00\nholds 150 500 Hob\nunit H-B300 300 0.00", broken),
+    ("unit H-B300 300 0.00\nfixed H-B300 300 0.00\nholds 150 500 Hob", broken),
+    ("fixed H-D600 600 0.00\nholds 150 500 Hob", broken),
+    ("sink H-B600 600 0.00\nholds 150 500 Hob", broken),
+    ("fixed H-B600 600 0.00\nholds 100 450 Hob", broken),
+    ("fixed H-B600 600 0.00\nhandles H-CUP 0 0.00\nholds 150 500 Hob", broken),
+    ("fixed H-B600 600 0.00", broken),
+    ("fixed H-B600 600 0.00\nholds 150 500", some(Breach.line_lost)),
+  )
+  expect breach_when_held(hob, after) == breach
+}
+
+// Fillers that make up this width.
+fn strips(width: Int) -> Text {
+  if width == 0 { return "" }
+  if width <= 150 { "filler H-FB {width} 0.00\n" } else { strips(100) + strips(width - 100) }
+}
+
+test "a held gap may shrink to its span, or grow by 150 mm at each edge" {
+  (from, to) = (each(1100, 1110, 1400, 1401), each(2099, 2100, 2410, 2420))
+  after =
+    "{strips(from - 1100)}gap {to - from} Window # tiled\nholds 1400 2100\n{strips(2420 - to)}"
+  is_fair = from is 1110 | 1400 and to is 2100 | 2410
+  expect breach_when_held("filler H-FB 10 0.00\n{window}\nfiller H-FB 10 0.00\n", after)
+    == if is_fair { none } else { some(Breach.hold_broken) }
+}
+
+test "only the width of a held gap's line may change" {
+  expect breach_when_held(each(" Window", " # tiled"), "") == :line_lost
 }

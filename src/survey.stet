@@ -2,6 +2,7 @@
 // that one slip about where a sink is, or whether it's fixed, can't fool both a refit and its
 // audit.
 import ./catalog { Cabinet, Catalog, Product, Purpose }
+import ./numbers { Span }
 import ./quote { Item, Kind, Quote }
 
 pub type Use = cabinet(Purpose) | filler | appliance | gap
@@ -14,6 +15,7 @@ pub data Spot {
   is_tall: Bool = false,
   listing: Cabinet? = none,
   pin: Kind? = none,
+  holds: Span? = none,
 }
 
 pub data Plan { length: Int, spots: List<Spot> = [] }
@@ -30,6 +32,12 @@ pub fn walls(quote: Quote, catalog: Catalog) -> List<Plan>? {
     spot = match line.entry {
       :wall(length, _) => {
         plans.push(Plan { length })
+        continue
+      }
+      :holds(span) => {
+        edit plan = plans.last() else return none
+        edit above = plan.spots.last() else return none
+        above.holds = span
         continue
       }
       :gap(width) => Spot { use: :gap, start, width }
