@@ -64,7 +64,10 @@ pub fn Draft.add_below(edit self, line: Int, item: Item) {
     else panic("a line is only added below a product")
   var columns = filled_in(Columns(model.text), item)
   columns.drop_note()
-  if model.entry is :item(above) and above.kind.is_on_wall { columns.drop_indent() }
+  if model.entry is :item(above) and above.kind.is_on_wall and not item.kind.is_on_wall {
+    columns.drop_indent()
+  }
+
   @lines[line - 1].push(columns.text())
 }
 

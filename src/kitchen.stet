@@ -49,6 +49,9 @@ pub data Hold { line: Int, span: Span }
 // A piece, and the number of the line that lists it.
 pub data Listed { line: Int, piece: Piece, hold: Hold? = none }
 
+// A fixed piece keeps both of its edges, unless it's held.
+pub fn Listed.is_pinned(self) -> Bool { @piece.is_fixed() and @hold is none }
+
 pub spec fn length_of(pieces: [Listed]) -> Int { pieces.sum(listed => listed.piece.width()) }
 
 pub data Wall { line: Int, name: Text, length: Millimeters, pieces: List<Listed> = [] }

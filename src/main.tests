@@ -258,3 +258,101 @@ test "a number or a dash that isn't part of the amount is left alone" with scena
       + "handles M-BAR 1 Steel bar handle 3.90\n{charges}\ntotal 1331.90\n",
   )
 }
+
+const held_sink = """
+  range Heritage
+  wall 2600 Window wall
+  unit H-D500 500 Oak drawers 340.00
+  sink H-S1000 1000 Oak sink base 355.00
+  holds 620 1380 Steel sink  # measured on site
+  unit H-B500 500 Oak base unit 210.00
+  appliance DW-60 600 Dishwasher 449.00
+  handles H-KNOB 6 Pewter knob 51.00
+  total 1405.00
+
+  """
+
+test "a held sink gets a filler on each side, and the right one goes below its holds line"
+    with scenarios {
+  before = """
+    range Heritage
+    wall 2200 Utility
+    appliance WM-60 600 Washer 399.00
+    sink H-S1000 1000 Oak sink base 355.00  # cut out for the waste
+    # The customer keeps her own sink.
+    holds 700 1500
+    appliance DW-60 600 Dishwasher 449.00
+    total 1203.00
+
+    """
+  after = """
+    range Metro
+    wall 2200 Utility
+    appliance WM-60 600 Washer 399.00
+    filler M-FB 100 White base filler 14.00
+    sink M-S800 800 White sink base 129.00  # cut out for the waste
+    # The customer keeps her own sink.
+    holds 700 1500
+    filler M-FB 100 White base filler 14.00
+    appliance DW-60 600 Dishwasher 449.00
+    handles M-BAR 2 Steel bar handle 7.80
+    total 1012.80
+
+    """
+  expect_in_metro(before, after)
+}
+
+test "a sink and a hob that share a neighbor are fitted together" with scenarios {
+  before = """
+    range Heritage
+    wall 3900 Long wall
+    unit H-D500 500 Oak drawers 340.00
+    sink H-S1000 1000 Oak sink base 355.00
+    holds 620 1380 Sink
+    unit H-B300 300 Oak base unit 165.00
+    fixed H-B1000 1000 Oak double base unit 360.00
+    holds 2010 2590 Hob
+    unit H-B1000 1000 Oak double base unit 360.00
+    filler H-FB 100 Oak base filler 38.00
+    total 1618.00
+
+    """
+  after = """
+    range Metro
+    wall 3900 Long wall
+    unit M-D600 600 White drawers 169.00
+    sink M-S800 800 White sink base 129.00
+    holds 620 1380 Sink
+    unit M-B600 600 White base unit 99.00
+    fixed M-B600 600 White base unit 99.00
+    holds 2010 2590 Hob
+    unit M-B600 600 White base unit 99.00
+    unit M-B600 600 White base unit 99.00
+    filler M-FB 100 White base filler 14.00
+    handles M-BAR 10 Steel bar handle 39.00
+    total 747.00
+
+    """
+  expect_in_metro(before, after)
+}
+
+test "a span that no cabinet covers leaves the quote unchanged" with scenarios {
+  text = held_sink.replace("620 1380", "600 1401")
+  stderr = "switch-range: quote:3: can't fit Window wall: "
+    + "no Metro units and fillers make up the 2000 mm of lines 3 to 6 around what's held\n"
+    + "switch-range: quote is unchanged\n"
+  with_quote(text, () => {
+    expect run_command("quote --to Metro") == CommandResult { exit_code: 1, stderr }
+    expect read_file("quote") == text
+  })
+}
+
+test "a span that's measured from its cabinet's edge is refused" with scenarios {
+  text = held_sink.replace("620 1380", "120 880")
+  stderr = "switch-range: quote:5: "
+    + "this span has to be inside the piece above, which is from 500 to 1500 mm\n"
+  with_quote(text, () => {
+    expect run_command("quote --to Metro") == CommandResult { exit_code: 2, stderr }
+    expect read_file("quote") == text
+  })
+}

@@ -1,6 +1,7 @@
 // Refits a wall from another catalog. It's divided into stretches by its fixed pieces, and by each
 // edge where something tall meets something that isn't. Each stretch is filled by itself to the
-// same length, so none of those can move.
+// same length, so none of those can move. A held piece doesn't divide it, and is fitted as part of
+// its stretch.
 import ./banks { Bank, has_own_cabinet, has_room_for_all }
 import ./catalog { Cabinet, Catalog, Level, Purpose, Strip }
 import ./kitchen { Listed, Piece, Wall, length_of }
@@ -16,16 +17,18 @@ pub fn Misfit.new(line: Int, take message: Text) -> Misfit {
 
 // A cabinet only ever replaces one with the same purpose, and nothing replaces an appliance or a
 // gap. A filler may have a unit's line, since a new one takes the line of the unit beside it.
-spec fn may_replace(new: Piece, original: Piece) -> Bool {
+spec fn may_replace(new: Piece, original: Listed) -> Bool {
   match new {
-    :cabinet(cabinet) => original is :cabinet(was) and cabinet.purpose == was.purpose
-    :filler(..) => not original.is_fixed() and stands_tall(new) == stands_tall(original)
-    :appliance(_) | :gap(_) => new == original
+    :cabinet(cabinet) => original.piece is :cabinet(was) and cabinet.purpose == was.purpose
+    :filler(..) => original.piece is :cabinet(_) | :filler(..)
+      and not original.is_pinned()
+      and stands_tall(new) == stands_tall(original.piece)
+    :appliance(_) | :gap(_) => new == original.piece
   }
 }
 
 spec fn replaces(new: Listed, original: Listed) -> Bool {
-  new.line == original.line and may_replace(new.piece, original.piece)
+  new.line == original.line and may_replace(new.piece, original)
 }
 
 spec fn all_replace(fitted: [Listed], originals: [Listed]) -> Bool {
@@ -45,7 +48,7 @@ spec fn has_in_place(fitted: [Listed], original: Listed, start: Int) -> Bool {
 
 spec fn keeps_fixed_pieces(fitted: [Listed], originals: [Listed]) -> Bool {
   every at, listed in originals {
-    if listed.piece.is_fixed() { has_in_place(fitted, listed, length_of(originals[..at])) }
+    if listed.is_pinned() { has_in_place(fitted, listed, length_of(originals[..at])) }
   }
 }
 
@@ -80,12 +83,12 @@ spec fn all_available(fitted: [Listed], target: Catalog) -> Bool {
 }
 
 // The range has no cabinet for this purpose, or none of this width for one that has to stay put.
-spec fn lacks_equivalent(piece: Piece, target: Catalog) -> Bool {
-  :cabinet(was) = piece else return false
+spec fn lacks_equivalent(listed: Listed, target: Catalog) -> Bool {
+  :cabinet(was) = listed.piece else return false
   is_pinned = was.is_fixed
     or any new in target.cabinets { new.purpose == was.purpose and new.is_fixed }
   every new in target.cabinets {
-    new.purpose != was.purpose or (is_pinned and new.width != was.width)
+    new.purpose != was.purpose or (is_pinned and listed.hold is none and new.width != was.width)
   }
 }
 
@@ -114,8 +117,7 @@ pub fn refit(wall: Wall, target: Catalog) -> List<Listed> {
 
   // A wall is only refused for want of a cabinet, or because the search found no fit.
   claim if fails {
-    search.fill returned none
-      or any listed in wall.pieces { lacks_equivalent(listed.piece, target) }
+    search.fill returned none or any listed in wall.pieces { lacks_equivalent(listed, target) }
   }
 
   // Watching a bank makes the search much larger, so it's only done once a fit has cut that bank
@@ -138,18 +140,18 @@ fn lay_out(wall: Wall, target: Catalog, watched: [Bank]) -> List<Listed> {
   claim if succeeds { keeps_fixed_pieces(result, wall.pieces) }
   claim if succeeds { skyline(result) == skyline(wall.pieces) }
   claim if fails {
-    search.fill returned none
-      or any listed in wall.pieces { lacks_equivalent(listed.piece, target) }
+    search.fill returned none or any listed in wall.pieces { lacks_equivalent(listed, target) }
   }
 
-  var fitted = List<Listed>(), start = 0
+  places = wall.places()
+  var fitted = List<Listed>(), start = 0, origin = 0
   for at, listed in wall.pieces {
     invariant 0 <= start <= at and length_of(fitted) == length_of(wall.pieces[..start])
 
     // Each fixed piece so far is before this stretch, and has been put in its place.
-    invariant every i in start..at { not wall.pieces[i].piece.is_fixed() }
+    invariant every i in start..at { not wall.pieces[i].is_pinned() }
     invariant every i in 0..start {
-      if wall.pieces[i].piece.is_fixed() {
+      if wall.pieces[i].is_pinned() {
         has_in_place(fitted, wall.pieces[i], length_of(wall.pieces[..i]))
       }
     }
@@ -161,22 +163,25 @@ fn lay_out(wall: Wall, target: Catalog, watched: [Bank]) -> List<Listed> {
 
     invariant skyline(fitted) == skyline(wall.pieces[..start])
 
-    if stays_put(listed.piece, target) {
-      fitted.append(refit_stretch(wall.pieces, start, at, target, watched))
+    if stays_put(listed, target) {
+      fitted.append(refit_stretch(wall.pieces, start, at, origin, target, watched))
       fitted.push(replace_in_place(listed, target))
       start = at + 1
+      origin = places[at].to
     } else if listed.piece.is_tall() != wall.pieces[start].piece.is_tall() {
-      fitted.append(refit_stretch(wall.pieces, start, at, target, watched))
+      fitted.append(refit_stretch(wall.pieces, start, at, origin, target, watched))
       start = at
+      origin = places[at].from
     }
   }
 
-  fitted + refit_stretch(wall.pieces, start, wall.pieces.size, target, watched)
+  fitted + refit_stretch(wall.pieces, start, wall.pieces.size, origin, target, watched)
 }
 
 // One corner unit can't become two, even if only the new catalog says that it's a corner.
-fn stays_put(piece: Piece, target: Catalog) -> Bool {
-  :cabinet(original) = piece else return piece.is_fixed()
+fn stays_put(listed: Listed, target: Catalog) -> Bool {
+  :cabinet(original) = listed.piece else return listed.piece.is_fixed()
+  if listed.hold is not none { return false }
   original.is_fixed
     or target.cabinets.any(cabinet => cabinet.is_fixed and cabinet.purpose == original.purpose)
 }
@@ -188,7 +193,7 @@ fn replace_in_place(listed: Listed, target: Catalog) -> Listed {
   }
 
   claim if succeeds { is_available(result.piece, target) }
-  claim if fails and stays_put(listed.piece, target) { lacks_equivalent(listed.piece, target) }
+  claim if fails and stays_put(listed, target) { lacks_equivalent(listed, target) }
 
   :cabinet(original) = listed.piece else return listed
   options = equivalents(original, target, listed.line)
@@ -227,15 +232,17 @@ fn equivalents(original: Cabinet, target: Catalog, line: Int) -> List<Cabinet> {
   found
 }
 
+// The stretch begins `origin` millimeters along its wall.
 fn refit_stretch(
   pieces: [Listed],
   start: Int,
   end: Int,
+  origin: Int,
   target: Catalog,
   watched: [Bank],
 ) -> List<Listed> {
   require 0 <= start <= end <= pieces.size
-  proved require every i in start..end { not pieces[i].piece.is_fixed() }
+  proved require every i in start..end { not pieces[i].is_pinned() }
   proved require every i in start..end {
     stands_tall(pieces[i].piece) == stands_tall(pieces[start].piece)
   }
@@ -251,11 +258,11 @@ fn refit_stretch(
   claim if succeeds { all_replace(result, pieces) }
   claim if succeeds { all_available(result, target) }
   claim if fails {
-    search.fill returned none or any listed in pieces { lacks_equivalent(listed.piece, target) }
+    search.fill returned none or any listed in pieces { lacks_equivalent(listed, target) }
   }
 
   // The search is offered every width that the range has for each unit.
-  claim before search.fill(offered, _) {
+  claim before search.fill(offered, _, _) {
     every i in start..end {
       any slot in offered { has_every_width(slot, pieces[i], target) }
     }
@@ -265,15 +272,19 @@ fn refit_stretch(
   if stretch.is_empty() { return [] }
   length: Int = stretch.sum(listed => Int(listed.piece.width()))
   slots = slots_for(pieces, start, end, target, length)
-  search.fill(slots, watched) else {
+  search.fill(slots, watched, origin) else {
     (first, last) = (stretch[0].line, stretch[stretch.size - 1].line)
     lines = if first == last { "this line" } else { "lines {first} to {last}" }
-    fail Misfit(first, "no {target.name} units and fillers make up the {length} mm of {lines}")
+    around = if stretch.any(listed => listed.hold is not none) { " around what's held" } else { "" }
+    fail Misfit(
+      first,
+      "no {target.name} units and fillers make up the {length} mm of {lines}{around}",
+    )
   }
 }
 
 spec fn is_slot_for(slot: Slot, original: Listed) -> Bool {
-  slot.line == original.line and every piece in slot.options { may_replace(piece, original.piece) }
+  slot.line == original.line and every piece in slot.options { may_replace(piece, original) }
 }
 
 spec fn offers_only_available(slot: Slot, target: Catalog) -> Bool {
@@ -290,7 +301,7 @@ spec fn has_every_width(slot: Slot, original: Listed, target: Catalog) -> Bool {
 
 fn slots_for(pieces: [Listed], start: Int, end: Int, target: Catalog, room: Int) -> List<Slot> {
   require 0 <= start < end <= pieces.size
-  proved require every i in start..end { not pieces[i].piece.is_fixed() }
+  proved require every i in start..end { not pieces[i].is_pinned() }
   claim if succeeds {
     result.sum(slot => slot.width) == length_of(pieces[start..end])
   }
@@ -308,11 +319,15 @@ fn slots_for(pieces: [Listed], start: Int, end: Int, target: Catalog, room: Int)
   }
 
   claim if fails {
-    any listed in pieces { lacks_equivalent(listed.piece, target) }
+    any listed in pieces { lacks_equivalent(listed, target) }
   }
 
   var slots = end_slot(pieces[start], pieces.get(start - 1), target, room)
   for at in start..end {
+    if at > start {
+      slots.append(joint_slot(pieces[at - 1], pieces[at], target, room))
+    }
+
     slots.push(own_slot(pieces[at], pieces[..end].get(at + 1), target, room))
   }
 
@@ -320,7 +335,7 @@ fn slots_for(pieces: [Listed], start: Int, end: Int, target: Catalog, room: Int)
 }
 
 fn own_slot(listed: Listed, next: read Listed?, target: Catalog, room: Int) -> Slot {
-  proved require not listed.piece.is_fixed()
+  proved require not listed.is_pinned()
   claim if succeeds {
     is_slot_for(result, listed) and result.width == listed.piece.width()
   }
@@ -328,12 +343,16 @@ fn own_slot(listed: Listed, next: read Listed?, target: Catalog, room: Int) -> S
   claim if succeeds {
     has_every_width(result, listed, target) and offers_only_available(result, target)
   } else {
-    lacks_equivalent(listed.piece, target)
+    lacks_equivalent(listed, target)
   }
 
   (role, options): (Role, List<Piece>) = match listed.piece {
     :cabinet(original) => (
-      :unit(next?.piece is some(:cabinet(neighbor)) and neighbor.purpose == original.purpose),
+      if listed.hold is some(hold) {
+        :held_cabinet(hold.span)
+      } else {
+        :unit(may_merge(original, next))
+      },
       equivalents(original, target, listed.line).map(cabinet => Piece.cabinet(cabinet)),
     )
     :filler(strip, _) => (:old_filler, cut_strips(target, strip.level, room, strip.product.code))
@@ -343,9 +362,28 @@ fn own_slot(listed: Listed, next: read Listed?, target: Catalog, room: Int) -> S
   Slot { line: listed.line, role, width: listed.piece.width(), options }
 }
 
+fn may_merge(unit: Cabinet, next: read Listed?) -> Bool {
+  next is some(Listed { piece: :cabinet(neighbor), hold: none, .. })
+    and neighbor.purpose == unit.purpose
+}
+
+// One filler may be added where a held piece meets its neighbor, unless that's a filler already.
+fn joint_slot(left: Listed, right: Listed, target: Catalog, room: Int) -> List<Slot> {
+  if left.hold is none and right.hold is none { return [] }
+  :cabinet(on_left) = left.piece else return []
+  :cabinet(on_right) = right.piece else return []
+
+  // The first level wins a tie. That's the unit's, as it would be if nothing were held.
+  var levels: List<Level> = [on_left.purpose.level, on_right.purpose.level]
+  if right.hold is none { levels.reverse() }
+  levels.dedup()
+  options = levels.flat_map(level => cut_strips(target, level, room, none))
+  [Slot { line: left.line, role: :new_filler(false), width: 0, options }]
+}
+
 // A filler may be added at each end of a stretch, unless it has its own there already.
 fn end_slot(last: Listed, beyond: read Listed?, target: Catalog, room: Int) -> List<Slot> {
-  proved require not last.piece.is_fixed()
+  proved require not last.is_pinned()
   claim every slot in result { is_slot_for(slot, last) and slot.width == 0 }
   claim every slot in result { offers_only_available(slot, target) }
 

@@ -107,3 +107,42 @@ test "a purpose that the new catalog pins isn't resized" {
   expect outcome(["wall 500", "unit H-D500 500"], metro_with("X,fixed,drawers,base,250,,1,,1.00,"))
     == "2: Metro has no 500 mm drawers (base), and this one has to stay put"
 }
+
+test "a held cabinet stays as it is if it can, though moving it would spare other units" {
+  lines = ["wall 1410", "filler H-FB 10", "unit H-B600 600", "sink H-S800 800", "holds 700 1300"]
+  expect outcome(lines, metro()) == outcome(lines[..4], metro())
+  expect outcome(lines, metro()).contains("3:M-B400")
+}
+
+test "a held cabinet may move without changing its width" {
+  lines = ["wall 950", "filler H-FB 150", "sink H-S800 800", "holds 200 900"]
+  expect outcome(lines, metro()) == "2:M-FB/120 3:M-S800 3:M-FB/30"
+}
+
+test "a held cabinet is neither split nor merged" {
+  expect outcome(["wall 1000", "fixed H-B1000 1000", "holds 0 600"], metro())
+    == "2: no Metro units and fillers make up the 1000 mm of this line around what's held"
+  expect outcome(["wall 600", "unit H-B300 300", "fixed H-B300 300", "holds 300 600"], range_of([
+    600,
+  ])) == "2: no Test units and fillers make up the 600 mm of lines 2 to 3 around what's held"
+}
+
+test "held cabinets that touch are fitted together" {
+  lines = ["wall 1500", "sink H-S1000 1000", "holds 0 800", "fixed H-D500 500", "holds 1000 1500"]
+  expect outcome(lines, metro()) == "2:M-S800 2:M-FB/100 4:M-D600"
+}
+
+test "a held cabinet never gets two fillers side by side" {
+  sink = ["sink H-S1000 1000", "holds 0 800"]
+  expect outcome(["wall 1020", sink[0], sink[1], "filler H-FB 20"], metro())
+    .starts_with("2: no Metro")
+  expect outcome(["wall 1600", sink[0], sink[1], "unit H-D600 600"], metro())
+    == "2:M-S800 2:M-FB/120 4:M-D600 4:M-FB/80"
+}
+
+test "a held cabinet takes no room from what's pinned or tall" {
+  neighbor =
+    each("fixed H-B600 600", "appliance - 600", "gap 600", "unit H-L500 500 0.00\nfiller H-FT 100")
+  expect outcome(["wall 1100", "fixed H-D500 500", "holds 0 500", neighbor], metro())
+    == "2: no Metro units and fillers make up the 500 mm of this line around what's held"
+}

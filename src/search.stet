@@ -2,6 +2,7 @@
 // slots have been filled and how many millimeters that took, so it finds a fit if there is one.
 import ./banks { Bank }
 import ./kitchen { Listed, Piece, length_of }
+import ./numbers { Span }
 
 // What an extra or a missing piece counts as, in millimeters of movement. With these, a 500 mm unit
 // becomes 450 mm and a filler, in preference to 300 mm and 200 mm.
@@ -12,13 +13,19 @@ pub type Role =
   | unit(merges_with_next: Bool)  // It takes one or more cabinets, or shares its neighbor's.
   | old_filler                    // It takes one strip, or none.
   | new_filler(is_exposed: Bool)  // The same, where there was none before.
+  | held_cabinet(Span)            // It takes just one cabinet, which covers the span.
+
+pub fn Role.span(self) -> Span? {
+  if self is :held_cabinet(span) { span } else { none }
+}
 
 // A place in the old layout, with the width that it had and the pieces that may go there now.
 pub data Slot { line: Int, role: Role, width: Int, options: List<Piece> }
 
 // Fits are compared by these, in this order.
 data Cost {
-  changes: Int = 0,   // Units that don't keep their width, and new fillers on an exposed end.
+  moved: u32 = 0,     // Held pieces that change their place or their width.
+  changes: u32 = 0,   // Units that don't keep their width, and new fillers on an exposed end.
   distance: Int = 0,  // How far the edges move and the fillers grow, plus the allowances above.
   price: i128 = 0,    // Of the cabinets.
 }
@@ -27,6 +34,7 @@ Cost is Ordered
 
 fn Cost.plus(self, other: Cost) -> Cost {
   Cost {
+    moved: @moved + other.moved,
     changes: @changes + other.changes,
     distance: @distance + other.distance,
     price: @price + other.price,
@@ -34,8 +42,8 @@ fn Cost.plus(self, other: Cost) -> Cost {
 }
 
 data State {
-  slot: Int,  // The slots before this one are done.
-  filled: Int,
+  slot: Int,                  // The slots before this one are done.
+  filled: Int,                // From the left end of the wall.
   is_resizing: Bool = false,  // This slot has a cabinet already.
   has_merged: Bool = false,   // Two units of this slot's bank have merged, if it's a watched one.
   banked: u32 = 0,            // The width of that bank's cabinets, up to what a merge needs.
@@ -56,29 +64,36 @@ data Route {
   option: Int?,
 }
 
-const start = State { slot: 0, filled: 0 }
-
 pub spec fn is_offered(listed: Listed, slots: [Slot]) -> Bool {
   any slot in slots { slot.line == listed.line and slot.options.has(listed.piece) }
 }
 
 // Returns the pieces from left to right, each with the line of its slot. Units only merge in a
-// `watched` bank if it stays wide enough, and elsewhere they merge freely.
-pub fn fill(slots: [Slot], watched: [Bank] = []) -> List<Listed>? {
+// `watched` bank if it stays wide enough, and elsewhere they merge freely. The first slot begins at
+// `origin`, which is measured like the held spans.
+pub fn fill(slots: [Slot], watched: [Bank] = [], origin: Int = 0) -> List<Listed>? {
   claim if result is some(pieces) { length_of(pieces) == slots.sum(slot => slot.width) }
   claim if result is some(pieces) {
     every listed in pieces { is_offered(listed, slots) }
   }
 
-  var edges: List<Int> = [0]
+  var edges: List<Int> = [origin]
   for slot in slots { edges.push(edges[edges.size - 1] + slot.width) }
-  goal = State { slot: slots.size, filled: slots.sum(slot => slot.width) }
-  trace_back(slots, try find_routes(slots, watched, edges, goal), goal)
+  start = State { slot: 0, filled: origin }
+  goal = State { slot: slots.size, filled: origin + slots.sum(slot => slot.width) }
+  trace_back(slots, try find_routes(slots, watched, edges, start, goal), start, goal)
 }
 
 // Slot i used to run from edges[i] to edges[i + 1].
-fn find_routes(slots: [Slot], watched: [Bank], edges: [Int], goal: State) -> Map<State, Route>? {
+fn find_routes(
+  slots: [Slot],
+  watched: [Bank],
+  edges: [Int],
+  start: State,
+  goal: State,
+) -> Map<State, Route>? {
   limits = List.filled_by(slots.size, at => limit_at(slots, at, watched))
+  ceilings = latest_starts(slots, goal.filled)
   var routes = Map<State, Route>(), queue = Heap<(Cost, State)>()
   queue.push((Cost {}, start), (a, b) => a < b)
   while queue.pop((a, b) => a < b) is some((spent, state)) {
@@ -88,7 +103,7 @@ fn find_routes(slots: [Slot], watched: [Bank], edges: [Int], goal: State) -> Map
 
     for move in moves(state, slots[state.slot], old_end: edges[state.slot + 1]) {
       cost = spent.plus(move.cost)
-      if move.to.filled > goal.filled { continue }
+      if move.to.filled > ceilings[move.to.slot] { continue }
       var to = move.to
       if limits[state.slot] is some(limit) {
         to = within_limit(state, to, slots[state.slot].role, limit) else continue
@@ -109,6 +124,13 @@ fn find_routes(slots: [Slot], watched: [Bank], edges: [Int], goal: State) -> Map
   }
 
   none
+}
+
+// A slot can't begin beyond the start of the next held span, or else the stretch's end.
+fn latest_starts(slots: [Slot], end: Int) -> List<Int> {
+  var latest = List.filled(slots.size + 1, end)
+  for at, slot in reverse slots { latest[at] = slot.role.span()?.from else latest[at + 1] }
+  latest
 }
 
 // What a watched bank asks of one of its slots.
@@ -147,17 +169,31 @@ fn moves(state: State, slot: Slot, old_end: Int) -> List<Move> {
       }
     }
     :old_filler | :new_filler(_) => {
-      (if_empty, if_filled) = if slot.role is :new_filler(is_exposed) {
-        (Cost {}, Cost { changes: if is_exposed { 1 } else { 0 }, distance: filler_distance })
+      var if_filled = Cost {}
+      if slot.role is :new_filler(is_exposed) {
+        // With no filler here, there's just the one edge, which the last slot has counted.
+        found.push(finish(state, none, 0, state.filled, Cost {}))
+        if_filled = Cost { changes: if is_exposed { 1 } else { 0 }, distance: filler_distance }
       } else {
-        (Cost { distance: filler_distance }, Cost {})
+        found.push(finish(state, none, 0, old_end, Cost { distance: filler_distance }))
       }
 
-      found.push(finish(state, none, 0, old_end, if_empty))
       for option, piece in slot.options {
         lost_space = Cost { distance: max(piece.width() - slot.width, 0) }
         found.push(finish(state, option, piece.width(), old_end, if_filled.plus(lost_space)))
       }
+    }
+    :held_cabinet(span) => for option, piece in slot.options {
+      :cabinet(cabinet) = piece else panic("a held cabinet's options are cabinets")
+      if not Span { from: state.filled, to: state.filled + cabinet.width }.covers(span) { continue }
+      is_resized = cabinet.width != slot.width
+      cost = Cost {
+        moved: if is_resized or state.filled + slot.width != old_end { 1 } else { 0 },
+        changes: if is_resized { 1 } else { 0 },
+        price: cabinet.product.price.units,
+      }
+
+      found.push(finish(state, option, cabinet.width, old_end, cost))
     }
   }
 
@@ -181,8 +217,8 @@ fn finish(state: State, option: Int?, width: Int, old_end: Int, cost: Cost) -> M
   Move { to, option, cost: cost.plus(Cost { distance: (to.filled - old_end).abs() }) }
 }
 
-fn trace_back(slots: [Slot], routes: Map<State, Route>, goal: State) -> List<Listed> {
-  claim length_of(result) == goal.filled
+fn trace_back(slots: [Slot], routes: Map<State, Route>, start: State, goal: State) -> List<Listed> {
+  claim length_of(result) == goal.filled - start.filled
   claim every listed in result { is_offered(listed, slots) }
 
   var pieces = List<Listed>(), state = goal

@@ -123,7 +123,7 @@ fn score(slots: [Slot], layout: [List<Int>]) -> (Int, Int, Int)? {
   for at, slot in slots {
     own = layout[at]
     shift += own.sum() - slot.width
-    distance += shift.abs()
+    if slot.width > 0 or not own.is_empty() { distance += shift.abs() }
     if slot.role is not :unit(_) and own.sum() > slot.width { distance += own.sum() - slot.width }
     match slot.role {
       :unit(merges) => {
@@ -132,6 +132,7 @@ fn score(slots: [Slot], layout: [List<Int>]) -> (Int, Int, Int)? {
         distance += 150 * (own.size - 1).abs()
         price += own.sum() + 70 * own.size
       }
+      :held_cabinet(_) => panic("the model of held pieces is in layouts.tests")
       :old_filler => distance += 25 * (1 - own.size)
       :new_filler(is_exposed) => {
         distance += 25 * own.size

@@ -68,7 +68,13 @@ fn write_wall(edit draft: Draft, original: Quote, wall: Wall, fitted: Wall) {
     was = listed.piece.product() else continue
     :item(typed) = original.lines[listed.line - 1].entry else panic("a product has an item's line")
     replacements = fitted.pieces.filter(other => other.line == listed.line)
-    items = replacements.map(new => item_for(new.piece, listed.piece, typed.kind))
+    var items = replacements.map(new => item_for(new.piece, listed.piece, typed.kind))
+
+    // Nothing may come between a held cabinet and its holds line.
+    if listed.hold is some(hold) and items.last()?.kind == :filler {
+      draft.add_below(hold.line, items.remove(items.size - 1))
+    }
+
     draft.replace(listed.line, was, items)
   }
 }
