@@ -34,6 +34,14 @@ pub fn Draft.rename_range(edit self, name: Str) {
   }
 }
 
+pub fn Draft.resize_gap(edit self, line: Int, width: Int) {
+  original = @original.lines[line - 1]
+  if original.entry == :gap(width) { return }
+  var columns = Columns(original.text)
+  columns.set_number(1, "{width}")
+  @lines[line - 1] = [columns.text()]
+}
+
 // Puts `items` in place of a line that names the product `was`. The line's note goes to the first
 // item of its own kind, or stays behind by itself.
 pub fn Draft.replace(edit self, line: Int, was: Product, items: [Item]) {

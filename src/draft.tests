@@ -35,3 +35,15 @@ test "renames the range" {
   draft.rename_range("Metro")
   expect draft.text() == "Range   Metro # her choice\ntotal 0.00"
 }
+
+test "only a gap's width changes" {
+  (before, after) = each(
+    ("  Gap 1000 Bay  window # tiled", "  Gap 900 Bay   window # tiled"),
+    ("gap\t1000\tWindow", "gap\t900\tWindow"),
+    ("gap     1000  Window", "gap      900  Window"),
+    ("gap 0900", "gap 0900"),
+  )
+  var draft = Draft(quote.parse("range Oak\r\n{before}\r\ntotal 0.00"))
+  draft.resize_gap(2, 900)
+  expect draft.text() == "range Oak\r\n{after}\r\ntotal 0.00"
+}

@@ -71,6 +71,12 @@ pub fn Wall.places(self) -> List<Span> {
   places
 }
 
+// Returns the index, in a refitted wall, of the one piece that a held piece has become.
+pub fn Wall.find_held(self, original: Listed) -> Int {
+  @pieces.find_where(new => new.line == original.line and new.piece is not :filler(..))
+    else panic("a held piece is never dropped")
+}
+
 spec fn typed_width(entry: Entry) -> Int {
   match entry {
     :item(item) if item.kind is not :handles | :panels => item.number

@@ -356,3 +356,59 @@ test "a span that's measured from its cabinet's edge is refused" with scenarios 
     expect read_file("quote") == text
   })
 }
+
+test "wall units grow toward a held window" with scenarios {
+  before = """
+    range Metro
+    wall 2000 Above the sink
+    unit M-U400 400 White wall unit 64.00
+    gap 1200 Window  # tiled reveal
+    holds 500 1500 Frame
+    unit M-U400 400 White wall unit 64.00
+    wall 1500 Above the hob
+    unit M-U600 600 White wall unit 79.00
+    gap 900 Hood
+    holds 750 1350
+    total 207.00
+
+    """
+  after = """
+    range Heritage
+    wall 2000 Above the sink
+    unit H-U500 500 Oak wall unit 175.00
+    gap 1000 Window  # tiled reveal
+    holds 500 1500 Frame
+    unit H-U500 500 Oak wall unit 175.00
+    wall 1500 Above the hob
+    filler H-FU 100 Oak wall filler 38.00
+    unit H-U500 500 Oak wall unit 175.00
+    gap 900 Hood
+    holds 750 1350
+    handles H-CUP 3 Pewter cup handle 34.50
+    total 597.50
+
+    """
+  with_quote(before, () => {
+    run = run_command("quote --to Heritage --dry-run")
+    expect (run.exit_code, run.stdout) == (0, after)
+  })
+}
+
+test "a larder doesn't grow into a held gap" with scenarios {
+  text = """
+    range Metro
+    wall 1400 Door wall
+    unit M-L400 400 White larder 229.00
+    gap 1000 Door
+    holds 600 1400
+    total 229.00
+
+    """
+  stderr = "switch-range: quote:3: can't fit Door wall: "
+    + "no Heritage units and fillers make up the 400 mm of this line\n"
+    + "switch-range: quote is unchanged\n"
+  with_quote(text, () => {
+    expect run_command("quote --to Heritage") == CommandResult { exit_code: 1, stderr }
+    expect read_file("quote") == text
+  })
+}

@@ -16,13 +16,15 @@ pub fn Misfit.new(line: Int, take message: Text) -> Misfit {
 }
 
 // A cabinet only ever replaces one with the same purpose, and nothing replaces an appliance or a
-// gap. A filler may have a unit's line, since a new one takes the line of the unit beside it.
+// gap, though a held gap's width may change. A filler may have a cabinet's line, since a new one
+// takes the line of the cabinet beside it.
 spec fn may_replace(new: Piece, original: Listed) -> Bool {
   match new {
     :cabinet(cabinet) => original.piece is :cabinet(was) and cabinet.purpose == was.purpose
     :filler(..) => original.piece is :cabinet(_) | :filler(..)
       and not original.is_pinned()
       and stands_tall(new) == stands_tall(original.piece)
+    :gap(_) if original.hold is not none => original.piece is :gap(_)
     :appliance(_) | :gap(_) => new == original.piece
   }
 }
@@ -180,8 +182,8 @@ fn lay_out(wall: Wall, target: Catalog, watched: [Bank]) -> List<Listed> {
 
 // One corner unit can't become two, even if only the new catalog says that it's a corner.
 fn stays_put(listed: Listed, target: Catalog) -> Bool {
-  :cabinet(original) = listed.piece else return listed.piece.is_fixed()
   if listed.hold is not none { return false }
+  :cabinet(original) = listed.piece else return listed.piece.is_fixed()
   original.is_fixed
     or target.cabinets.any(cabinet => cabinet.is_fixed and cabinet.purpose == original.purpose)
 }
@@ -355,8 +357,10 @@ fn own_slot(listed: Listed, next: read Listed?, target: Catalog, room: Int) -> S
       },
       equivalents(original, target, listed.line).map(cabinet => Piece.cabinet(cabinet)),
     )
-    :filler(strip, _) => (:old_filler, cut_strips(target, strip.level, room, strip.product.code))
-    :appliance(_) | :gap(_) => panic("a stretch has nothing fixed in it")
+    :filler(strip, _) if listed.hold is none =>
+      (:old_filler, cut_strips(target, strip.level, room, strip.product.code))
+    :gap(_) if listed.hold is some(hold) => (:held_gap(hold.span), [])
+    else => panic("a stretch has nothing pinned in it, and only cabinets and gaps are held")
   }
 
   Slot { line: listed.line, role, width: listed.piece.width(), options }
@@ -370,6 +374,8 @@ fn may_merge(unit: Cabinet, next: read Listed?) -> Bool {
 // One filler may be added where a held piece meets its neighbor, unless that's a filler already.
 fn joint_slot(left: Listed, right: Listed, target: Catalog, room: Int) -> List<Slot> {
   if left.hold is none and right.hold is none { return [] }
+  if left.piece is :gap(_) { return end_slot(right, left, target, room) }
+  if right.piece is :gap(_) { return end_slot(left, right, target, room) }
   :cabinet(on_left) = left.piece else return []
   :cabinet(on_right) = right.piece else return []
 

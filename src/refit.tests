@@ -146,3 +146,36 @@ test "a held cabinet takes no room from what's pinned or tall" {
   expect outcome(["wall 1100", "fixed H-D500 500", "holds 0 500", neighbor], metro())
     == "2: no Metro units and fillers make up the 500 mm of this line around what's held"
 }
+
+test "a held gap may shrink to its span, and no further" {
+  (unit, target) = ("unit H-B500 500", range_of([600]))
+  expect outcome(["wall 2000", unit, "gap 1000", "holds 600 1400", unit], target)
+    == "2:B600 3:800 5:B600"
+  expect outcome(
+    ["wall 2000", unit, "gap 1000", each("holds 599 1400", "holds 600 1401"), unit],
+    target,
+  ) == "2: no Test units and fillers make up the 2000 mm of lines 2 to 5 around what's held"
+}
+
+test "a held gap may grow by 150 mm at each edge, and no more" {
+  lines = ["wall 2000", "unit H-B500 500", "gap 1000", "holds 500 1500", "unit H-D500 500"]
+  expect outcome(lines, range_of([350], [350], min_filler: 300)) == "2:B350 3:1300 5:D350"
+  (left, right) = each((349, 350), (350, 349))
+  expect outcome(lines, range_of([left], [right], min_filler: 300)).starts_with("2: no Test units")
+}
+
+test "a filler goes between a cabinet and a held gap, sooner than the gap changes" {
+  target = catalog.parse("Metro", samples.metro_csv.replace("450", "260"))
+  lines = ["wall 1500", "unit H-D500 500", "gap 1000", "holds 700 1400"]
+  expect outcome(lines, target) == "2:M-FB/120 2:M-D260 2:M-FB/120 3:1000"
+}
+
+test "a held cabinet may grow into a held gap" {
+  lines = ["wall 1500", "gap 1000", "holds 0 900", "fixed H-D500 500", "holds 1000 1500"]
+  expect outcome(lines, metro()) == "2:900 4:M-D600"
+}
+
+test "a huge held gap that needn't change isn't searched" {
+  lines = ["wall 4000000500", "gap 4000000000", "holds 0 1", "unit H-D500 500"]
+  expect outcome(lines, metro()) == "2:4000000000 4:M-D450 4:M-FB/50"
+}

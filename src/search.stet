@@ -9,18 +9,26 @@ import ./numbers { Span }
 const cabinet_distance = 150
 const filler_distance = 25
 
+const max_gap_growth = 150  // At each edge of a held gap.
+
 pub type Role =
   | unit(merges_with_next: Bool)  // It takes one or more cabinets, or shares its neighbor's.
   | old_filler                    // It takes one strip, or none.
   | new_filler(is_exposed: Bool)  // The same, where there was none before.
   | held_cabinet(Span)            // It takes just one cabinet, which covers the span.
+  | held_gap(Span)                // It stays empty over the span, and needs no options.
 
 pub fn Role.span(self) -> Span? {
-  if self is :held_cabinet(span) { span } else { none }
+  if self is :held_cabinet(span) | :held_gap(span) { span } else { none }
 }
 
 // A place in the old layout, with the width that it had and the pieces that may go there now.
 pub data Slot { line: Int, role: Role, width: Int, options: List<Piece> }
+
+// An option is an index, or for a gap its width.
+fn Slot.piece(self, option: Int) -> Piece {
+  if @role is :held_gap(_) { :gap(option) } else { @options[option] }
+}
 
 // Fits are compared by these, in this order.
 data Cost {
@@ -44,7 +52,7 @@ fn Cost.plus(self, other: Cost) -> Cost {
 data State {
   slot: Int,                  // The slots before this one are done.
   filled: Int,                // From the left end of the wall.
-  is_resizing: Bool = false,  // This slot has a cabinet already.
+  is_resizing: Bool = false,  // This slot has a cabinet already, or is a gap that changes.
   has_merged: Bool = false,   // Two units of this slot's bank have merged, if it's a watched one.
   banked: u32 = 0,            // The width of that bank's cabinets, up to what a merge needs.
 }
@@ -64,8 +72,17 @@ data Route {
   option: Int?,
 }
 
+pub spec fn offers(slot: Slot, listed: Listed) -> Bool {
+  slot.line == listed.line
+    and if slot.role is :held_gap(_) {
+      listed.piece is :gap(_)
+    } else {
+      slot.options.has(listed.piece)
+    }
+}
+
 pub spec fn is_offered(listed: Listed, slots: [Slot]) -> Bool {
-  any slot in slots { slot.line == listed.line and slot.options.has(listed.piece) }
+  any slot in slots { offers(slot, listed) }
 }
 
 // Returns the pieces from left to right, each with the line of its slot. Units only merge in a
@@ -93,17 +110,20 @@ fn find_routes(
   goal: State,
 ) -> Map<State, Route>? {
   limits = List.filled_by(slots.size, at => limit_at(slots, at, watched))
-  ceilings = latest_starts(slots, goal.filled)
-  var routes = Map<State, Route>(), queue = Heap<(Cost, State)>()
+  starts = possible_starts(slots, edges)
+  var routes = Map<State, Route>(), queue = Heap<(Cost, State)>(), furthest = -1
   queue.push((Cost {}, start), (a, b) => a < b)
   while queue.pop((a, b) => a < b) is some((spent, state)) {
     if state == goal { return routes }
     if state.slot == slots.size { continue }
     if routes.get(state) is some(best) and best.cost < spent { continue }
 
-    for move in moves(state, slots[state.slot], old_end: edges[state.slot + 1]) {
+    is_cheapest = state.slot > furthest
+    furthest = max(furthest, state.slot)
+    for move in moves(state, slots[state.slot], edges[state.slot + 1], is_cheapest) {
       cost = spent.plus(move.cost)
-      if move.to.filled > ceilings[move.to.slot] { continue }
+      allowed = starts[move.to.slot]
+      if not (allowed.from <= move.to.filled <= allowed.to) { continue }
       var to = move.to
       if limits[state.slot] is some(limit) {
         to = within_limit(state, to, slots[state.slot].role, limit) else continue
@@ -126,11 +146,16 @@ fn find_routes(
   none
 }
 
-// A slot can't begin beyond the start of the next held span, or else the stretch's end.
-fn latest_starts(slots: [Slot], end: Int) -> List<Int> {
-  var latest = List.filled(slots.size + 1, end)
-  for at, slot in reverse slots { latest[at] = slot.role.span()?.from else latest[at + 1] }
-  latest
+// Returns where each slot may begin. None can begin inside a later held span, or past the stretch's
+// end, and a gap can only grow so far.
+fn possible_starts(slots: [Slot], edges: [Int]) -> List<Span> {
+  var starts = List.filled(edges.size, Span { from: edges[0], to: edges[slots.size] })
+  for at, slot in reverse slots {
+    starts[at].to = slot.role.span()?.from else starts[at + 1].to
+    if slot.role is :held_gap(_) { starts[at].from = edges[at] - max_gap_growth }
+  }
+
+  starts
 }
 
 // What a watched bank asks of one of its slots.
@@ -151,7 +176,8 @@ fn within_limit(from: State, to: State, role: Role, limit: Limit) -> State? {
   if has_merged and banked < limit.min_width { none } else { to }
 }
 
-fn moves(state: State, slot: Slot, old_end: Int) -> List<Move> {
+// `is_cheapest` says that no other way to reach this slot costs less.
+fn moves(state: State, slot: Slot, old_end: Int, is_cheapest: Bool) -> List<Move> {
   var found = List<Move>()
   match slot.role {
     :unit(merges_with_next) => {
@@ -195,6 +221,25 @@ fn moves(state: State, slot: Slot, old_end: Int) -> List<Move> {
 
       found.push(finish(state, option, cabinet.width, old_end, cost))
     }
+    :held_gap(span) if state.is_resizing => for end in span.to..=old_end + max_gap_growth {
+      width = end - state.filled
+      found.push(finish(state, width, width, old_end, Cost {}))
+    }
+    :held_gap(_) => {
+      if state.filled + slot.width == old_end {
+        found.push(finish(state, slot.width, slot.width, old_end, Cost {}))
+      }
+
+      // Where a gap starts has no bearing on where it may end. So a gap that changes only needs its
+      // cheapest start, which saves trying every pair of edges.
+      if is_cheapest {
+        found.push(Move {
+          to: State { ..state, is_resizing: true },
+          option: none,
+          cost: Cost { moved: 1 },
+        })
+      }
+    }
   }
 
   found
@@ -236,8 +281,8 @@ fn trace_back(slots: [Slot], routes: Map<State, Route>, start: State, goal: Stat
 
     if route.option is some(option) {
       slot = slots[route.slot]
-      pieces.insert(0, Listed { line: slot.line, piece: slot.options[option] })
-      state.filled -= slot.options[option].width()
+      pieces.insert(0, Listed { line: slot.line, piece: slot.piece(option) })
+      state.filled -= slot.piece(option).width()
     }
   }
 

@@ -132,7 +132,7 @@ fn score(slots: [Slot], layout: [List<Int>]) -> (Int, Int, Int)? {
         distance += 150 * (own.size - 1).abs()
         price += own.sum() + 70 * own.size
       }
-      :held_cabinet(_) => panic("the model of held pieces is in layouts.tests")
+      :held_cabinet(_) | :held_gap(_) => panic("the model of held pieces is in layouts.tests")
       :old_filler => distance += 25 * (1 - own.size)
       :new_filler(is_exposed) => {
         distance += 25 * own.size

@@ -65,6 +65,10 @@ fn refit_walls(walls: [Wall], target: Catalog) -> List<Wall> {
 
 fn write_wall(edit draft: Draft, original: Quote, wall: Wall, fitted: Wall) {
   for listed in wall.pieces {
+    if listed.piece is :gap(_) and listed.hold is not none {
+      draft.resize_gap(listed.line, fitted.pieces[fitted.find_held(listed)].piece.width())
+    }
+
     was = listed.piece.product() else continue
     :item(typed) = original.lines[listed.line - 1].entry else panic("a product has an item's line")
     replacements = fitted.pieces.filter(other => other.line == listed.line)
