@@ -112,10 +112,11 @@ test "an empty catalog is a wrong file, and not a kitchen that won't fit" with s
   })
 }
 
-fn expect_in_metro(before: Str, after: Str) {
+fn expect_in_metro(before: Str, after: Str, moved: [Str] = []) {
   with_quote(before, () => {
     run = run_command("quote --to Metro --dry-run")
     expect (run.exit_code, run.stdout) == (0, after)
+    expect moved_lines(run.stderr) == moved
   })
 }
 
@@ -299,7 +300,7 @@ test "a held sink gets a filler on each side, and the right one goes below its h
     total 1012.80
 
     """
-  expect_in_metro(before, after)
+  expect_in_metro(before, after, ["  moved  sink from 600-1600 to 700-1500"])
 }
 
 test "a sink and a hob that share a neighbor are fitted together" with scenarios {
@@ -333,7 +334,10 @@ test "a sink and a hob that share a neighbor are fitted together" with scenarios
     total 747.00
 
     """
-  expect_in_metro(before, after)
+  expect_in_metro(before, after, [
+    "  moved  sink from 500-1500 to 600-1400",
+    "  moved  cupboard from 1800-2800 to 2000-2600",
+  ])
 }
 
 test "a span that no cabinet covers leaves the quote unchanged" with scenarios {
@@ -356,6 +360,8 @@ test "a span that's measured from its cabinet's edge is refused" with scenarios 
     expect read_file("quote") == text
   })
 }
+
+fn moved_lines(summary: Str) -> List<Str> { summary.lines().filter(line => line.contains("moved")) }
 
 test "wall units grow toward a held window" with scenarios {
   before = """
@@ -391,6 +397,7 @@ test "wall units grow toward a held window" with scenarios {
   with_quote(before, () => {
     run = run_command("quote --to Heritage --dry-run")
     expect (run.exit_code, run.stdout) == (0, after)
+    expect moved_lines(run.stderr) == ["  moved  gap from 400-1600 to 500-1500"]
   })
 }
 
@@ -410,5 +417,37 @@ test "a larder doesn't grow into a held gap" with scenarios {
   with_quote(text, () => {
     expect run_command("quote --to Heritage") == CommandResult { exit_code: 1, stderr }
     expect read_file("quote") == text
+  })
+}
+
+test "a held sink's move is reported, and the quote can be switched again" with scenarios {
+  stdout = """
+    Window wall, 2600 mm
+      was  drawers 500, sink 1000, cupboard 500, appliance 600
+      now  drawers 600, sink 800, cupboard 600, appliance 600
+      moved  sink from 500-1500 to 600-1400
+
+                Heritage   Metro
+    Handles            6       7
+    End panels         0       0
+    Total       1,405.00  862.80
+
+    """
+  back = """
+    range Heritage
+    wall 2600 Window wall
+    unit H-D600 600 Oak drawers 375.00
+    sink H-S800 800 Oak sink base 310.00
+    holds 620 1380 Steel sink  # measured on site
+    unit H-B600 600 Oak base unit 235.00
+    appliance DW-60 600 Dishwasher 449.00
+    handles H-KNOB 6 Pewter knob 51.00
+    total 1420.00
+
+    """
+  with_quote(held_sink, () => {
+    expect run_command("quote --to Metro") == CommandResult { stdout }
+    run = run_command("quote --to Heritage --dry-run")
+    expect (run.exit_code, run.stdout) == (0, back)
   })
 }

@@ -8,7 +8,8 @@ pub fn describe(before: Quote, old_walls: [Wall], after: Quote, new_walls: [Wall
   var text = ""
   for at, wall in old_walls {
     text.add(printf.replace_control_chars("{wall.title()}, {wall.length} mm") + "\n")
-    text.add("  was  {outline(wall)}\n  now  {outline(new_walls[at])}\n\n")
+    text.add("  was  {outline(wall)}\n  now  {outline(new_walls[at])}\n")
+    text.add(moves(wall, new_walls[at]) + "\n")
   }
 
   rows: List<List<Text>> = [
@@ -22,6 +23,22 @@ pub fn describe(before: Quote, old_walls: [Wall], after: Quote, new_walls: [Wall
 
 fn outline(wall: Wall) -> Text {
   printf.replace_control_chars(wall.pieces.map(listed => label(listed.piece)).join(", "))
+}
+
+// Returns a line for each held piece whose place or width has changed.
+fn moves(before: Wall, after: Wall) -> Text {
+  var text = ""
+  (old_places, new_places) = (before.places(), after.places())
+  for at, listed in before.pieces {
+    if listed.hold is none { continue }
+    (was, now) = (old_places[at], new_places[after.find_held(listed)])
+    if was == now { continue }
+    name = if listed.piece is :cabinet(cabinet) { cabinet.purpose.name[..] } else { "gap" }
+    line = "  moved  {name} from {was.from}-{was.to} to {now.from}-{now.to}"
+    text.add(printf.replace_control_chars(line) + "\n")
+  }
+
+  text
 }
 
 fn label(piece: Piece) -> Text {
