@@ -201,7 +201,13 @@ fn replace_in_place(listed: Listed, target: Catalog) -> Listed {
   options = equivalents(original, target, listed.line)
   cabinet = options.first_where(option => option.width == original.width) else {
     wanted = "{original.width} mm {original.purpose}"
-    fail Misfit(listed.line, "{target.name} has no {wanted}, and this one has to stay put")
+    remedy = if listed.piece.is_tall() {
+      ""
+    } else {
+      ". To let it change, list it as sink or fixed, with a holds line below it"
+    }
+
+    fail Misfit(listed.line, "{target.name} has no {wanted}, and this one has to stay put{remedy}")
   }
 
   Listed { line: listed.line, piece: :cabinet(cabinet) }

@@ -95,17 +95,21 @@ test "a filler that's on offer isn't swapped for a cheaper one" {
   expect outcome(["wall 650", "unit H-B600 600", "filler H-FB 50"], same) == "2:H-B600 3:H-FB/50"
 }
 
+const remedy = "To let it change, list it as sink or fixed, with a holds line below it"
+
 test "says why a wall can't be fitted" {
   expect outcome(["wall 150", "unit H-R150 150"], metro()) == "2: Metro has no wine rack (base)"
   expect outcome(["wall 1000", "sink H-S1000 1000"], metro())
-    == "2: Metro has no 1000 mm sink (base), and this one has to stay put"
+    == "2: Metro has no 1000 mm sink (base), and this one has to stay put. {remedy}"
+  expect outcome(["wall 500", "fixed H-L500 500"], metro())
+    == "2: Metro has no 500 mm larder (tall), and this one has to stay put"
   expect outcome(["wall 10", "filler H-FB 10"], metro())
     == "2: no Metro units and fillers make up the 10 mm of this line"
 }
 
 test "a purpose that the new catalog pins isn't resized" {
   expect outcome(["wall 500", "unit H-D500 500"], metro_with("X,fixed,drawers,base,250,,1,,1.00,"))
-    == "2: Metro has no 500 mm drawers (base), and this one has to stay put"
+    == "2: Metro has no 500 mm drawers (base), and this one has to stay put. {remedy}"
 }
 
 test "a held cabinet stays as it is if it can, though moving it would spare other units" {

@@ -46,7 +46,8 @@ test "every wall that can't be fitted is reported" {
       Problem(2, "can't fit North: Metro has no wine rack (base)"),
       Problem(
         6,
-        "can't fit the wall at line 5: Metro has no 500 mm drawers (base), and this one has to stay put",
+        "can't fit the wall at line 5: Metro has no 500 mm drawers (base), and this one has to "
+          + "stay put. To let it change, list it as sink or fixed, with a holds line below it",
       ),
     ]
     return
