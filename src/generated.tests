@@ -2,8 +2,8 @@
 // width is a multiple of `grid`, and there are few of them, so that fits and ties are common.
 import random { Rng }
 import ./catalog { Cabinet, Catalog, Handle, Level, Panel, Product, Purpose, Strip }
-import ./kitchen { Listed, Piece, Wall }
-import ./numbers { Money }
+import ./kitchen { Hold, Listed, Piece, Wall }
+import ./numbers { Money, Span }
 
 pub const grid = 50
 
@@ -75,6 +75,34 @@ pub fn wall(edit rng: Rng, source: Catalog) -> Wall {
   }
 
   Wall { line: 0, name: "", length, pieces }
+}
+
+// A wall with more gaps and fixed cabinets, most of which are held. A hold has its piece's line.
+pub fn held_wall(edit rng: Rng, source: Catalog) -> Wall {
+  var pieces = wall(edit rng, source).pieces, start = 0
+  for edit listed in pieces {
+    if rng.chance(0.15) { listed.piece = :gap(300) }
+    if rng.chance(0.3) and edit listed.piece is :cabinet(cabinet) { cabinet.is_fixed = true }
+    steps = listed.piece.width() / grid
+    can_be_held = match listed.piece {
+      :cabinet(cabinet) => cabinet.is_fixed and cabinet.purpose.level != :tall
+      :gap(width) => width > 0
+      else => false
+    }
+
+    if can_be_held and rng.chance(0.85) {
+      from = rng.below(steps)
+      to = rng.between(from + 1, steps)
+      listed.hold = Hold {
+        line: listed.line,
+        span: Span { from: start + grid * from, to: start + grid * to },
+      }
+    }
+
+    start += listed.piece.width()
+  }
+
+  Wall { line: 0, name: "", length: start, pieces }
 }
 
 fn piece(edit rng: Rng, source: Catalog, purpose: Purpose) -> Piece {

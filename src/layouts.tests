@@ -7,13 +7,16 @@ import ./kitchen { Listed, Piece, Wall }
 import ./refit
 import ./samples
 
-// What each old piece of a stretch becomes, and the fillers that are added at its ends.
-data Layout { left: List<Piece>, shares: List<List<Piece>>, right: List<Piece> }
+// What each old piece of a stretch becomes, and the fillers that are added before each piece and
+// after the last.
+data Layout { added: List<List<Piece>>, shares: List<List<Piece>> }
 
 fn width_of(pieces: [Piece]) -> Int { pieces.sum(piece => Int(piece.width())) }
 
-fn is_pinned(piece: Piece, target: Catalog) -> Bool {
-  match piece {
+fn length_of(pieces: [Listed]) -> Int { pieces.sum(listed => Int(listed.piece.width())) }
+
+fn is_pinned(listed: Listed, target: Catalog) -> Bool {
+  listed.hold is none and match listed.piece {
     :cabinet(was) =>
       was.is_fixed or target.cabinets.any(new => new.purpose == was.purpose and new.is_fixed)
     :filler(..) => false
@@ -48,6 +51,7 @@ fn offer(was: Piece, is_beside: Bool, width: Int, target: Catalog) -> Piece? {
     :cabinet(cabinet) if is_beside => filler(cabinet.purpose.level, "", width, target)
     :cabinet(cabinet) => equivalent(cabinet, width, target)
     :filler(strip, _) if not is_beside => filler(strip.level, strip.product.code, width, target)
+    :gap(_) if not is_beside => :gap(width)
     else => none
   }
 }
@@ -64,20 +68,21 @@ fn selections(offered: [Piece], room: Int) -> List<List<Piece>> {
   found
 }
 
-// The units that changed, the distance, and the price of the cabinets.
-type Score = (Int, Int, Int)
+// The held pieces that changed, the units that did, the distance, and the price of the cabinets.
+type Score = (Int, Int, Int, Int)
 
 // A stretch has nothing pinned in it, and is either all tall or not tall at all. An end is exposed
 // if it's beside a gap.
-data Stretch { pieces: List<Listed>, is_exposed: [Bool; 2] }
+data Stretch { pieces: List<Listed>, start: Int, is_exposed: [Bool; 2] }
 
 fn stretches(wall: Wall, target: Catalog) -> List<Stretch> {
   parts = wall.pieces
-    .split_where(listed => is_pinned(listed.piece, target))
+    .split_where(listed => is_pinned(listed, target))
     .flat_map(part => part.chunks_by(listed => level_of(listed.piece) == :tall))
   gaps = wall.pieces.filter(listed => listed.piece is :gap(_)).map(listed => listed.line)
   parts.map(part => Stretch {
     pieces: part,
+    start: length_of(wall.pieces.filter(listed => listed.line < part[0].line)),
     is_exposed: [gaps.has(part[0].line - 1), gaps.has(part[part.size - 1].line + 1)],
   })
 }
@@ -87,10 +92,11 @@ fn Stretch.purpose(self, at: Int) -> Text? {
 }
 
 fn Stretch.drops_a_unit(self, shares: [List<Piece>]) -> Bool {
-  units = List.filled_by(@pieces.size, at => at).filter(at => @purpose(at) is not none)
-  for row in units.chunks_by(at => @purpose(at)) {
+  // A held piece is a row by itself.
+  units = List.filled_by(@pieces.size, at => at).filter(at => @pieces[at].piece is not :filler(..))
+  for row in units.chunks_by(at => (@purpose(at), @pieces[at].hold.map(_ => at))) {
     merged = row.filter(at => shares[at].is_empty())
-    if merged.any(at => @purpose(at - 1) != @purpose(at)) { return true }
+    if merged.any(at => at == row[0] or @purpose(at - 1) != @purpose(at)) { return true }
     lost = row.sum(at => @pieces[at].piece.width() - width_of(shares[at]))
     if not merged.is_empty() and row.any(at => lost >= @pieces[at].piece.width()) { return true }
   }
@@ -98,17 +104,34 @@ fn Stretch.drops_a_unit(self, shares: [List<Piece>]) -> Bool {
   false
 }
 
-fn Stretch.score(self, layout: Layout) -> Score {
-  var changes = 0, distance = width_of(layout.left), price = 0, shift = width_of(layout.left)
-  for side, added in [layout.left[..], layout.right[..]] {
-    distance += 25 * added.size + width_of(added)
-    if @is_exposed[side] { changes += added.size }
-  }
+fn Stretch.is_beside_gap(self, joint: Int) -> Bool {
+  (joint == 0 and @is_exposed[0])
+    or (joint == @pieces.size and @is_exposed[1])
+    or @sides_of(joint).any(side => side.piece is :gap(_))
+}
 
-  for at, share in layout.shares {
+fn Stretch.sides_of(self, joint: Int) -> [Listed] {
+  @pieces[max(joint - 1, 0)..min(joint + 1, @pieces.size)]
+}
+
+fn Stretch.score(self, layout: Layout) -> Score {
+  var moved = 0, changes = 0, distance = 0, price = 0, shift = 0
+  for at, added in layout.added {
+    for strip in added {
+      shift += strip.width()
+      distance += 25 + strip.width() + shift.abs()
+      if @is_beside_gap(at) { changes += 1 }
+    }
+
+    share = layout.shares.get(at) else break
     was = @pieces[at].piece
+    if @pieces[at].hold is not none and (shift != 0 or width_of(share) != was.width()) {
+      moved += 1
+    }
+
     shift += width_of(share) - was.width()
     distance += shift.abs()
+    if was is :gap(_) { continue }
     if was is :filler(..) {
       distance += 25 * (1 - share.size) + max(width_of(share) - was.width(), 0)
       continue
@@ -123,10 +146,21 @@ fn Stretch.score(self, layout: Layout) -> Score {
     }
   }
 
-  (changes, distance, price)
+  (moved, changes, distance, price)
 }
 
-// `offers` has what may go at the left end, in place of each piece, and at the right end.
+// Whether the held piece at `at` may run from `from` to `to`.
+fn Stretch.may_lie(self, at: Int, from: Int, to: Int) -> Bool {
+  hold = @pieces[at].hold else panic("this piece is held")
+  old_from = @start + length_of(@pieces[..at])
+  if @pieces[at].piece is :gap(width) and max(old_from - from, to - old_from - width) > 150 {
+    return false
+  }
+
+  from <= hold.span.from and hold.span.to <= to
+}
+
+// `offers` has what may go before the first piece, in its place, before the second, and so on.
 fn Stretch.search(
   self,
   offers: [List<Piece>],
@@ -135,28 +169,51 @@ fn Stretch.search(
   edit best: Score?,
 ) {
   if chosen.size < offers.size {
-    for selection in take selections(offers[chosen.size], room) {
+    (offered, at) = (offers[chosen.size][..], chosen.size / 2)
+    from = @start + length_of(@pieces) - room
+    choices: List<List<Piece>> = if chosen.size % 2 == 1 and @pieces[at].hold is not none {
+      offered
+        .filter(piece => piece.width() <= room and @may_lie(at, from, from + piece.width()))
+        .map(piece => [copy piece])
+    } else if @pieces[at..].first_where(later => later.hold is not none)?.hold is some(next) {
+      selections(offered, next.span.from - from)
+    } else {
+      selections(offered, room)
+    }
+
+    for selection in take choices {
       rest = room - width_of(selection)
       chosen.push(selection)
       @search(offers, edit chosen, rest, edit best)
       _ = chosen.pop()
     }
   } else if room == 0 {
-    last = chosen.size - 1
-    layout = Layout { left: chosen[0], shares: chosen[1..last], right: chosen[last] }
+    layout = Layout {
+      added: chosen.chunks(2).map(pair => copy pair[0]),
+      shares: chosen[1..].chunks(2).map(pair => copy pair[0]),
+    }
+
     score = @score(layout)
     if best is some(known) and known <= score { return }
     if not @drops_a_unit(layout.shares) { best = score }
   }
 }
 
+// The fillers of this width that may be added: at a stretch's end, or beside something held.
+fn Stretch.fillers_at(self, joint: Int, width: Int, target: Catalog) -> List<Piece> {
+  sides = @sides_of(joint)
+  if sides.any(side => side.piece is :filler(..)) { return [] }
+  if sides.size == 2 and sides.all(side => side.hold is none) { return [] }
+  sides.filter_map(side => offer(side.piece, true, width, target))
+}
+
 fn Stretch.best_score(self, target: Catalog) -> Score? {
-  originals = @pieces.map(listed => copy listed.piece)
-  length = width_of(originals)
+  length = length_of(@pieces)
   widths = List.filled_by(length / grid, step => (step + 1) * grid)
-  offers = List.filled_by(originals.size + 2, at => {
-    was = originals[(at - 1).clamp(0, originals.size - 1)]
-    widths.filter_map(width => offer(was, at == 0 or at > originals.size, width, target))
+  offers = List.filled_by(2 * @pieces.size + 1, at => if at % 2 == 0 {
+    widths.flat_map(width => @fillers_at(at / 2, width, target))
+  } else {
+    widths.filter_map(width => offer(@pieces[at / 2].piece, false, width, target))
   })
 
   var chosen = List<List<Piece>>(), best: Score? = none
@@ -166,26 +223,28 @@ fn Stretch.best_score(self, target: Catalog) -> Score? {
 
 // Takes this stretch's part of a refitted wall, and expects that each piece was on offer there.
 fn Stretch.layout_in(self, fitted: [Listed], target: Catalog) -> Layout {
-  var layout = Layout { left: [], shares: List.filled(@pieces.size, List<Piece>()), right: [] }
-  own = fitted.filter(new => @pieces.any(was => was.line == new.line))
-  for position, new in own {
-    at = new.line - @pieces[0].line
-    is_beside = new.piece is :filler(..) and @pieces[at].piece is :cabinet(_)
-    expect offer(@pieces[at].piece, is_beside, new.piece.width(), target) == new.piece
-    if not is_beside {
-      expect new.piece is :cabinet(_) or layout.shares[at].is_empty()
-      layout.shares[at].push(new.piece)
-    } else if position == 0 {
-      expect at == 0
-      layout.left.push(new.piece)
+  var added = List.filled(@pieces.size + 1, List<Piece>())
+  var shares = List.filled(@pieces.size, List<Piece>()), from = @start
+  for new in fitted.filter(new => @pieces.any(was => was.line == new.line)) {
+    (at, width) = (new.line - @pieces[0].line, new.piece.width())
+    if new.piece is :filler(..) and @pieces[at].piece is :cabinet(_) {
+      is_on_left = shares[at].is_empty() and (at == 0 or @pieces[at - 1].piece is :gap(_))
+      joint = if is_on_left { at } else { at + 1 }
+      expect added[joint].is_empty() and @fillers_at(joint, width, target).has(new.piece)
+      added[joint].push(new.piece)
     } else {
-      expect position == own.size - 1 and at == @pieces.size - 1
-      layout.right.push(new.piece)
+      expect offer(@pieces[at].piece, false, width, target) == new.piece
+      expect added[at + 1].is_empty() and (new.piece is :cabinet(_) or shares[at].is_empty())
+      expect @pieces[at].hold is none or @may_lie(at, from, from + width)
+      shares[at].push(new.piece)
     }
+
+    from += width
   }
 
-  expect own.sum(new => Int(new.piece.width())) == @pieces.sum(was => Int(was.piece.width()))
-  layout
+  expect from == @start + length_of(@pieces)
+  for at, was in @pieces { expect was.hold is none or shares[at].size == 1 }
+  Layout { added, shares }
 }
 
 fn in_place(pinned: Piece, target: Catalog) -> Piece? {
@@ -194,7 +253,7 @@ fn in_place(pinned: Piece, target: Catalog) -> Piece? {
 
 // Refits a wall, and expects the best layout, or a refusal only if the model has none either.
 pub fn checked_refit(wall: Wall, target: Catalog) -> List<Listed>? {
-  pinned = wall.pieces.filter(listed => is_pinned(listed.piece, target))
+  pinned = wall.pieces.filter(listed => is_pinned(listed, target))
   fitted = refit.refit(wall, target) catch _ {
     expect pinned.any(listed => in_place(listed.piece, target) is none)
       or stretches(wall, target).any(stretch => stretch.best_score(target) is none)
@@ -234,4 +293,45 @@ test "narrow units get the best layout that drops none of them" (seed: u64) {
   source = range_with_widths(edit rng, [100, 150, 300, 400])
   target = range_with_widths(edit rng, [300, 350, 400, 500, 600])
   for _ in 0..5 { _ = checked_refit(generated.wall(edit rng, source), target) }
+}
+
+// Where each of a wall's held pieces is in `pieces`, and its width there.
+fn held_places(wall: Wall, pieces: [Listed]) -> List<(Int, Int)> {
+  var found = List<(Int, Int)>()
+  for at, new in pieces {
+    if new.piece is not :filler(..) and wall.pieces[new.line - 1].hold is not none {
+      found.push((length_of(pieces[..at]), new.piece.width()))
+    }
+  }
+
+  found
+}
+
+test "a wall with held pieces gets the best of all its layouts" (seed: u64, is_narrow: Bool) {
+  set_time_limit(120s)
+  var rng = random.new(seed)
+  (source, target) = if is_narrow {
+    (
+      range_with_widths(edit rng, [100, 150, 300, 400]),
+      range_with_widths(edit rng, [300, 350, 400, 500, 600]),
+    )
+  } else {
+    (generated.range(edit rng, "Old"), generated.range(edit rng, "New"))
+  }
+
+  for _ in 0..5 {
+    _ = checked_refit(generated.held_wall(edit rng, source), target)
+  }
+}
+
+test "a wall that fits with nothing held still fits, and no held piece changes" (seed: u64) {
+  set_time_limit(120s)
+  var rng = random.new(seed)
+  (source, target) = (generated.range(edit rng, "Old"), generated.range(edit rng, "New"))
+  for _ in 0..20 {
+    wall = generated.held_wall(edit rng, source)
+    plain = Wall { ..wall, pieces: wall.pieces.map(listed => Listed { ..listed, hold: none }) }
+    _ = refit.refit(plain, target) catch _ { continue }
+    expect held_places(wall, refit.refit(wall, target)) == held_places(wall, wall.pieces)
+  }
 }
