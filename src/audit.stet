@@ -136,7 +136,7 @@ fn rows(side: [Spot], pinned: [Spot]) -> List<List<Spot>> {
   spots
     .chunks_by(spot => {
       is_alone = spot.holds is not none or has_spot(pinned, spot)
-      (copy spot.use, if is_alone { some(spot.start) } else { none })
+      (copy spot.use, if is_alone { some((spot.start, spot.width)) } else { none })
     })
     .map(row => copy row)
 }

@@ -80,3 +80,9 @@ test "a holds line is kept word for word, and no line is added between it and it
     == "range Metro\nwall 800\nsink M-S800 800 White sink base 129.00\n{holds}"
       + "handles M-BAR 2 Steel bar handle 7.80\ntotal 136.80"
 }
+
+test "a held gap may grow until it meets an open end" {
+  expect to_metro(
+    "range Heritage\nwall 910\nopen\nfiller H-FB 10 0.00\ngap 900\nholds 10 910\ntotal 0.00"
+  ) == "range Metro\nwall 910\nopen\ngap 910\nholds 10 910\ntotal 0.00"
+}
