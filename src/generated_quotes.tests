@@ -72,7 +72,7 @@ fn piece_row(piece: Piece, cabinet_keyword: Str) -> Row {
 }
 
 // A quote as it's typed, beside what it should become.
-data Case { typed: List<Text> = [], expected: List<Row> = [] }
+data Case { has_holds: Bool, typed: List<Text> = [], expected: List<Row> = [] }
 
 // Types a line, usually with a numbered note, which it returns.
 fn Case.type_line(edit self, edit rng: Rng, words: Str) -> Text {
@@ -125,29 +125,49 @@ fn Case.add_other_lines(edit self, edit rng: Rng) {
 
 // Adds a wall, and returns its new pieces, or none if it can't be fitted.
 fn Case.add_wall(edit self, edit rng: Rng, source: Catalog, target: Catalog) -> List<Piece>? {
-  wall = generated.wall(edit rng, source)
+  wall = if @has_holds {
+    generated.held_wall(edit rng, source)
+  } else {
+    generated.wall(edit rng, source)
+  }
+
   fitted = layouts.checked_refit(wall, target)
   pieces: List<Listed> = copy fitted else []
   @keep(edit rng, Row { words: "wall {wall.length} North" })
   for listed in wall.pieces {
-    // If the catalog pins a cabinet, the quote needn't.
+    // If the catalog pins a cabinet, the quote needn't, unless it has a holds line.
     keyword = match listed.piece {
       :cabinet(Cabinet { is_fixed: false, .. }) => "unit"
-      :cabinet(cabinet) if source.cabinets.has(cabinet) => pick(edit rng, ["unit", "sink", "fixed"])
+      :cabinet(cabinet) if source.cabinets.has(cabinet) and listed.hold is none =>
+        pick(edit rng, ["unit", "sink", "fixed"])
       else => pick(edit rng, ["sink", "fixed"])
     }
 
     @add_other_lines(edit rng)
     was = piece_row(listed.piece, keyword)
-    if listed.piece is :appliance(_) | :gap(_) {
+    var own = pieces.filter(new => new.line == listed.line)
+    below_holds = if listed.hold is not none and own.last()?.piece is some(:filler(..)) {
+      own.pop()
+    } else {
+      none
+    }
+
+    if listed.hold is not none and own is [new] and new.piece is :gap(_) {
+      note = @type_line(edit rng, was.words)
+      @expected.push(Row { ..piece_row(new.piece, keyword), note })
+    } else if listed.piece is :appliance(_) | :gap(_) {
       @keep(edit rng, was)
     } else {
-      own = pieces.filter(new => new.line == listed.line)
       needs_pin =
         keyword == "unit" and listed.piece.is_fixed() and not own.any(new => new.piece.is_fixed())
       new_keyword = if needs_pin { "fixed" } else { keyword }
       @replace(edit rng, was, own.map(new => piece_row(new.piece, new_keyword)))
     }
+
+    hold = listed.hold else continue
+    while rng.chance(0.3) { @keep(edit rng, Row {}) }
+    @keep(edit rng, Row { words: "holds {hold.span.from} {hold.span.to} Sink" })
+    if below_holds is some(new) { @expected.push(piece_row(new.piece, keyword)) }
   }
 
   (try fitted).map(new => copy new.piece)
@@ -249,12 +269,16 @@ fn Case.expected_lines(self) -> List<Text> {
   lines
 }
 
-test "a generated quote becomes just what it should, line for line" (seed: u64, is_crlf: Bool) {
-  set_time_limit(120s)
+fn check_generated_quote(seed: u64, is_crlf: Bool, has_holds: Bool) {
   var rng = random.new(seed)
   source = generated.range(edit rng, "Old")
   target = if rng.chance(0.15) { copy source } else { generated.range(edit rng, "New") }
-  var case = Case { typed: ["range Old"], expected: [Row { words: "range {target.name}" }] }
+  var case = Case {
+    has_holds,
+    typed: ["range Old"],
+    expected: [Row { words: "range {target.name}" }],
+  }
+
   walls = List.filled_by(rng.between(1, 2), _ => case.add_wall(edit rng, source, target))
   case.add_fittings(edit rng, source, target, walls.filter_map(wall => copy wall))
   case.keep(edit rng, Row { words: "total", amount: :total })
@@ -273,4 +297,14 @@ test "a generated quote becomes just what it should, line for line" (seed: u64, 
 
   expect misfits == 0
   expect switched.text.split_text(ending).map(tidy) == case.expected_lines()
+}
+
+test "a generated quote becomes just what it should, line for line" (seed: u64, is_crlf: Bool) {
+  set_time_limit(120s)
+  check_generated_quote(seed, is_crlf, has_holds: false)
+}
+
+test "a generated quote with holds lines becomes just what it should" (seed: u64, is_crlf: Bool) {
+  set_time_limit(120s)
+  check_generated_quote(seed, is_crlf, has_holds: true)
 }

@@ -213,3 +213,46 @@ test "a refusal names its line in the quote as it was typed" (parts: [Part; 5], 
     panic("the quote was switched")
   }
 }
+
+// Expects each span to be inside the piece above it. Lists the spans, each with its piece's keyword
+// and purpose.
+fn checked_holds(text: Str) -> List<Text> {
+  var found = List<Text>(), from = 0, to = 0, above = ""
+  for row in rows(text) {
+    match row[0][..] {
+      "gap" => (from, to, above) = (to, to + number(row[1]), "gap")
+      "sink" | "fixed" | "appliance" | "unit" | "filler" =>
+        (from, to, above) = (to, to + number(row[2]), "{row[0]} {row[1].get(2) else 0}")
+      "holds" => {
+        expect from <= number(row[1]) and number(row[2]) <= to
+        found.push("{above} {row[1]}-{row[2]}")
+      }
+      else => above = ""
+    }
+  }
+
+  found
+}
+
+test "each span stays inside its piece through switch after switch" (parts: [(Part, u8); 4]) {
+  set_time_limit(120s)
+  var lines = "filler H-FB 20 1.00\nsink H-S1000 1000 1.00\nholds 200 800\n", length = 1020
+  for (part, margin) in parts {
+    lines.add("{part.line}\n")
+    if part is :hob | :sink | :doorway {
+      lines.add("holds {length + margin} {length + part.width - margin}\n")
+    }
+
+    length += part.width
+  }
+
+  var text = "range Heritage\nwall {length}\n{lines}total 0.00"
+  var source = heritage()
+  var target = metro()
+  typed = checked_holds(text)
+  for _ in 0..4 {
+    text = switched(text, source, target)
+    expect checked_holds(text) == typed
+    swap(edit source, edit target)
+  }
+}
