@@ -112,11 +112,19 @@ fn find_routes(
   limits = List.filled_by(slots.size, at => limit_at(slots, at, watched))
   starts = possible_starts(slots, edges)
   var routes = Map<State, Route>(), queue = Heap<(Cost, State)>(), furthest = -1
+  var most_banked = Map<State, u32>()
   queue.push((Cost {}, start), (a, b) => a < b)
   while queue.pop((a, b) => a < b) is some((spent, state)) {
     if state == goal { return routes }
     if state.slot == slots.size { continue }
     if routes.get(state) is some(best) and best.cost < spent { continue }
+
+    // There's no use in going on if a cheaper route got to the same place with wider cabinets.
+    if state.banked > 0 {
+      edit most = most_banked.get_or_insert(State { ..state, banked: 0 }, 0)
+      if state.banked < most { continue }
+      most = state.banked
+    }
 
     is_cheapest = state.slot > furthest
     furthest = max(furthest, state.slot)
@@ -146,13 +154,22 @@ fn find_routes(
   none
 }
 
-// Returns where each slot may begin. None can begin inside a later held span, or past the stretch's
-// end, and a gap can only grow so far.
+// Returns where each slot may begin. None can begin inside a later held span or past the stretch's
+// end, or so early that its one piece can't reach the next slot. A gap can only grow so far.
 fn possible_starts(slots: [Slot], edges: [Int]) -> List<Span> {
-  var starts = List.filled(edges.size, Span { from: edges[0], to: edges[slots.size] })
+  end = edges[slots.size]
+  var starts = List.filled(edges.size, Span { from: end, to: end })
   for at, slot in reverse slots {
-    starts[at].to = slot.role.span()?.from else starts[at + 1].to
-    if slot.role is :held_gap(_) { starts[at].from = edges[at] - max_gap_growth }
+    next = starts[at + 1]
+    widest = slot.options.map(piece => Int(piece.width())).max() else 0
+    from = match slot.role {
+      :unit(_) => edges[0]
+      :old_filler | :new_filler(_) => next.from - widest
+      :held_cabinet(span) => max(next.from, span.to) - widest
+      :held_gap(_) => edges[at] - max_gap_growth
+    }
+
+    starts[at] = Span { from, to: slot.role.span()?.from else next.to }
   }
 
   starts
