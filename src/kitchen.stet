@@ -50,7 +50,7 @@ pub data Hold { line: Int, span: Span }
 pub data Listed { line: Int, piece: Piece, hold: Hold? = none }
 
 // A fixed piece keeps both of its edges, unless it's held.
-pub fn Listed.is_pinned(self) -> Bool { @piece.is_fixed() and @hold is none }
+pub spec fn Listed.is_pinned(self) -> Bool { @piece.is_fixed() and @hold is none }
 
 pub spec fn length_of(pieces: [Listed]) -> Int { pieces.sum(listed => listed.piece.width()) }
 
@@ -62,6 +62,11 @@ pub fn Wall.title(self) -> Text {
 
 // Returns where each piece starts and ends.
 pub fn Wall.places(self) -> List<Span> {
+  claim result.size == @pieces.size
+  claim every at, place in result {
+    place.from == length_of(@pieces[..at]) and place.to == length_of(@pieces[..at + 1])
+  }
+
   var places = List<Span>(), from = 0
   for listed in @pieces {
     places.push(Span { from, to: from + listed.piece.width() })

@@ -54,6 +54,27 @@ spec fn keeps_fixed_pieces(fitted: [Listed], originals: [Listed]) -> Bool {
   }
 }
 
+// If `original` is held, its whole span is inside one cabinet or gap that replaces it. The fitted
+// pieces begin at `origin`.
+spec fn keeps_span(fitted: [Listed], origin: Int, original: Listed) -> Bool {
+  hold = original.hold else return true
+  any at, new in fitted {
+    replaces(new, original)
+      and new.piece is not :filler(..)
+      and origin + length_of(fitted[..at]) <= hold.span.from
+      and hold.span.to <= origin + length_of(fitted[..at]) + new.piece.width()
+  }
+}
+
+spec fn keeps_held_spans(fitted: [Listed], originals: [Listed]) -> Bool {
+  every listed in originals { keeps_span(fitted, 0, listed) }
+}
+
+proof fn spans_survive_joining(left: [Listed], right: [Listed], original: Listed) {
+  require keeps_span(left, 0, original) or keeps_span(right, length_of(left), original)
+  claim keeps_span(left + right, 0, original)
+}
+
 spec fn stands_tall(piece: Piece) -> Bool {
   piece is :cabinet(Cabinet { purpose: Purpose { level: :tall, .. }, .. })
     or piece is :filler(Strip { level: :tall, .. }, _)
@@ -101,6 +122,7 @@ pub fn refit(wall: Wall, target: Catalog) -> List<Listed> {
   claim if succeeds { all_replace(result, wall.pieces) }
   claim if succeeds { all_available(result, target) }
   claim if succeeds { keeps_fixed_pieces(result, wall.pieces) }
+  claim if succeeds { keeps_held_spans(result, wall.pieces) }
 
   // What's tall covers just the wall that it did, so it still suits the gaps in the upper row.
   claim if succeeds { skyline(result) == skyline(wall.pieces) }
@@ -140,6 +162,7 @@ fn lay_out(wall: Wall, target: Catalog, watched: [Bank]) -> List<Listed> {
   claim if succeeds { all_replace(result, wall.pieces) }
   claim if succeeds { all_available(result, target) }
   claim if succeeds { keeps_fixed_pieces(result, wall.pieces) }
+  claim if succeeds { keeps_held_spans(result, wall.pieces) }
   claim if succeeds { skyline(result) == skyline(wall.pieces) }
   claim if fails {
     search.fill returned none or any listed in wall.pieces { lacks_equivalent(listed, target) }
@@ -157,6 +180,9 @@ fn lay_out(wall: Wall, target: Catalog, watched: [Bank]) -> List<Listed> {
         has_in_place(fitted, wall.pieces[i], length_of(wall.pieces[..i]))
       }
     }
+
+    invariant origin == length_of(fitted)
+    invariant every i in 0..start { keeps_span(fitted, 0, wall.pieces[i]) }
 
     // This stretch is all tall, or not tall at all.
     invariant every i in start..at {
@@ -177,7 +203,12 @@ fn lay_out(wall: Wall, target: Catalog, watched: [Bank]) -> List<Listed> {
     }
   }
 
-  fitted + refit_stretch(wall.pieces, start, wall.pieces.size, origin, target, watched)
+  rest = refit_stretch(wall.pieces, start, wall.pieces.size, origin, target, watched)
+  prove every i in 0..wall.pieces.size { keeps_span(fitted + rest, 0, wall.pieces[i]) } by {
+    spans_survive_joining(fitted, rest, wall.pieces[i])
+  }
+
+  fitted + rest
 }
 
 // One corner unit can't become two, even if only the new catalog says that it's a corner.
@@ -263,6 +294,10 @@ fn refit_stretch(
     }
   }
 
+  claim if succeeds {
+    every i in start..end { keeps_span(result, origin, pieces[i]) }
+  }
+
   claim if succeeds { all_replace(result, pieces) }
   claim if succeeds { all_available(result, target) }
   claim if fails {
@@ -292,7 +327,16 @@ fn refit_stretch(
 }
 
 spec fn is_slot_for(slot: Slot, original: Listed) -> Bool {
-  slot.line == original.line and every piece in slot.options { may_replace(piece, original) }
+  slot.line == original.line
+    and (slot.role is not :held_gap(_) or (original.piece is :gap(_) and original.hold is not none))
+    and every piece in slot.options { may_replace(piece, original) }
+}
+
+spec fn asks_for_span(slot: Slot, original: Listed) -> Bool {
+  hold = original.hold else return true
+  is_slot_for(slot, original)
+    and slot.role.span() == hold.span
+    and every piece in slot.options { piece is :cabinet(_) }
 }
 
 spec fn offers_only_available(slot: Slot, target: Catalog) -> Bool {
@@ -310,6 +354,10 @@ spec fn has_every_width(slot: Slot, original: Listed, target: Catalog) -> Bool {
 fn slots_for(pieces: [Listed], start: Int, end: Int, target: Catalog, room: Int) -> List<Slot> {
   require 0 <= start < end <= pieces.size
   proved require every i in start..end { not pieces[i].is_pinned() }
+  proved require every i in start..end {
+    stands_tall(pieces[i].piece) == stands_tall(pieces[start].piece)
+  }
+
   claim if succeeds {
     result.sum(slot => slot.width) == length_of(pieces[start..end])
   }
@@ -323,6 +371,12 @@ fn slots_for(pieces: [Listed], start: Int, end: Int, target: Catalog, room: Int)
   claim if succeeds {
     every i in start..end {
       any slot in result { has_every_width(slot, pieces[i], target) }
+    }
+  }
+
+  claim if succeeds {
+    every i in start..end {
+      any slot in result { asks_for_span(slot, pieces[i]) }
     }
   }
 
@@ -345,7 +399,9 @@ fn slots_for(pieces: [Listed], start: Int, end: Int, target: Catalog, room: Int)
 fn own_slot(listed: Listed, next: read Listed?, target: Catalog, room: Int) -> Slot {
   proved require not listed.is_pinned()
   claim if succeeds {
-    is_slot_for(result, listed) and result.width == listed.piece.width()
+    is_slot_for(result, listed)
+      and asks_for_span(result, listed)
+      and result.width == listed.piece.width()
   }
 
   claim if succeeds {
@@ -379,6 +435,11 @@ fn may_merge(unit: Cabinet, next: read Listed?) -> Bool {
 
 // One filler may be added where a held piece meets its neighbor, unless that's a filler already.
 fn joint_slot(left: Listed, right: Listed, target: Catalog, room: Int) -> List<Slot> {
+  proved require not left.is_pinned(), not right.is_pinned()
+  proved require stands_tall(left.piece) == stands_tall(right.piece)
+  claim every slot in result { is_slot_for(slot, left) or is_slot_for(slot, right) }
+  claim every slot in result { offers_only_available(slot, target) and slot.width == 0 }
+
   if left.hold is none and right.hold is none { return [] }
   if left.piece is :gap(_) { return end_slot(right, left, target, room) }
   if right.piece is :gap(_) { return end_slot(left, right, target, room) }

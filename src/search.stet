@@ -59,6 +59,10 @@ data State {
 
 State is Ordered
 
+fn State.can_cover(self, span: Span, width: Int) -> Bool {
+  Span { from: @filled, to: @filled + width }.covers(span)
+}
+
 // `option` is the piece that the move adds, if any.
 data Move { to: State, option: Int?, cost: Cost }
 
@@ -85,6 +89,36 @@ pub spec fn is_offered(listed: Listed, slots: [Slot]) -> Bool {
   any slot in slots { offers(slot, listed) }
 }
 
+// One of the pieces, which begin at `origin`, is from this slot and covers the span.
+pub spec fn has_cover(pieces: [Listed], origin: Int, slot: Slot, span: Span) -> Bool {
+  any at, listed in pieces {
+    offers(slot, listed)
+      and origin + length_of(pieces[..at]) <= span.from
+      and span.to <= origin + length_of(pieces[..at]) + listed.piece.width()
+  }
+}
+
+pub spec fn covers_spans(pieces: [Listed], origin: Int, slots: [Slot]) -> Bool {
+  every slot in slots {
+    if slot.role.span() is some(span) { has_cover(pieces, origin, slot, span) }
+  }
+}
+
+// A move from the slot at `at` skips no slot, and only leaves a held one by covering its span.
+spec fn is_step(slot: Slot, at: Int, option: Int?, to: State) -> Bool {
+  if to.slot != at + 1 { return to.slot == at }
+  span = slot.role.span() else return true
+  chosen = option else return false
+  width = if slot.role is :held_gap(_) { chosen } else { slot.options.get(chosen)?.width() else 0 }
+  to.filled - width <= span.from and span.to <= to.filled
+}
+
+spec fn are_steps(routes: Map<State, Route>, slots: [Slot]) -> Bool {
+  every to, route in routes {
+    slots.get(route.slot) is some(slot) and is_step(slot, route.slot, route.option, to)
+  }
+}
+
 // Returns the pieces from left to right, each with the line of its slot. Units only merge in a
 // `watched` bank if it stays wide enough, and elsewhere they merge freely. The first slot begins at
 // `origin`, which is measured like the held spans.
@@ -93,6 +127,8 @@ pub fn fill(slots: [Slot], watched: [Bank] = [], origin: Int = 0) -> List<Listed
   claim if result is some(pieces) {
     every listed in pieces { is_offered(listed, slots) }
   }
+
+  claim if result is some(pieces) { covers_spans(pieces, origin, slots) }
 
   var edges: List<Int> = [origin]
   for slot in slots { edges.push(edges[edges.size - 1] + slot.width) }
@@ -109,6 +145,8 @@ fn find_routes(
   start: State,
   goal: State,
 ) -> Map<State, Route>? {
+  claim if result is some(found) { are_steps(found, slots) }
+
   limits = List.filled_by(slots.size, at => limit_at(slots, at, watched))
   starts = possible_starts(slots, edges)
   var routes = Map<State, Route>(), queue = Heap<(Cost, State)>(), furthest = -1
@@ -195,6 +233,8 @@ fn within_limit(from: State, to: State, role: Role, limit: Limit) -> State? {
 
 // `is_cheapest` says that no other way to reach this slot costs less.
 fn moves(state: State, slot: Slot, old_end: Int, is_cheapest: Bool) -> List<Move> {
+  claim every move in result { is_step(slot, state.slot, move.option, move.to) }
+
   var found = List<Move>()
   match slot.role {
     :unit(merges_with_next) => {
@@ -228,7 +268,7 @@ fn moves(state: State, slot: Slot, old_end: Int, is_cheapest: Bool) -> List<Move
     }
     :held_cabinet(span) => for option, piece in slot.options {
       :cabinet(cabinet) = piece else panic("a held cabinet's options are cabinets")
-      if not Span { from: state.filled, to: state.filled + cabinet.width }.covers(span) { continue }
+      if not state.can_cover(span, cabinet.width) { continue }
       is_resized = cabinet.width != slot.width
       cost = Cost {
         moved: if is_resized or state.filled + slot.width != old_end { 1 } else { 0 },
@@ -240,10 +280,10 @@ fn moves(state: State, slot: Slot, old_end: Int, is_cheapest: Bool) -> List<Move
     }
     :held_gap(span) if state.is_resizing => for end in span.to..=old_end + max_gap_growth {
       width = end - state.filled
-      found.push(finish(state, width, width, old_end, Cost {}))
+      if state.can_cover(span, width) { found.push(finish(state, width, width, old_end, Cost {})) }
     }
-    :held_gap(_) => {
-      if state.filled + slot.width == old_end {
+    :held_gap(span) => {
+      if state.filled + slot.width == old_end and state.can_cover(span, slot.width) {
         found.push(finish(state, slot.width, slot.width, old_end, Cost {}))
       }
 
@@ -280,12 +320,19 @@ fn finish(state: State, option: Int?, width: Int, old_end: Int, cost: Cost) -> M
 }
 
 fn trace_back(slots: [Slot], routes: Map<State, Route>, start: State, goal: State) -> List<Listed> {
+  proved require are_steps(routes, slots), start.slot == 0, goal.slot == slots.size
+  claim covers_spans(result, start.filled, slots)
   claim length_of(result) == goal.filled - start.filled
   claim every listed in result { is_offered(listed, slots) }
 
   var pieces = List<Listed>(), state = goal
   while state != start {
     invariant state.filled + length_of(pieces) == goal.filled
+    invariant every at, slot in slots {
+      if at >= state.slot and slot.role.span() is some(span) {
+        has_cover(pieces, state.filled, slot, span)
+      }
+    }
 
     route = routes.get(state) else panic("every state that was reached has a route")
     state = State {
