@@ -149,6 +149,32 @@ spec fn has_every_piece(walls: [Wall], lines: [Line]) -> Bool {
   }
 }
 
+// A piece is only held by a holds line that follows it with nothing but notes between.
+spec fn is_held_as_typed(listed: Listed, lines: [Line]) -> Bool {
+  hold = listed.hold else return true
+  1 <= listed.line < hold.line <= lines.size
+    and lines[hold.line - 1].entry == :holds(hold.span)
+    and every at in listed.line..hold.line - 1 { lines[at].entry is :note }
+}
+
+spec fn are_held_as_typed(walls: [Wall], lines: [Line]) -> Bool {
+  every wall in walls {
+    every listed in wall.pieces { is_held_as_typed(listed, lines) }
+  }
+}
+
+spec fn has_hold(walls: [Wall], line: Int) -> Bool {
+  any wall in walls {
+    any listed in wall.pieces { listed.hold is some(hold) and hold.line == line }
+  }
+}
+
+spec fn has_every_hold(walls: [Wall], lines: [Line]) -> Bool {
+  every at, line in lines {
+    if line.entry is :holds(_) { has_hold(walls, at + 1) }
+  }
+}
+
 // A wall that doesn't add up is refused, since there's no telling where its sink really is.
 pub fn walls(quote: Quote, catalog: Catalog) -> List<Wall> {
   claim if succeeds {
@@ -157,6 +183,10 @@ pub fn walls(quote: Quote, catalog: Catalog) -> List<Wall> {
 
   claim if succeeds {
     has_every_piece(result, quote.lines) and are_as_typed(result, quote, catalog)
+  }
+
+  claim if succeeds {
+    has_every_hold(result, quote.lines) and are_held_as_typed(result, quote.lines)
   }
 
   found = list_walls(quote, catalog)
@@ -194,10 +224,19 @@ fn list_walls(quote: Quote, catalog: Catalog) -> List<Wall> {
     has_every_piece(result, quote.lines) and are_as_typed(result, quote, catalog)
   }
 
+  claim if succeeds {
+    has_every_hold(result, quote.lines) and are_held_as_typed(result, quote.lines)
+  }
+
   var found = List<Wall>()
   for at, text_line in quote.lines {
     invariant distance_along(quote.lines[..at])
       == if found.last() is some(wall) { length_of(wall.pieces) } else { 0 }
+
+    invariant are_held_as_typed(found, quote.lines)
+    invariant every i in 0..at {
+      if quote.lines[i].entry is :holds(_) { has_hold(found, i + 1) }
+    }
 
     line = at + 1
     piece: Piece = match text_line.entry {
@@ -225,13 +264,11 @@ fn list_walls(quote: Quote, catalog: Catalog) -> List<Wall> {
 }
 
 fn hold_last_piece(edit found: [Wall], above: [Line], hold: Hold) {
-  if not (above.last_where(line => line.entry is not :note) is some(owner)
-      and can_be_held(owner.entry)) {
-    fail Problem(hold.line, "a holds line has to be under a sink, fixed or gap line")
-  }
-
-  edit pieces = found[found.size - 1].pieces
-  edit listed = pieces[pieces.size - 1]
+  misplaced = Problem(hold.line, "a holds line has to be under a sink, fixed or gap line")
+  edit wall = found.last() else fail misplaced
+  edit listed = wall.pieces.last() else fail misplaced
+  is_next = above[listed.line..].all(line => line.entry is :note)
+  if not (is_next and can_be_held(above[listed.line - 1].entry)) { fail misplaced }
   if listed.piece.is_tall() {
     fail Problem(hold.line, "a holds line can't be under a tall cabinet")
   }
