@@ -233,6 +233,7 @@ fn list_walls(quote: Quote, catalog: Catalog) -> List<Wall> {
     invariant distance_along(quote.lines[..at])
       == if found.last() is some(wall) { length_of(wall.pieces) } else { 0 }
 
+    // No hold is overwritten, since only notes may come between a piece and its holds line.
     invariant are_held_as_typed(found, quote.lines)
     invariant every i in 0..at {
       if quote.lines[i].entry is :holds(_) { has_hold(found, i + 1) }
