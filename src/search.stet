@@ -236,10 +236,11 @@ fn moves(state: State, slot: Slot, old_end: Int, is_cheapest: Bool) -> List<Move
   claim every move in result { is_step(slot, state.slot, move.option, move.to) }
 
   var found = List<Move>()
+  found.reserve(slot.options.size + 2)
   match slot.role {
     :unit(merges_with_next) => {
       for option, piece in slot.options {
-        found.extend(cabinet_moves(state, slot, option, piece, old_end))
+        add_cabinet_moves(edit found, state, slot, option, old_end)
       }
 
       if state.is_resizing {
@@ -303,14 +304,16 @@ fn moves(state: State, slot: Slot, old_end: Int, is_cheapest: Bool) -> List<Move
 }
 
 // A cabinet can be part of a combination, or take the unit's place as it is if it's just as wide.
-fn cabinet_moves(state: State, slot: Slot, option: Int, piece: Piece, old_end: Int) -> List<Move> {
-  :cabinet(cabinet) = piece else panic("a unit's options are cabinets")
+fn add_cabinet_moves(edit found: List<Move>, state: State, slot: Slot, option: Int, old_end: Int) {
+  :cabinet(cabinet) = slot.options[option] else panic("a unit's options are cabinets")
   price = Cost { price: cabinet.product.price.units }
   extra = if state.is_resizing { Cost { distance: cabinet_distance } } else { Cost { changes: 1 } }
   to = State { slot: state.slot, filled: state.filled + cabinet.width, is_resizing: true }
-  combine = Move { to, option, cost: price.plus(extra) }
-  if state.is_resizing or cabinet.width != slot.width { return [combine] }
-  [finish(state, option, cabinet.width, old_end, price), combine]
+  if not state.is_resizing and cabinet.width == slot.width {
+    found.push(finish(state, option, cabinet.width, old_end, price))
+  }
+
+  found.push(Move { to, option, cost: price.plus(extra) })
 }
 
 // Adds a last piece to the slot, or none, and goes on to the next.
