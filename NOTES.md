@@ -54,6 +54,7 @@
   by hand. A discount that should last belongs on a `charge` or `percent` line.
 - A description that isn't the old catalog's is kept as a note, `# was: …`.
 - A line's note goes to its first replacement, or onto a line of its own if it has none.
+- A new filler on a held cabinet's right is written directly below its `holds` line.
 - A held gap's new width is lined up like any other new number, so padded columns stay in place.
 - Only cabinets take handles and end panels.
 - End panels take up no wall.

@@ -26,10 +26,11 @@ wall of their own. Lengths are in millimeters. An amount is one word with two de
 | `range NAME` | The range that the quote is in now. |
 | `wall LENGTH NAME` | Begins a wall. Its widths have to add up to LENGTH. |
 | `unit CODE WIDTH DESCRIPTION AMOUNT` | A cabinet that may be resized. |
-| `sink …` or `fixed …` | The same, but it keeps its place and width, as under a hob or in a corner. |
+| `sink …` or `fixed …` | The same, but it keeps its place and width unless it's held. |
 | `filler …` | A strip, cut to WIDTH. |
 | `appliance …` | It's never changed, and needn't be in a catalog. |
 | `gap WIDTH DESCRIPTION` | A window, a doorway or another space that stays empty. |
+| `holds FROM TO DESCRIPTION` | The span that the `sink`, `fixed` or `gap` above it has to cover. |
 | `open` | The row ends in the open here, and not against a wall. |
 | `handles` or `panels`, then `CODE QUANTITY DESCRIPTION AMOUNT` | Recounted from the cabinets. |
 | `charge DESCRIPTION AMOUNT` | Anything else. It's never changed, and may be negative. |
@@ -52,6 +53,35 @@ No other split is noticed, so `charge Worktop 1  250.00` charges 250.00. So do `
 long dash, `£1 250.00`, `Discount- 250.00` and `Discount — 250.00` with an em dash. An appliance's
 code and width aren't part of its description, so `appliance DW-60 600 449.00` is fine.
 
+## Letting a sink's cabinet, a hob's or a window's gap change
+Put a `holds` line under a `sink`, `fixed` or `gap` line to say what really has to stay. FROM and TO
+are whole millimeters from the *wall's* left end, and the description is optional.
+
+    wall 2600 Window wall
+    unit H-D500 500 Oak drawers 340.00
+    sink H-S1000 1000 Oak sink base 355.00
+    holds 620 1380 Steel sink
+    unit H-B500 500 Oak base unit 210.00
+    appliance DW-60 600 Dishwasher 449.00
+
+Metro has no 1000 mm sink base, but now this wall fits, and the summary says what moved:
+
+    Window wall, 2600 mm
+      was  drawers 500, sink 1000, cupboard 500, appliance 600
+      now  drawers 600, sink 800, cupboard 600, appliance 600
+      moved  sink from 500-1500 to 600-1400
+
+- A held cabinet becomes one cabinet of the same purpose and level, of any width and at any place
+  that covers the span. It may get a filler on either side.
+- A held gap may shrink as far as its span, or grow by up to 150 mm at each edge in one switch.
+- As few held pieces change as can be, so none does if the wall fits without. Their neighbors are
+  refitted, but nothing that's fixed and isn't held moves, and tall pieces cover just what they did.
+
+The line is kept word for word, so the quote can be switched again. Only notes and blank lines may
+come between it and its piece. It's refused, with exit code 2, under anything else or a tall
+cabinet, if FROM isn't below TO, or if it reaches outside its piece. To hold a cabinet that's listed
+as `unit`, change that word to `sink` or `fixed`.
+
 ## The catalogs
 Each range is a CSV file, named in lower case, in `catalogs/` or the folder that `--catalogs` names.
 Both the old and the new one are needed. See [metro.csv](example/catalogs/metro.csv).
@@ -73,7 +103,10 @@ read, and stop before the results are written as text.
   it. A piece is fixed if its line says `sink`, `fixed`, `appliance`, `gap` or `open`, or if the old
   catalog pins it.
 - A wall that doesn't add up is refused, and a refitted wall is exactly as long as it was.
-- Every fixed piece keeps its position and its width.
+- Every fixed piece that isn't held keeps its position and its width.
+- Each `holds` line holds the piece right above it, with the span that was typed, and no other piece
+  is held. After a refit, that span is wholly inside one cabinet of the same purpose and level, or
+  inside its gap.
 - Tall cabinets and tall fillers cover exactly the millimeters of each wall that they covered
   before. Walls aren't compared with each other, so it's up to the quote to leave a matching gap in
   the upper row.
@@ -93,16 +126,20 @@ read, and stop before the results are written as text.
 **Checked on every run.** If one of these checks fails, the command stops and saves nothing.
 - No unit is dropped: each has a cabinet of its own, or is in a row of like units that merged and
   lost less than the width of its narrowest. It's proved that every refit has passed this check.
-- An audit reads the new text back. The walls add up, fixed pieces haven't moved and are still
-  pinned, tall pieces cover the same stretches, purposes are in the same order, and no unit is
-  dropped. Prices are the catalog's, and the counts of handles and end panels, the percentages and
-  the sums are right. Notes, including those at the ends of lines, and charges and appliances are
-  there word for word and in order. The audit finds places, pins and counts for itself, but it
-  shares the code that reads quotes and catalogs.
+- An audit reads the new text back. The walls add up, fixed pieces that aren't held haven't moved
+  and are still pinned, tall pieces cover the same stretches, purposes are in the same order, and no
+  unit is dropped. Prices are the catalog's, and the counts of handles and end panels, the
+  percentages and the sums are right. Notes, including those at the ends of lines, and charges and
+  appliances are there word for word and in order. The audit finds places, pins and counts for
+  itself, but it shares the code that reads quotes and catalogs.
+- The audit also finds each `holds` line word for word, right below a piece that covers its span and
+  has the keyword and purpose that it had. No held gap has grown by more than 150 mm at an edge.
 
 **Only tested:**
 - That a fit is found whenever there is one, and is the best. Walls in generated ranges are compared
   with a model that tries every layout.
+- That a wall which fits with no `holds` lines still fits with them, and no held piece changes.
+- Which `holds` lines are refused.
 - Finding and reading the files, and which equivalent, filler, handle or panel is chosen. Generated
   quotes with every kind of line are compared with what they should become, line for line.
 - That a split amount is refused. Generated amounts are typed in each of those ways, and have to be
@@ -115,3 +152,8 @@ A kitchen takes milliseconds. The search grows with the square of the longest ru
 piece or tall edge in it: 10 m takes 0.1 s, and 100 m takes 20 s and 2 GB. If its best fit
 would drop a unit, a stricter search follows, which can grow with the cube: 5 m takes 0.2 s, 10 m
 takes 2 s, and 20 m takes 23 s and 1.6 GB.
+
+A held piece doesn't end a run. Six 5 m walls, each with two held pieces of which one has to change,
+take 0.2 to 0.7 s in Metro. The slowest that were found, rows of 300 mm units with many fillers in
+made-up ranges, take about 1.5 s. A held gap that has to change is tried at every width, so one of
+100 m takes 0.7 s.
