@@ -239,7 +239,7 @@ fn moves(state: State, slot: Slot, old_end: Int, is_cheapest: Bool) -> List<Move
   found.reserve(slot.options.size + 2)
   match slot.role {
     :unit(merges_with_next) => {
-      for option, piece in slot.options {
+      for option in 0..slot.options.size {
         add_cabinet_moves(edit found, state, slot, option, old_end)
       }
 
