@@ -144,6 +144,12 @@ test "a held cabinet never gets two fillers side by side" {
     == "2:M-S800 2:M-FB/120 4:M-D600 4:M-FB/80"
 }
 
+test "a held cabinet is refused if a strip on each side isn't enough" {
+  lines = ["wall 1085", "filler H-FB 20", "sink H-S1000 1000", "holds 200 800", "filler H-FB 65"]
+  expect outcome(lines, metro())
+    == "2: no Metro units and fillers make up the 1085 mm of lines 2 to 5 around what's held"
+}
+
 test "a held cabinet takes no room from what's pinned or tall" {
   neighbor =
     each("fixed H-B600 600", "appliance - 600", "gap 600", "unit H-L500 500 0.00\nfiller H-FT 100")

@@ -250,8 +250,14 @@ test "each span stays inside its piece through switch after switch" (parts: [(Pa
   var source = heritage()
   var target = metro()
   typed = checked_holds(text)
-  for _ in 0..4 {
-    text = switched(text, source, target)
+  for round in 0..4 {
+    text = switched(text, source, target) catch switch.CannotFit(_) {
+      // A second filler can leave the first sink more room than Metro's strips will close.
+      expect round == 0
+        and parts.map(drawn => drawn.0).first_where(part => part.width > 0) == :filler
+      return
+    }
+
     expect checked_holds(text) == typed
     swap(edit source, edit target)
   }
