@@ -1,5 +1,11 @@
 # Notes
 
+## Open questions
+- **May a larder or a tall filler at a wall's right end take up a new length?** The ticket for
+  `--length` has the pieces at that end take it up, but rule 7 says that what's tall covers exactly
+  what it did, and the ticket doesn't lift that. For now rule 7 wins, so such a wall is refused with
+  exit code 1, even if recutting its tall filler would do.
+
 ## Rules that must always hold
 1. Every wall's units and fillers add up to its exact length.
 2. My sink and appliances stay exactly where they were. So do their cabinets, unless they're held.
@@ -13,6 +19,9 @@
    same purpose, or inside its gap.
 10. A wall that would fit with no `holds` lines still fits with them, and none of its held pieces
     changes place or width.
+11. A wall that I name with `--length` comes out exactly as long as I said, and the saved quote can
+    be switched again.
+12. Every wall that I don't name is fitted just as it is without `--length`.
 
 ## Other rules
 - The best fit changes the place or width of the fewest held pieces. Next it keeps the most units at
@@ -21,6 +30,9 @@
   cheapest cabinets.
 - An edge that a held piece shares with its neighbor counts once. If a new filler parts them, each
   side of it counts from where that edge was.
+- Only a wall's last run, after its last tall edge or piece that stays put, takes up a new length.
+- The last piece's right edge counts for nothing if it's at the wall's new end. If a new filler
+  follows it, it counts from the old end. A filler's growth counts as usual.
 - A width that the range does have still changes if the wall fits in no other way, or if a better
   fit by that rule needs it.
 - A sink's cabinet, an appliance housing or a corner keeps both of its edges unless it's held, so a
@@ -42,6 +54,9 @@
   gap or an open end it counts like a resized unit.
 - Between a held cabinet and a cabinet of another level, a new filler may have either level. On a
   tie it has the level of the one that isn't held.
+- A wall that ends with an appliance or a cabinet that stays put can't get shorter, and gets longer
+  by one new filler. After an appliance, that's an upper filler if the wall's last cabinet or filler
+  is upper, and otherwise a base one.
 - No filler is added beside another, unless a tall edge is between them. So a 150 mm filler between
   a wall and a sink can't go into Metro, whose strips are at most 120 mm. Nor is one added
   in place of an old one that's removed.
@@ -56,6 +71,8 @@
 - A line's note goes to its first replacement, or onto a line of its own if it has none.
 - A new filler on a held cabinet's right is written directly below its `holds` line.
 - A held gap's new width is lined up like any other new number, so padded columns stay in place.
+- A `wall` line with a new length keeps its spacing, even if the number has more or fewer digits.
+- A wall that's named twice is refused even if the lengths agree, or one is the length that it has.
 - Only cabinets take handles and end panels.
 - End panels take up no wall.
 - A quote has one kind of handle. It becomes the new range's handle of that style, or else its
