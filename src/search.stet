@@ -63,6 +63,14 @@ fn State.can_cover(self, span: Span, width: Int) -> Bool {
   Span { from: @filled, to: @filled + width }.covers(span)
 }
 
+// Where a slot's right edge was, and where it may be at no cost. Those only differ at the end of a
+// wall that has a new length.
+data Edge { was: Int, free_at: Int }
+
+fn Edge.distance_to(self, place: Int) -> Int {
+  if place == @free_at { 0 } else { (place - @was).abs() }
+}
+
 // `option` is the piece that the move adds, if any.
 data Move { to: State, option: Int?, cost: Cost }
 
@@ -121,9 +129,14 @@ spec fn are_steps(routes: Map<State, Route>, slots: [Slot]) -> Bool {
 
 // Returns the pieces from left to right, each with the line of its slot. Units only merge in a
 // `watched` bank if it stays wide enough, and elsewhere they merge freely. The first slot begins at
-// `origin`, which is measured like the held spans.
-pub fn fill(slots: [Slot], watched: [Bank] = [], origin: Int = 0) -> List<Listed>? {
-  claim if result is some(pieces) { length_of(pieces) == slots.sum(slot => slot.width) }
+// `origin`, which is measured like the held spans. The last ends `growth` further on than it did.
+pub fn fill(
+  slots: [Slot],
+  watched: [Bank] = [],
+  origin: Int = 0,
+  growth: Int = 0,
+) -> List<Listed>? {
+  claim if result is some(pieces) { length_of(pieces) == slots.sum(slot => slot.width) + growth }
   claim if result is some(pieces) {
     every listed in pieces { is_offered(listed, slots) }
   }
@@ -133,7 +146,7 @@ pub fn fill(slots: [Slot], watched: [Bank] = [], origin: Int = 0) -> List<Listed
   var edges: List<Int> = [origin]
   for slot in slots { edges.push(edges[edges.size - 1] + slot.width) }
   start = State { slot: 0, filled: origin }
-  goal = State { slot: slots.size, filled: origin + slots.sum(slot => slot.width) }
+  goal = State { slot: slots.size, filled: origin + slots.sum(slot => slot.width) + growth }
   trace_back(slots, try find_routes(slots, watched, edges, start, goal), start, goal)
 }
 
@@ -148,7 +161,7 @@ fn find_routes(
   claim if result is some(found) { are_steps(found, slots) }
 
   limits = List.filled_by(slots.size, at => limit_at(slots, at, watched))
-  starts = possible_starts(slots, edges)
+  starts = possible_starts(slots, edges, goal.filled)
   var routes = Map<State, Route>(), queue = Heap<(Cost, State)>(), furthest = -1
   var most_banked = Map<State, u32>()
   queue.push((Cost {}, start), (a, b) => a < b)
@@ -166,7 +179,9 @@ fn find_routes(
 
     is_cheapest = state.slot > furthest
     furthest = max(furthest, state.slot)
-    for move in moves(state, slots[state.slot], edges[state.slot + 1], is_cheapest) {
+    was = edges[state.slot + 1]
+    edge = Edge { was, free_at: if was == edges[slots.size] { goal.filled } else { was } }
+    for move in moves(state, slots[state.slot], edge, is_cheapest) {
       cost = spent.plus(move.cost)
       allowed = starts[move.to.slot]
       if not (allowed.from <= move.to.filled <= allowed.to) { continue }
@@ -194,8 +209,7 @@ fn find_routes(
 
 // Returns where each slot may begin. None can begin inside a later held span or past the stretch's
 // end, or so early that its one piece can't reach the next slot. A gap can only grow so far.
-fn possible_starts(slots: [Slot], edges: [Int]) -> List<Span> {
-  end = edges[slots.size]
+fn possible_starts(slots: [Slot], edges: [Int], end: Int) -> List<Span> {
   var starts = List.filled(edges.size, Span { from: end, to: end })
   for at, slot in reverse slots {
     next = starts[at + 1]
@@ -232,7 +246,7 @@ fn within_limit(from: State, to: State, role: Role, limit: Limit) -> State? {
 }
 
 // `is_cheapest` says that no other way to reach this slot costs less.
-fn moves(state: State, slot: Slot, old_end: Int, is_cheapest: Bool) -> List<Move> {
+fn moves(state: State, slot: Slot, edge: Edge, is_cheapest: Bool) -> List<Move> {
   claim every move in result { is_step(slot, state.slot, move.option, move.to) }
 
   var found = List<Move>()
@@ -240,11 +254,11 @@ fn moves(state: State, slot: Slot, old_end: Int, is_cheapest: Bool) -> List<Move
   match slot.role {
     :unit(merges_with_next) => {
       for option in 0..slot.options.size {
-        add_cabinet_moves(edit found, state, slot, option, old_end)
+        add_cabinet_moves(edit found, state, slot, option, edge)
       }
 
       if state.is_resizing {
-        done = finish(state, none, 0, old_end, Cost {})
+        done = finish(state, none, 0, edge, Cost {})
         found.push(done)
         if merges_with_next {
           cost = done.cost.plus(Cost { changes: 1, distance: cabinet_distance })
@@ -256,15 +270,15 @@ fn moves(state: State, slot: Slot, old_end: Int, is_cheapest: Bool) -> List<Move
       var if_filled = Cost {}
       if slot.role is :new_filler(is_exposed) {
         // With no filler here, there's just the one edge, which the last slot has counted.
-        found.push(finish(state, none, 0, state.filled, Cost {}))
+        found.push(finish(state, none, 0, Edge { ..edge, free_at: state.filled }, Cost {}))
         if_filled = Cost { changes: if is_exposed { 1 } else { 0 }, distance: filler_distance }
       } else {
-        found.push(finish(state, none, 0, old_end, Cost { distance: filler_distance }))
+        found.push(finish(state, none, 0, edge, Cost { distance: filler_distance }))
       }
 
       for option, piece in slot.options {
         lost_space = Cost { distance: max(piece.width() - slot.width, 0) }
-        found.push(finish(state, option, piece.width(), old_end, if_filled.plus(lost_space)))
+        found.push(finish(state, option, piece.width(), edge, if_filled.plus(lost_space)))
       }
     }
     :held_cabinet(span) => for option, piece in slot.options {
@@ -272,20 +286,20 @@ fn moves(state: State, slot: Slot, old_end: Int, is_cheapest: Bool) -> List<Move
       if not state.can_cover(span, cabinet.width) { continue }
       is_resized = cabinet.width != slot.width
       cost = Cost {
-        moved: if is_resized or state.filled + slot.width != old_end { 1 } else { 0 },
+        moved: if is_resized or state.filled + slot.width != edge.was { 1 } else { 0 },
         changes: if is_resized { 1 } else { 0 },
         price: cabinet.product.price.units,
       }
 
-      found.push(finish(state, option, cabinet.width, old_end, cost))
+      found.push(finish(state, option, cabinet.width, edge, cost))
     }
-    :held_gap(span) if state.is_resizing => for end in span.to..=old_end + max_gap_growth {
+    :held_gap(span) if state.is_resizing => for end in span.to..=edge.was + max_gap_growth {
       width = end - state.filled
-      if state.can_cover(span, width) { found.push(finish(state, width, width, old_end, Cost {})) }
+      if state.can_cover(span, width) { found.push(finish(state, width, width, edge, Cost {})) }
     }
     :held_gap(span) => {
-      if state.filled + slot.width == old_end and state.can_cover(span, slot.width) {
-        found.push(finish(state, slot.width, slot.width, old_end, Cost {}))
+      if state.filled + slot.width == edge.was and state.can_cover(span, slot.width) {
+        found.push(finish(state, slot.width, slot.width, edge, Cost {}))
       }
 
       // Where a gap starts has no bearing on where it may end. So a gap that changes only needs its
@@ -304,22 +318,22 @@ fn moves(state: State, slot: Slot, old_end: Int, is_cheapest: Bool) -> List<Move
 }
 
 // A cabinet can be part of a combination, or take the unit's place as it is if it's just as wide.
-fn add_cabinet_moves(edit found: List<Move>, state: State, slot: Slot, option: Int, old_end: Int) {
+fn add_cabinet_moves(edit found: List<Move>, state: State, slot: Slot, option: Int, edge: Edge) {
   :cabinet(cabinet) = slot.options[option] else panic("a unit's options are cabinets")
   price = Cost { price: cabinet.product.price.units }
   extra = if state.is_resizing { Cost { distance: cabinet_distance } } else { Cost { changes: 1 } }
   to = State { slot: state.slot, filled: state.filled + cabinet.width, is_resizing: true }
   if not state.is_resizing and cabinet.width == slot.width {
-    found.push(finish(state, option, cabinet.width, old_end, price))
+    found.push(finish(state, option, cabinet.width, edge, price))
   }
 
   found.push(Move { to, option, cost: price.plus(extra) })
 }
 
 // Adds a last piece to the slot, or none, and goes on to the next.
-fn finish(state: State, option: Int?, width: Int, old_end: Int, cost: Cost) -> Move {
+fn finish(state: State, option: Int?, width: Int, edge: Edge, cost: Cost) -> Move {
   to = State { slot: state.slot + 1, filled: state.filled + width }
-  Move { to, option, cost: cost.plus(Cost { distance: (to.filled - old_end).abs() }) }
+  Move { to, option, cost: cost.plus(Cost { distance: edge.distance_to(to.filled) }) }
 }
 
 fn trace_back(slots: [Slot], routes: Map<State, Route>, start: State, goal: State) -> List<Listed> {

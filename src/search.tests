@@ -21,7 +21,9 @@ fn filler(width: Int, is_exposed: Bool = false) -> Slot {
   Slot { line: 0, role, width, options: List.filled_by(101, i => filler_of(20 + i)) }
 }
 
-fn widths(slots: [Slot]) -> List<Int>? { (try fill(slots)).map(listed => listed.piece.width()) }
+fn widths(slots: [Slot], growth: Int = 0) -> List<Int>? {
+  (try fill(slots, growth: growth)).map(listed => listed.piece.width())
+}
 
 test "a width that's available is kept" {
   expect widths([filler(50), unit(600, [300, 600]), filler(0)]) == [50, 600]
@@ -62,6 +64,20 @@ test "a gap that's too narrow or too wide for a filler isn't closed" {
 
 test "a unit is never given up for a filler" {
   expect widths([unit(100, [300]), filler(0)]) is none
+}
+
+test "a stretch may end further on, or sooner" {
+  expect widths([unit(600, [400, 600]), filler(50)], 30) == [600, 80]
+  expect widths([unit(600, [400, 600]), filler(50)], -50) == [600]
+  expect widths([unit(600, [400, 600]), filler(50)], -150) == [400, 100]
+  expect widths([filler(0), unit(600, [600]), filler(0)], 60) == [600, 60]
+  expect widths([filler(50)], -50) == []
+  expect widths([filler(50)], each(-51, -31, 71)) is none
+}
+
+test "the move of the end itself counts for nothing" {
+  // Two cabinets cost 150 mm, and one with a filler costs 25 + 100 + 100 mm.
+  expect widths([unit(500, [350, 600]), filler(0)], 200) == [350, 350]
 }
 
 // A slow model, which tries every way to share out the wall. A layout lists each slot's widths.
