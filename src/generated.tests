@@ -105,6 +105,11 @@ pub fn held_wall(edit rng: Rng, source: Catalog) -> Wall {
   Wall { line: 0, name: "", length: start, pieces }
 }
 
+// How much longer a survey finds the wall, which always has some length left.
+pub fn growth(edit rng: Rng, surveyed: Wall) -> Int {
+  grid * rng.between(max(-4, 1 - surveyed.length / grid), 4)
+}
+
 fn piece(edit rng: Rng, source: Catalog, purpose: Purpose) -> Piece {
   match rng.below(14) {
     0 => :appliance(600)

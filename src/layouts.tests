@@ -72,10 +72,12 @@ fn selections(offered: [Piece], room: Int) -> List<List<Piece>> {
 type Score = (Int, Int, Int, Int)
 
 // A stretch has nothing pinned in it, and is either all tall or not tall at all. An end is exposed
-// if it's beside a gap.
-data Stretch { pieces: List<Listed>, start: Int, is_exposed: [Bool; 2] }
+// if it's beside a gap. Only the one at the wall's right end grows or shrinks with the wall.
+data Stretch { pieces: List<Listed>, start: Int, is_exposed: [Bool; 2], growth: Int }
 
-fn stretches(wall: Wall, target: Catalog) -> List<Stretch> {
+fn Stretch.length(self) -> Int { length_of(@pieces) + @growth }
+
+fn stretches(wall: Wall, target: Catalog, growth: Int) -> List<Stretch> {
   parts = wall.pieces
     .split_where(listed => is_pinned(listed, target))
     .flat_map(part => part.chunks_by(listed => level_of(listed.piece) == :tall))
@@ -84,6 +86,7 @@ fn stretches(wall: Wall, target: Catalog) -> List<Stretch> {
     pieces: part,
     start: length_of(wall.pieces.filter(listed => listed.line < part[0].line)),
     is_exposed: [gaps.has(part[0].line - 1), gaps.has(part[part.size - 1].line + 1)],
+    growth: if part.last() == wall.pieces.last() { growth } else { 0 },
   })
 }
 
@@ -119,7 +122,8 @@ fn Stretch.score(self, layout: Layout) -> Score {
   for at, added in layout.added {
     for strip in added {
       shift += strip.width()
-      distance += 25 + strip.width() + shift.abs()
+      distance += 25 + strip.width()
+      if at < @pieces.size { distance += shift.abs() }
       if @is_beside_gap(at) { changes += 1 }
     }
 
@@ -130,7 +134,8 @@ fn Stretch.score(self, layout: Layout) -> Score {
     }
 
     shift += width_of(share) - was.width()
-    distance += shift.abs()
+    is_end = at == @pieces.size - 1 and layout.added[at + 1].is_empty()
+    if not is_end { distance += shift.abs() }
     if was is :gap(_) { continue }
     if was is :filler(..) {
       distance += 25 * (1 - share.size) + max(width_of(share) - was.width(), 0)
@@ -170,7 +175,7 @@ fn Stretch.search(
 ) {
   if chosen.size < offers.size {
     (offered, at) = (offers[chosen.size][..], chosen.size / 2)
-    from = @start + length_of(@pieces) - room
+    from = @start + @length() - room
     choices: List<List<Piece>> = if chosen.size % 2 == 1 and @pieces[at].hold is not none {
       offered
         .filter(piece => piece.width() <= room and @may_lie(at, from, from + piece.width()))
@@ -208,7 +213,8 @@ fn Stretch.fillers_at(self, joint: Int, width: Int, target: Catalog) -> List<Pie
 }
 
 fn Stretch.best_score(self, target: Catalog) -> Score? {
-  length = length_of(@pieces)
+  length = @length()
+  if length < 0 { return none }
   widths = List.filled_by(length / grid, step => (step + 1) * grid)
   offers = List.filled_by(2 * @pieces.size + 1, at => if at % 2 == 0 {
     widths.flat_map(width => @fillers_at(at / 2, width, target))
@@ -242,7 +248,7 @@ fn Stretch.layout_in(self, fitted: [Listed], target: Catalog) -> Layout {
     from += width
   }
 
-  expect from == @start + length_of(@pieces)
+  expect from == @start + @length()
   for at, was in @pieces { expect was.hold is none or shares[at].size == 1 }
   Layout { added, shares }
 }
@@ -252,21 +258,25 @@ fn in_place(pinned: Piece, target: Catalog) -> Piece? {
 }
 
 // Refits a wall, and expects the best layout, or a refusal only if the model has none either.
-pub fn checked_refit(wall: Wall, target: Catalog) -> List<Listed>? {
+pub fn checked_refit(wall: Wall, target: Catalog, growth: Int = 0) -> List<Listed>? {
   pinned = wall.pieces.filter(listed => is_pinned(listed, target))
-  fitted = refit.refit(wall, target) catch _ {
-    expect pinned.any(listed => in_place(listed.piece, target) is none)
-      or stretches(wall, target).any(stretch => stretch.best_score(target) is none)
+  last = wall.pieces[wall.pieces.size - 1]
+  is_stuck = growth != 0 and (is_pinned(last, target) or level_of(last.piece) == :tall)
+  fitted = refit.refit(wall, target, growth) catch _ {
+    expect is_stuck
+      or pinned.any(listed => in_place(listed.piece, target) is none)
+      or stretches(wall, target, growth).any(stretch => stretch.best_score(target) is none)
     return none
   }
 
+  expect not is_stuck and length_of(fitted) == wall.length + growth
   expect fitted.map(new => new.line).is_sorted()
   for was in pinned {
     expect fitted.filter(new => new.line == was.line) is [only]
       and in_place(was.piece, target) == only.piece
   }
 
-  for stretch in stretches(wall, target) {
+  for stretch in stretches(wall, target, growth) {
     layout = stretch.layout_in(fitted, target)
     expect not stretch.drops_a_unit(layout.shares)
     expect stretch.best_score(target) == stretch.score(layout)
@@ -333,5 +343,21 @@ test "a wall that fits with nothing held still fits, and no held piece changes" 
     plain = Wall { ..wall, pieces: wall.pieces.map(listed => Listed { ..listed, hold: none }) }
     _ = refit.refit(plain, target) catch _ { continue }
     expect held_places(wall, refit.refit(wall, target)) == held_places(wall, wall.pieces)
+  }
+}
+
+test "a wall with a new length gets the best of all its layouts" (seed: u64, has_holds: Bool) {
+  set_time_limit(120s)
+  var rng = random.new(seed)
+  source = generated.range(edit rng, "Old")
+  target = if rng.chance(0.3) { copy source } else { generated.range(edit rng, "New") }
+  for _ in 0..5 {
+    wall = if has_holds {
+      generated.held_wall(edit rng, source)
+    } else {
+      generated.wall(edit rng, source)
+    }
+
+    _ = checked_refit(wall, target, generated.growth(edit rng, wall))
   }
 }

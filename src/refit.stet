@@ -1,7 +1,7 @@
 // Refits a wall from another catalog. It's divided into stretches by its fixed pieces, and by each
 // edge where something tall meets something that isn't. Each stretch is filled by itself to the
 // same length, so none of those can move. A held piece doesn't divide it, and is fitted as part of
-// its stretch.
+// its stretch. If the wall has a new length, its last stretch takes up the difference.
 import ./banks { Bank, has_own_cabinet, has_room_for_all }
 import ./catalog { Cabinet, Catalog, Level, Purpose, Strip }
 import ./kitchen { Listed, Piece, Wall, length_of }
@@ -85,6 +85,13 @@ spec fn skyline(pieces: [Listed]) -> [Bool] {
   pieces.flat_map(listed => range_list(0, listed.piece.width()).map(_ => stands_tall(listed.piece)))
 }
 
+spec fn low_skyline(length: Int) -> [Bool] { range_list(0, max(length, 0)).map(_ => false) }
+
+// The same millimeters are tall, so none of those that the wall gains or loses is.
+spec fn keeps_skyline(fitted: [Listed], originals: [Listed], growth: Int) -> Bool {
+  skyline(fitted) + low_skyline(-growth) == skyline(originals) + low_skyline(growth)
+}
+
 proof fn skyline_is_flat(pieces: [Listed], is_tall: Bool) {
   require every listed in pieces { stands_tall(listed.piece) == is_tall }
   claim skyline(pieces).size == length_of(pieces)
@@ -115,17 +122,24 @@ spec fn lacks_equivalent(listed: Listed, target: Catalog) -> Bool {
   }
 }
 
+// The wall's last piece can't follow its end to a new place.
+spec fn has_rigid_end(wall: Wall, target: Catalog) -> Bool {
+  last = wall.pieces.last() else return false
+  stands_tall(last.piece) or stays_put(last, target)
+}
+
 // Each new piece has the line of the piece that it replaces. A filler that wasn't there before has
-// the line of the unit beside it.
-pub fn refit(wall: Wall, target: Catalog) -> List<Listed> {
-  claim if succeeds { length_of(result) == length_of(wall.pieces) }
+// the line of the unit beside it. The wall gets `growth` longer at its right end, or shorter if
+// that's negative.
+pub fn refit(wall: Wall, target: Catalog, growth: Int = 0) -> List<Listed> {
+  claim if succeeds { length_of(result) == length_of(wall.pieces) + growth }
   claim if succeeds { all_replace(result, wall.pieces) }
   claim if succeeds { all_available(result, target) }
   claim if succeeds { keeps_fixed_pieces(result, wall.pieces) }
   claim if succeeds { keeps_held_spans(result, wall.pieces) }
 
   // What's tall covers just the wall that it did, so it still suits the gaps in the upper row.
-  claim if succeeds { skyline(result) == skyline(wall.pieces) }
+  claim if succeeds { keeps_skyline(result, wall.pieces, growth) }
 
   // No unit is dropped. Each has a cabinet of its own, or is in a bank that has room for it.
   // This holds because each fit is checked below. That the search avoids a drop is only tested.
@@ -139,9 +153,12 @@ pub fn refit(wall: Wall, target: Catalog) -> List<Listed> {
     }
   }
 
-  // A wall is only refused for want of a cabinet, or because the search found no fit.
+  // A wall is only refused for want of a cabinet, because the search found no fit, or because it
+  // has a new length that its end can't take up.
   claim if fails {
-    search.fill returned none or any listed in wall.pieces { lacks_equivalent(listed, target) }
+    search.fill returned none
+      or (growth != 0 and has_rigid_end(wall, target))
+      or any listed in wall.pieces { lacks_equivalent(listed, target) }
   }
 
   // Watching a bank makes the search much larger, so it's only done once a fit has cut that bank
@@ -149,7 +166,7 @@ pub fn refit(wall: Wall, target: Catalog) -> List<Listed> {
   all_banks = banks.of(wall.pieces)
   var watched = List<Bank>()
   loop {
-    fitted = lay_out(wall, target, watched)
+    fitted = lay_out(wall, target, watched, growth)
     cut_short = all_banks.filter(bank => not bank.is_kept_in(fitted))
     if cut_short.is_empty() { return fitted }
     if cut_short.any(bank => watched.has(bank)) { panic("the search dropped a watched unit") }
@@ -157,17 +174,20 @@ pub fn refit(wall: Wall, target: Catalog) -> List<Listed> {
   }
 }
 
-fn lay_out(wall: Wall, target: Catalog, watched: [Bank]) -> List<Listed> {
-  claim if succeeds { length_of(result) == length_of(wall.pieces) }
+fn lay_out(wall: Wall, target: Catalog, watched: [Bank], growth: Int) -> List<Listed> {
+  claim if succeeds { length_of(result) == length_of(wall.pieces) + growth }
   claim if succeeds { all_replace(result, wall.pieces) }
   claim if succeeds { all_available(result, target) }
   claim if succeeds { keeps_fixed_pieces(result, wall.pieces) }
   claim if succeeds { keeps_held_spans(result, wall.pieces) }
-  claim if succeeds { skyline(result) == skyline(wall.pieces) }
+  claim if succeeds { keeps_skyline(result, wall.pieces, growth) }
   claim if fails {
-    search.fill returned none or any listed in wall.pieces { lacks_equivalent(listed, target) }
+    search.fill returned none
+      or (growth != 0 and has_rigid_end(wall, target))
+      or any listed in wall.pieces { lacks_equivalent(listed, target) }
   }
 
+  if growth != 0 { check_end(wall, target) }
   places = wall.places()
   var fitted = List<Listed>(), start = 0, origin = 0
   for at, listed in wall.pieces {
@@ -203,12 +223,31 @@ fn lay_out(wall: Wall, target: Catalog, watched: [Bank]) -> List<Listed> {
     }
   }
 
-  rest = refit_stretch(wall.pieces, start, wall.pieces.size, origin, target, watched)
+  rest = refit_stretch(wall.pieces, start, wall.pieces.size, origin, target, watched, growth)
   prove every i in 0..wall.pieces.size { keeps_span(fitted + rest, 0, wall.pieces[i]) } by {
     spans_survive_joining(fitted, rest, wall.pieces[i])
   }
 
   fitted + rest
+}
+
+// Refuses a wall whose right end can't be moved at all.
+fn check_end(wall: Wall, target: Catalog) {
+  last = wall.pieces.last() else panic("a wall that adds up has a piece")
+  if last.piece is :gap(_) and last.hold is none {
+    fail Misfit(last.line, "the row doesn't reach the corner, so it can't take up a new length")
+  }
+
+  if last.piece.is_tall() {
+    fail Misfit(
+      last.line,
+      "what's tall has to cover just what it did, so it can't take up a new length",
+    )
+  }
+
+  if stays_put(last, target) {
+    fail Misfit(last.line, "this has to stay put, so it can't take up a new length")
+  }
 }
 
 // One corner unit can't become two, even if only the new catalog says that it's a corner.
@@ -271,7 +310,7 @@ fn equivalents(original: Cabinet, target: Catalog, line: Int) -> List<Cabinet> {
   found
 }
 
-// The stretch begins `origin` millimeters along its wall.
+// The stretch begins `origin` millimeters along its wall, and is to be `growth` longer than it was.
 fn refit_stretch(
   pieces: [Listed],
   start: Int,
@@ -279,15 +318,17 @@ fn refit_stretch(
   origin: Int,
   target: Catalog,
   watched: [Bank],
+  growth: Int = 0,
 ) -> List<Listed> {
   require 0 <= start <= end <= pieces.size
+  proved require growth == 0 or (start < end and not stands_tall(pieces[start].piece))
   proved require every i in start..end { not pieces[i].is_pinned() }
   proved require every i in start..end {
     stands_tall(pieces[i].piece) == stands_tall(pieces[start].piece)
   }
 
-  claim if succeeds { length_of(result) == length_of(pieces[start..end]) }
-  claim if succeeds { skyline(result) == skyline(pieces[start..end]) } by {
+  claim if succeeds { length_of(result) == length_of(pieces[start..end]) + growth }
+  claim if succeeds { keeps_skyline(result, pieces[start..end], growth) } by {
     if succeeds and start < end {
       skyline_is_flat(result, stands_tall(pieces[start].piece))
       skyline_is_flat(pieces[start..end], stands_tall(pieces[start].piece))
@@ -305,7 +346,7 @@ fn refit_stretch(
   }
 
   // The search is offered every width that the range has for each unit.
-  claim before search.fill(offered, _, _) {
+  claim before search.fill(offered, _, _, _) {
     every i in start..end {
       any slot in offered { has_every_width(slot, pieces[i], target) }
     }
@@ -313,9 +354,13 @@ fn refit_stretch(
 
   stretch = pieces[start..end]
   if stretch.is_empty() { return [] }
-  length: Int = stretch.sum(listed => Int(listed.piece.width()))
+  length: Int = stretch.sum(listed => Int(listed.piece.width())) + growth
+  if length < 0 {
+    fail Misfit(stretch[0].line, "the {origin} mm before this line can't be made any shorter")
+  }
+
   slots = slots_for(pieces, start, end, target, length)
-  search.fill(slots, watched, origin) else {
+  search.fill(slots, watched, origin, growth) else {
     (first, last) = (stretch[0].line, stretch[stretch.size - 1].line)
     lines = if first == last { "this line" } else { "lines {first} to {last}" }
     around = if stretch.any(listed => listed.hold is not none) { " around what's held" } else { "" }

@@ -9,10 +9,10 @@ fn label(listed: Listed) -> Text {
 }
 
 // Takes a wall's lines without their prices.
-fn outcome(lines: [Str], target: Catalog) -> Text {
+fn outcome(lines: [Str], target: Catalog, growth: Int = 0) -> Text {
   priced = lines.map(line => if line == "open" { "open" } else { "{line} 0.00" })
   wall = walls_of(priced.map(line => line[..]))[0]
-  fitted = refit(wall, target) catch e { return "{e.problem.line}: {e.problem.message}" }
+  fitted = refit(wall, target, growth) catch e { return "{e.problem.line}: {e.problem.message}" }
   fitted.map(label).join(" ")
 }
 
@@ -188,4 +188,47 @@ test "a held cabinet may grow into a held gap" {
 test "a huge held gap that needn't change isn't searched" {
   lines = ["wall 4000000500", "gap 4000000000", "holds 0 1", "unit H-D500 500"]
   expect outcome(lines, metro()) == "2:4000000000 4:M-D450 4:M-FB/50"
+}
+
+test "only the last stretch takes up a new length" {
+  lines = ["wall 900", "filler H-FB 50", "sink H-S800 800", "filler H-FB 50"]
+  expect outcome(lines, metro(), 70) == "2:M-FB/50 3:M-S800 4:M-FB/120"
+  expect outcome(lines, metro(), -50) == "2:M-FB/50 3:M-S800"
+  expect outcome(lines, metro(), 71)
+    == "4: no Metro units and fillers make up the 121 mm of this line"
+  expect outcome(lines, metro(), -51) == "4: the 850 mm before this line can't be made any shorter"
+}
+
+test "no unit is dropped to shorten a wall" {
+  lines = ["wall 900", "unit H-B600 600", "unit H-B300 300"]
+  expect outcome(lines, metro(), -300) == "2:M-B300 3:M-B300"
+  expect outcome(lines, range_of([600]), -300)
+    == "2: no Test units and fillers make up the 600 mm of lines 2 to 3"
+}
+
+test "a row that doesn't reach the corner can't have a new length" {
+  lines = each(["wall 600", "unit H-B600 600", "open"], ["wall 900", "unit H-B600 600", "gap 300"])
+  expect outcome(lines, metro(), each(-200, 50))
+    == "3: the row doesn't reach the corner, so it can't take up a new length"
+}
+
+test "a held gap follows the wall's end as far as its span, or for 150 mm" {
+  lines = ["wall 1600", "unit H-B600 600", "gap 1000", "holds 900 1500"]
+  expect outcome(lines, metro(), -100) == "2:M-B600 3:900"
+  expect outcome(lines, metro(), 150) == "2:M-B600 3:1150"
+  expect outcome(lines, metro(), each(-1000, -101, 151)).ends_with("around what's held")
+}
+
+test "a new length never changes what's tall" {
+  (larder, strip) = ("unit H-L500 500", "filler H-FT 100")
+  expect outcome(
+    each(["wall 600", larder, strip], ["wall 600", strip, larder]),
+    metro(),
+    each(-100, 20),
+  ) == "3: what's tall has to cover just what it did, so it can't take up a new length"
+
+  lines = ["wall 650", larder, strip, "filler H-FB 50"]
+  expect outcome(lines, metro(), 30) == "2:M-L600 4:M-FB/80"
+  expect outcome(lines, metro(), -50) == "2:M-L600"
+  expect outcome(lines, metro(), -150) == "4: the 600 mm before this line can't be made any shorter"
 }
