@@ -1,5 +1,5 @@
 // The walls that a quote describes, with each product looked up in the quote's catalog.
-import ./catalog { Cabinet, Catalog, Product, Strip }
+import ./catalog { Cabinet, Catalog, Level, Product, Strip }
 import ./numbers { Millimeters, Span }
 import ./problem { Problem }
 import ./quote { Entry, Item, Line, Quote }
@@ -31,6 +31,14 @@ pub fn Piece.is_tall(self) -> Bool {
     :cabinet(cabinet) => cabinet.purpose.level == :tall
     :filler(strip, _) => strip.level == :tall
     :appliance(_) | :gap(_) => false
+  }
+}
+
+pub fn Piece.level(self) -> Level? {
+  match self {
+    :cabinet(cabinet) => cabinet.purpose.level
+    :filler(strip, _) => strip.level
+    :appliance(_) | :gap(_) => none
   }
 }
 

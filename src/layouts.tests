@@ -257,11 +257,25 @@ fn in_place(pinned: Piece, target: Catalog) -> Piece? {
   if pinned is :cabinet(was) { equivalent(was, was.width, target) } else { pinned }
 }
 
+// The filler that goes after a wall's last piece, if that's pinned and the wall grows.
+fn closing(wall: Wall, growth: Int, target: Catalog) -> Piece? {
+  var level = Level.base
+  for listed in wall.pieces {
+    if level_of(listed.piece) is some(own) {
+      level = if own == :tall { :base } else { own }
+    }
+  }
+
+  if wall.pieces.last()?.piece is some(:gap(_)) { none } else { filler(level, "", growth, target) }
+}
+
 // Refits a wall, and expects the best layout, or a refusal only if the model has none either.
 pub fn checked_refit(wall: Wall, target: Catalog, growth: Int = 0) -> List<Listed>? {
   pinned = wall.pieces.filter(listed => is_pinned(listed, target))
   last = wall.pieces[wall.pieces.size - 1]
-  is_stuck = growth != 0 and (is_pinned(last, target) or level_of(last.piece) == :tall)
+  needs_closing = growth != 0 and is_pinned(last, target)
+  is_stuck = (growth != 0 and level_of(last.piece) == :tall)
+    or (needs_closing and closing(wall, growth, target) is none)
   fitted = refit.refit(wall, target, growth) catch _ {
     expect is_stuck
       or pinned.any(listed => in_place(listed.piece, target) is none)
@@ -272,8 +286,9 @@ pub fn checked_refit(wall: Wall, target: Catalog, growth: Int = 0) -> List<Liste
   expect not is_stuck and length_of(fitted) == wall.length + growth
   expect fitted.map(new => new.line).is_sorted()
   for was in pinned {
-    expect fitted.filter(new => new.line == was.line) is [only]
-      and in_place(was.piece, target) == only.piece
+    var own = fitted.filter(new => new.line == was.line)
+    if needs_closing and was == last { expect own.pop()?.piece == closing(wall, growth, target) }
+    expect own is [only] and in_place(was.piece, target) == only.piece
   }
 
   for stretch in stretches(wall, target, growth) {
@@ -341,8 +356,10 @@ test "a wall that fits with nothing held still fits, and no held piece changes" 
   for _ in 0..20 {
     wall = generated.held_wall(edit rng, source)
     plain = Wall { ..wall, pieces: wall.pieces.map(listed => Listed { ..listed, hold: none }) }
-    _ = refit.refit(plain, target) catch _ { continue }
-    expect held_places(wall, refit.refit(wall, target)) == held_places(wall, wall.pieces)
+    for growth in [0, generated.growth(edit rng, wall)] {
+      _ = refit.refit(plain, target, growth) catch _ { continue }
+      expect held_places(wall, refit.refit(wall, target, growth)) == held_places(wall, wall.pieces)
+    }
   }
 }
 

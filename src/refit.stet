@@ -39,6 +39,14 @@ spec fn all_replace(fitted: [Listed], originals: [Listed]) -> Bool {
   }
 }
 
+// The only piece that may replace nothing is a filler that's as wide as the wall has grown.
+spec fn all_replace_or_close(fitted: [Listed], originals: [Listed], growth: Int) -> Bool {
+  every new in fitted {
+    (growth > 0 and new.piece is :filler(_, width) and width == growth)
+      or any original in originals { replaces(new, original) }
+  }
+}
+
 // One of the fitted pieces replaces `original`, is just as wide, and starts at `start`.
 spec fn has_in_place(fitted: [Listed], original: Listed, start: Int) -> Bool {
   any at, new in fitted {
@@ -122,10 +130,14 @@ spec fn lacks_equivalent(listed: Listed, target: Catalog) -> Bool {
   }
 }
 
-// The wall's last piece can't follow its end to a new place.
-spec fn has_rigid_end(wall: Wall, target: Catalog) -> Bool {
+// The wall's last piece can't follow its end to a new place, and no filler can go after it.
+spec fn cannot_take_up(wall: Wall, target: Catalog, growth: Int) -> Bool {
   last = wall.pieces.last() else return false
-  stands_tall(last.piece) or stays_put(last, target)
+  if stands_tall(last.piece) { return true }
+  stays_put(last, target)
+    and (last.piece is :gap(_) or every strip in target.strips {
+      strip.level != closing_level(wall) or not (strip.min_width <= growth <= strip.max_width)
+    })
 }
 
 // Each new piece has the line of the piece that it replaces. A filler that wasn't there before has
@@ -133,7 +145,7 @@ spec fn has_rigid_end(wall: Wall, target: Catalog) -> Bool {
 // that's negative.
 pub fn refit(wall: Wall, target: Catalog, growth: Int = 0) -> List<Listed> {
   claim if succeeds { length_of(result) == length_of(wall.pieces) + growth }
-  claim if succeeds { all_replace(result, wall.pieces) }
+  claim if succeeds { all_replace_or_close(result, wall.pieces, growth) }
   claim if succeeds { all_available(result, target) }
   claim if succeeds { keeps_fixed_pieces(result, wall.pieces) }
   claim if succeeds { keeps_held_spans(result, wall.pieces) }
@@ -157,7 +169,7 @@ pub fn refit(wall: Wall, target: Catalog, growth: Int = 0) -> List<Listed> {
   // has a new length that its end can't take up.
   claim if fails {
     search.fill returned none
-      or (growth != 0 and has_rigid_end(wall, target))
+      or (growth != 0 and cannot_take_up(wall, target, growth))
       or any listed in wall.pieces { lacks_equivalent(listed, target) }
   }
 
@@ -176,18 +188,18 @@ pub fn refit(wall: Wall, target: Catalog, growth: Int = 0) -> List<Listed> {
 
 fn lay_out(wall: Wall, target: Catalog, watched: [Bank], growth: Int) -> List<Listed> {
   claim if succeeds { length_of(result) == length_of(wall.pieces) + growth }
-  claim if succeeds { all_replace(result, wall.pieces) }
+  claim if succeeds { all_replace_or_close(result, wall.pieces, growth) }
   claim if succeeds { all_available(result, target) }
   claim if succeeds { keeps_fixed_pieces(result, wall.pieces) }
   claim if succeeds { keeps_held_spans(result, wall.pieces) }
   claim if succeeds { keeps_skyline(result, wall.pieces, growth) }
   claim if fails {
     search.fill returned none
-      or (growth != 0 and has_rigid_end(wall, target))
+      or (growth != 0 and cannot_take_up(wall, target, growth))
       or any listed in wall.pieces { lacks_equivalent(listed, target) }
   }
 
-  if growth != 0 { check_end(wall, target) }
+  if growth != 0 { check_end(wall, target, growth) }
   places = wall.places()
   var fitted = List<Listed>(), start = 0, origin = 0
   for at, listed in wall.pieces {
@@ -223,7 +235,12 @@ fn lay_out(wall: Wall, target: Catalog, watched: [Bank], growth: Int) -> List<Li
     }
   }
 
-  rest = refit_stretch(wall.pieces, start, wall.pieces.size, origin, target, watched, growth)
+  rest: List<Listed> = if growth != 0 and start == wall.pieces.size {
+    [closing_filler(wall, target, growth)]
+  } else {
+    refit_stretch(wall.pieces, start, wall.pieces.size, origin, target, watched, growth)
+  }
+
   prove every i in 0..wall.pieces.size { keeps_span(fitted + rest, 0, wall.pieces[i]) } by {
     spans_survive_joining(fitted, rest, wall.pieces[i])
   }
@@ -231,8 +248,8 @@ fn lay_out(wall: Wall, target: Catalog, watched: [Bank], growth: Int) -> List<Li
   fitted + rest
 }
 
-// Refuses a wall whose right end can't be moved at all.
-fn check_end(wall: Wall, target: Catalog) {
+// Refuses a wall whose right end can't be moved this way, however little.
+fn check_end(wall: Wall, target: Catalog, growth: Int) {
   last = wall.pieces.last() else panic("a wall that adds up has a piece")
   if last.piece is :gap(_) and last.hold is none {
     fail Misfit(last.line, "the row doesn't reach the corner, so it can't take up a new length")
@@ -245,9 +262,26 @@ fn check_end(wall: Wall, target: Catalog) {
     )
   }
 
-  if stays_put(last, target) {
-    fail Misfit(last.line, "this has to stay put, so it can't take up a new length")
+  if growth < 0 and stays_put(last, target) {
+    fail Misfit(last.line, "this has to stay put, so the wall can't be any shorter")
   }
+}
+
+// Closes the new room after a last piece that stays put.
+fn closing_filler(wall: Wall, target: Catalog, room: Int) -> Listed {
+  (line, level) = (wall.pieces[wall.pieces.size - 1].line, closing_level(wall))
+  fillers = cut_strips(target, level, room, none)
+  piece = fillers.first_where(filler => filler.width() == room) else fail Misfit(
+    line,
+    "no {target.name} {level.name} filler makes up the {room} mm after this line",
+  )
+  Listed { line, piece }
+}
+
+// An appliance has no level, so this goes by the last piece that has one.
+fn closing_level(wall: Wall) -> Level {
+  levels = wall.pieces.filter_map(listed => listed.piece.level())
+  if levels.last() == :upper { :upper } else { :base }
 }
 
 // One corner unit can't become two, even if only the new catalog says that it's a corner.

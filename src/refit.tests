@@ -232,3 +232,23 @@ test "a new length never changes what's tall" {
   expect outcome(lines, metro(), -50) == "2:M-L600"
   expect outcome(lines, metro(), -150) == "4: the 600 mm before this line can't be made any shorter"
 }
+
+test "a last piece that stays put gets a filler after it, or the wall is refused" {
+  lines = ["wall 1400", "unit H-B600 600", each("sink H-S800 800", "appliance - 800")]
+  width = each(20, 120)
+  expect outcome(lines, metro(), width) == "{outcome(lines, metro())} 3:M-FB/{width}"
+  for room in [19, 121] {
+    expect outcome(lines, metro(), room)
+      == "3: no Metro base filler makes up the {room} mm after this line"
+  }
+
+  expect outcome(lines, metro(), -200)
+    == "3: this has to stay put, so the wall can't be any shorter"
+}
+
+test "a filler after an appliance has its row's level, and is never tall" {
+  (first, code) =
+    each(("unit H-U500 500", "M-FU"), ("unit H-L500 500", "M-FB"), ("gap 500", "M-FB"))
+  expect outcome(["wall 1100", first, "appliance - 600"], metro(), 50)
+    .ends_with("3:600 3:{code}/50")
+}
