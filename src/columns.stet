@@ -31,6 +31,11 @@ pub fn Columns.new(line: Str) -> Columns {
 pub fn Columns.words(self) -> List<Text> { @cells.map(cell => copy cell.text) }
 pub fn Columns.gap_before(self, at: Int) -> Str { @cells[at].gap }
 
+// Returns the words from `at` on, with the spaces that were typed between them.
+pub fn Columns.text_from(self, at: Int) -> Text {
+  @cells[at..].map(cell => cell.gap + cell.text).join("").trim_start()
+}
+
 // Replaces the words in `from..to`, which may be none, with a text that starts where they did.
 pub fn Columns.set_text(edit self, from: Int, to: Int, text: Str) {
   if from == to {

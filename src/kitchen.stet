@@ -62,7 +62,13 @@ pub spec fn Listed.is_pinned(self) -> Bool { @piece.is_fixed() and @hold is none
 
 pub spec fn length_of(pieces: [Listed]) -> Int { pieces.sum(listed => listed.piece.width()) }
 
-pub data Wall { line: Int, name: Text, length: Millimeters, pieces: List<Listed> = [] }
+pub data Wall {
+  line: Int,
+  name: Text,
+  length: Millimeters,
+  pieces: List<Listed> = [],
+  typed_name: Text = "",
+}
 
 pub fn Wall.title(self) -> Text {
   if @name.is_empty() { "the wall at line {@line}" } else { @name }
@@ -250,7 +256,7 @@ fn list_walls(quote: Quote, catalog: Catalog) -> List<Wall> {
     line = at + 1
     piece: Piece = match text_line.entry {
       :wall(length, name) => {
-        found.push(Wall { line, name, length })
+        found.push(Wall { line, name, length, typed_name: text_line.typed_name() })
         continue
       }
       :gap(width) => :gap(width)

@@ -38,6 +38,13 @@ pub type Entry =
 
 pub data Line { text: Text, entry: Entry }
 
+// A wall's name with its own spacing, where its entry has single spaces.
+pub fn Line.typed_name(self) -> Text {
+  require @entry is :wall(..)
+
+  Columns(@text).text_from(2)
+}
+
 // The line at index i is line i + 1 of the file.
 pub data Quote { lines: List<Line>, range: Text, has_byte_order_mark: Bool }
 
