@@ -2,6 +2,7 @@
 // the files with the code that makes the switch, so that a bug there can't reach the saved quote.
 import ./bill_audit
 import ./catalog { Catalog }
+import ./lengths { NewLength }
 import ./quote { Line, Quote }
 import ./survey { Plan, Spot }
 
@@ -22,11 +23,18 @@ pub type Breach =
   | wrong_panels
   | wrong_sum
 
-pub fn find_breach(original: Quote, source: Catalog, text: Str, target: Catalog) -> Breach? {
+pub fn find_breach(
+  original: Quote,
+  source: Catalog,
+  text: Str,
+  target: Catalog,
+  asked: [NewLength] = [],
+) -> Breach? {
   switched = quote.parse(text) catch _ { return :unreadable }
   old_walls = survey.walls(original, source) else return :unreadable
   new_walls = survey.walls(switched, target) else return :unreadable
-  if new_walls.map(wall => wall.length) != old_walls.map(wall => wall.length) {
+  if new_walls.map(wall => wall.length)
+      != original.lines.filter_map(line => wanted_length(line, asked)) {
     return :wall_changed
   }
 
@@ -35,7 +43,7 @@ pub fn find_breach(original: Quote, source: Catalog, text: Str, target: Catalog)
   }
 
   if has_stray_holds(switched) { return :hold_broken }
-  if not keeps_unrelated_lines(original, switched) { return :line_lost }
+  if not keeps_unrelated_lines(original, switched, asked) { return :line_lost }
   if switched.range != target.name { return :wrong_range }
   if not bill_audit.has_catalog_prices(switched, target) { return :wrong_price }
   if not bill_audit.has_needed_handles(switched, new_walls) { return :wrong_handles }
@@ -43,6 +51,12 @@ pub fn find_breach(original: Quote, source: Catalog, text: Str, target: Catalog)
   if not bill_audit.has_right_sums(switched) { return :wrong_sum }
   if own_words(original, source) != own_words(switched, target) { return :wording_changed }
   none
+}
+
+// Returns none unless the line begins a wall.
+fn wanted_length(line: Line, asked: [NewLength]) -> Int? {
+  :wall(typed, _) = line.entry else return none
+  Int(asked.first_where(new => new.name == line.typed_name())?.length else typed)
 }
 
 fn compare_walls(was: Plan, now: Plan, target: Catalog) -> Breach? {
@@ -141,7 +155,7 @@ fn rows(side: [Spot], pinned: [Spot]) -> List<List<Spot>> {
     .map(row => copy row)
 }
 
-fn keeps_unrelated_lines(original: Quote, switched: Quote) -> Bool {
+fn keeps_unrelated_lines(original: Quote, switched: Quote, asked: [NewLength]) -> Bool {
   var rest = switched.lines[..]
   for index, line in original.lines {
     is_unrelated = match line.entry {
@@ -153,6 +167,8 @@ fn keeps_unrelated_lines(original: Quote, switched: Quote) -> Bool {
     if not is_unrelated { continue }
     found = if is_held_gap(original, index) {
       rest.find_where(new => new.entry is :gap(_) and without_width(new) == without_width(line))
+    } else if line.entry is :wall(length, _) and wanted_length(line, asked) != length {
+      rest.find_where(new => new.entry is :wall(..) and without_width(new) == without_width(line))
     } else {
       rest.find(line)
     }
@@ -169,8 +185,8 @@ fn is_held_gap(quote: Quote, at: Int) -> Bool {
     and quote.lines[at + 1..].first_where(line => line.entry is not :note)?.entry is some(:holds(_))
 }
 
-fn without_width(gap: Line) -> Text {
-  var words = gap.text.words().list()
+fn without_width(line: Line) -> Text {
+  var words = line.text.words().list()
   _ = words.remove(1)
   words.join(" ")
 }
@@ -193,9 +209,10 @@ fn own_words(quote: Quote, catalog: Catalog) -> List<Text> {
         }
       }
       :range(_) => note
+      :wall(..) => without_width(line)
       :gap(_) if is_held_gap(quote, at) => without_width(line)
       :percent(..) | :subtotal(_) | :total(_) => "{words[..note_at - 1].join(" ")} {note}"
-      :item(_) | :note | :wall(..) | :gap(_) | :holds(_) | :charge(_) => words.join(" ")
+      :item(_) | :note | :gap(_) | :holds(_) | :charge(_) => words.join(" ")
     }
 
     if not kept.is_empty() { found.push(kept.trim_chars(" ")) }

@@ -14,13 +14,19 @@ const text = """
   total 60.00
   """
 
-fn breach_after(from: Str, to: Str, typed: Str = text) -> Breach? {
+fn breach_after(from: Str, to: Str, typed: Str = text, given: [Str] = []) -> Breach? {
   // With everything free, a wall can change and leave the bill right.
   var free = heritage()
   for edit cabinet in free.cabinets { cabinet.product.price = 0 }
   for edit strip in free.strips { strip.product.price = 0 }
   for edit handle in free.handles { handle.product.price = 0 }
-  find_breach(quote.parse(typed), free, typed.replace(from, to), free)
+  find_breach(
+    quote.parse(typed),
+    free,
+    typed.replace(from, to),
+    free,
+    given.map(one => lengths.read(one)),
+  )
 }
 
 test "a fair refit passes" {
@@ -222,4 +228,21 @@ test "a held gap may shrink to its span, or grow by 150 mm at each edge" {
 
 test "only the width of a held gap's line may change" {
   expect breach_when_held(each(" Window", " # tiled"), "") == :line_lost
+}
+
+test "a wall has just the length that was asked for, and the rest of its line stays" {
+  (before, after) = ("50 East # ask\nfiller H-FB 50", "80 East # ask\nfiller H-FB 80")
+  typed = samples.quote_of(["wall 50 West\nfiller H-FB 50 0.00", "wall {before} 0.00"])
+  expect breach_after(before, after, typed, ["East=80"]) is none
+  expect breach_after(before, before, typed, ["East=80"]) == :wall_changed
+  expect breach_after(before, after, typed, [each("East=50", "East=81", "West=80")])
+    == :wall_changed
+  expect breach_after(before, after.replace(each("East", "# ask"), ""), typed, ["East=80"])
+    == :line_lost
+}
+
+test "a new length doesn't excuse a change to what's tall" {
+  (before, after) = ("50 East\nfiller H-FT 50", "80 East\nfiller H-FT 80")
+  expect breach_after(before, after, samples.quote_of(["wall {before} 0.00"]), ["East=80"])
+    == :tall_edge_moved
 }
