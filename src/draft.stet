@@ -34,6 +34,14 @@ pub fn Draft.rename_range(edit self, name: Str) {
   }
 }
 
+// Only the number changes, so nothing is lined up again.
+pub fn Draft.resize_wall(edit self, line: Int, length: Int) {
+  text = @original.lines[line - 1].text
+  (before, some(after)) =
+    text.cut_text(Columns(text).words()[1]) else panic("a line has its own words")
+  @lines[line - 1] = ["{before}{length}{after}"]
+}
+
 pub fn Draft.resize_gap(edit self, line: Int, width: Int) {
   original = @original.lines[line - 1]
   if original.entry == :gap(width) { return }

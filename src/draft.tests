@@ -47,3 +47,13 @@ test "only a gap's width changes" {
   draft.resize_gap(2, 900)
   expect draft.text() == "range Oak\r\n{after}\r\ntotal 0.00"
 }
+
+test "only a wall's number changes" {
+  (before, after) = each(
+    (" Wall  1000  Bay  1000 # 1000?", " Wall  900  Bay  1000 # 1000?"),
+    ("wall\t080\tBay", "wall\t900\tBay"),
+  )
+  var draft = Draft(quote.parse("range Oak\r\n{before}\r\ntotal 0.00"))
+  draft.resize_wall(2, 900)
+  expect draft.text() == "range Oak\r\n{after}\r\ntotal 0.00"
+}

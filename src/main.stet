@@ -1,4 +1,4 @@
-// switch-range QUOTE --to RANGE [--catalogs FOLDER] [--dry-run]
+// switch-range QUOTE --to RANGE [--length NAME=MM]... [--catalogs FOLDER] [--dry-run]
 import cli
 import file_changes
 import io
@@ -6,6 +6,7 @@ import system
 import unicode
 import ./audit
 import ./catalog { Catalog }
+import ./lengths { BadLength }
 import ./problem { Problem }
 import ./quote
 import ./switch { CannotFit, Switched }
@@ -17,7 +18,7 @@ claim before file_changes.Snapshot.replace_if_unchanged(_, _, bytes) {
 
 // What's saved has passed the audit, against the very bytes that it replaces.
 claim before file_changes.Snapshot.replace_if_unchanged(seen, _, bytes) {
-  last audit.find_breach(original, _, text, _) returned none
+  last audit.find_breach(original, _, text, _, _) returned none
     and bytes == text.bytes
     and seen.bytes is some(old_bytes)
     and old_bytes.utf8() is some(old_text)
@@ -33,13 +34,18 @@ type RangeName = Text where quote.is_range_name(it), "has to be a range's name, 
 // Switches a kitchen quote to another cabinet range. Sinks and appliances stay where they are.
 data Options {
   quote: cli.File,
-  to: RangeName,        // the range to switch to
-  catalogs: cli.File?,  // the folder with a CSV file for each range (default: catalogs)
-  dry_run: Bool,        // print the new quote, and leave the file as it is
+  to: RangeName,               // the range to switch to
+  lengths: List<cli.AnyText>,  // refit the wall with this name to a new length
+  catalogs: cli.File?,         // the folder with a CSV file for each range (default: catalogs)
+  dry_run: Bool,               // print the new quote, and leave the file as it is
 }
 
 Options is cli.Cli {
-  quote as "QUOTE", to as "--to RANGE", catalogs as "--catalogs FOLDER", dry_run as "-n --dry-run"
+  quote as "QUOTE",
+  to as "--to RANGE",
+  lengths as "--length NAME=MM",
+  catalogs as "--catalogs FOLDER",
+  dry_run as "-n --dry-run"
 }
 
 data BadCatalog { file: Text, problem: Problem }
@@ -59,19 +65,22 @@ fn run(options: Options) {
   claim if options.dry_run { file_changes.Snapshot.replace_if_unchanged never called }
 
   // The switch is from the quote's own range to the one that was asked for.
-  claim before switch.switch(typed, from, to) { from.name == typed.range and to.name == options.to }
+  claim before switch.switch(typed, from, to, _) {
+    from.name == typed.range and to.name == options.to
+  }
 
   // The only file that's replaced is the one that was read.
   claim before file_changes.Snapshot.replace_if_unchanged(_, saved, _) {
     file_changes.snapshot(path: saved) returned _
   }
 
+  asked = options.lengths.map(given => lengths.read(given.text()))
   path = options.quote.path()
   seen = file_changes.snapshot(path)
   bytes = seen.bytes else fail io.error(path, :missing)
   original = quote.parse(bytes.utf8() else fail io.error(path, :not_utf8))
   source = read_catalog(options, original.range)
-  switched = switch.switch(original, source, read_catalog(options, options.to))
+  switched = switch.switch(original, source, read_catalog(options, options.to), asked)
   if options.dry_run {
     io.write_stdout(switched.text)
     io.print_error(switched.summary)
@@ -96,6 +105,7 @@ fn main() -> u8 {
         report(1, "{file} is unchanged")
       }
       Problem(problem) => report(2, problem.in_file(file))
+      BadLength(bad) => report(2, "--length \"{bad.given}\": {bad.reason}")
       BadCatalog(bad) => report(2, bad.problem.in_file(bad.file))
       io.Error(reason) => report(2, "{reason.unquoted()}")
     }

@@ -7,7 +7,9 @@ import ./quote { Kind, Quote }
 pub fn describe(before: Quote, old_walls: [Wall], after: Quote, new_walls: [Wall]) -> Text {
   var text = ""
   for at, wall in old_walls {
-    text.add(printf.replace_control_chars("{wall.title()}, {wall.length} mm") + "\n")
+    length = new_walls[at].length
+    was = if length == wall.length { "" } else { " (was {wall.length})" }
+    text.add(printf.replace_control_chars("{wall.title()}, {length} mm{was}") + "\n")
     text.add("  was  {outline(wall)}\n  now  {outline(new_walls[at])}\n")
     text.add(moves(wall, new_walls[at]) + "\n")
   }

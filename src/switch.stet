@@ -3,6 +3,7 @@ import ./audit
 import ./catalog { Catalog, Product }
 import ./draft { Draft }
 import ./kitchen { Piece, Wall }
+import ./lengths { NewLength }
 import ./problem { Problem }
 import ./quote { Item, Kind, Quote }
 import ./recount
@@ -15,15 +16,20 @@ pub data CannotFit { problems: List<Problem> }
 
 pub data Switched { text: Text, summary: Text }
 
-pub fn switch(original: Quote, source: Catalog, target: Catalog) -> Switched {
+pub fn switch(
+  original: Quote,
+  source: Catalog,
+  target: Catalog,
+  asked: [NewLength] = [],
+) -> Switched {
   // There's no result unless every wall was fitted.
   claim if succeeds { refit.refit never failed }
   claim if succeeds {
-    audit.find_breach(original, source, result.text, target) is none
+    audit.find_breach(original, source, result.text, target, asked) is none
   }
 
   walls = kitchen.walls(original, source)
-  fitted = refit_walls(walls, target)
+  fitted = refit_walls(walls, target, asked)
 
   var draft = Draft(original)
   draft.rename_range(target.name)
@@ -37,26 +43,28 @@ pub fn switch(original: Quote, source: Catalog, target: Catalog) -> Switched {
     fail Problem(draft.original_line(problem.line), problem.message)
   }
 
-  if audit.find_breach(original, source, text, target) is some(breach) {
+  if audit.find_breach(original, source, text, target, asked) is some(breach) {
     panic("the switched quote failed its audit: {breach}")
   }
 
   Switched { text, summary: summary.describe(original, walls, quote.parse(text), fitted) }
 }
 
-fn refit_walls(walls: [Wall], target: Catalog) -> List<Wall> {
+fn refit_walls(walls: [Wall], target: Catalog, asked: [NewLength]) -> List<Wall> {
   claim if succeeds { refit.refit never failed and result.size == walls.size }
-  claim if fails { refit.refit failed _ }
+  claim if fails { refit.refit failed _ or lengths.for_walls failed _ }
 
+  wanted = lengths.for_walls(walls, asked)
   var fitted = List<Wall>(), problems = List<Problem>()
-  for wall in walls {
-    pieces = refit.refit(wall, target) catch misfit {
+  for at, wall in walls {
+    length = wanted[at]
+    pieces = refit.refit(wall, target, growth: length - wall.length) catch misfit {
       message = "can't fit {wall.title()}: {misfit.problem.message}"
       problems.push(Problem(misfit.problem.line, message))
       continue
     }
 
-    fitted.push(Wall { ..wall, pieces })
+    fitted.push(Wall { ..wall, length, pieces })
   }
 
   if not problems.is_empty() { fail CannotFit { problems } }
@@ -64,6 +72,7 @@ fn refit_walls(walls: [Wall], target: Catalog) -> List<Wall> {
 }
 
 fn write_wall(edit draft: Draft, original: Quote, wall: Wall, fitted: Wall) {
+  if fitted.length != wall.length { draft.resize_wall(wall.line, fitted.length) }
   for listed in wall.pieces {
     if listed.piece is :gap(_) and listed.hold is not none {
       draft.resize_gap(listed.line, fitted.pieces[fitted.find_held(listed)].piece.width())
@@ -80,6 +89,14 @@ fn write_wall(edit draft: Draft, original: Quote, wall: Wall, fitted: Wall) {
     }
 
     draft.replace(listed.line, was, items)
+  }
+
+  // An appliance's line isn't replaced, so a filler that closes the wall after it goes below.
+  if wall.pieces.last() is some(last)
+      and last.piece is :appliance(_)
+      and fitted.pieces.last() is some(closing)
+      and closing.piece is :filler(..) {
+    draft.add_below(last.line, item_for(closing.piece, last.piece, :filler))
   }
 }
 
