@@ -5,6 +5,7 @@ import ./catalog { Cabinet, Catalog, Level, Product }
 import ./generated { pick }
 import ./kitchen { Listed, Piece }
 import ./layouts
+import ./lengths { NewLength }
 import ./quote
 import ./switch { CannotFit }
 
@@ -72,7 +73,13 @@ fn piece_row(piece: Piece, cabinet_keyword: Str) -> Row {
 }
 
 // A quote as it's typed, beside what it should become.
-data Case { has_holds: Bool, typed: List<Text> = [], expected: List<Row> = [] }
+data Case {
+  has_holds: Bool,
+  has_lengths: Bool,
+  asked: List<NewLength> = [],
+  typed: List<Text> = [],
+  expected: List<Row> = [],
+}
 
 // Types a line, usually with a numbered note, which it returns.
 fn Case.type_line(edit self, edit rng: Rng, words: Str) -> Text {
@@ -131,9 +138,16 @@ fn Case.add_wall(edit self, edit rng: Rng, source: Catalog, target: Catalog) -> 
     generated.wall(edit rng, source)
   }
 
-  fitted = layouts.checked_refit(wall, target)
+  var name = "North", growth = 0
+  if @has_lengths and rng.chance(0.7) {
+    (name, growth) = ("East{@asked.size}", generated.growth(edit rng, wall))
+    @asked.push(lengths.read("{name}={wall.length + growth}"))
+  }
+
+  fitted = layouts.checked_refit(wall, target, growth)
   pieces: List<Listed> = copy fitted else []
-  @keep(edit rng, Row { words: "wall {wall.length} North" })
+  wall_note = @type_line(edit rng, "wall {wall.length} {name}")
+  @expected.push(Row { words: "wall {wall.length + growth} {name}", note: wall_note })
   for listed in wall.pieces {
     // If the catalog pins a cabinet, the quote needn't, unless it has a holds line.
     keyword = match listed.piece {
@@ -269,12 +283,13 @@ fn Case.expected_lines(self) -> List<Text> {
   lines
 }
 
-fn check_generated_quote(seed: u64, is_crlf: Bool, has_holds: Bool) {
+fn check_generated_quote(seed: u64, is_crlf: Bool, has_holds: Bool, has_lengths: Bool = false) {
   var rng = random.new(seed)
   source = generated.range(edit rng, "Old")
   target = if rng.chance(0.15) { copy source } else { generated.range(edit rng, "New") }
   var case = Case {
     has_holds,
+    has_lengths,
     typed: ["range Old"],
     expected: [Row { words: "range {target.name}" }],
   }
@@ -290,6 +305,7 @@ fn check_generated_quote(seed: u64, is_crlf: Bool, has_holds: Bool) {
     original,
     read_from_csv(source),
     read_from_csv(target),
+    case.asked,
   ) catch CannotFit(refusal) {
     expect refusal.problems.size == misfits
     return
@@ -297,6 +313,10 @@ fn check_generated_quote(seed: u64, is_crlf: Bool, has_holds: Bool) {
 
   expect misfits == 0
   expect switched.text.split_text(ending).map(tidy) == case.expected_lines()
+  if has_lengths {
+    again = switch.switch(quote.parse(switched.text), target, target)
+    expect again.text.split_text(ending).map(tidy) == case.expected_lines()
+  }
 }
 
 test "a generated quote becomes just what it should, line for line" (seed: u64, is_crlf: Bool) {
@@ -307,4 +327,13 @@ test "a generated quote becomes just what it should, line for line" (seed: u64, 
 test "a generated quote with holds lines becomes just what it should" (seed: u64, is_crlf: Bool) {
   set_time_limit(120s)
   check_generated_quote(seed, is_crlf, has_holds: true)
+}
+
+test "a generated quote with new lengths becomes just what it should, and can be switched again" (
+  seed: u64,
+  is_crlf: Bool,
+  has_holds: Bool,
+) {
+  set_time_limit(120s)
+  check_generated_quote(seed, is_crlf, has_holds, has_lengths: true)
 }

@@ -92,7 +92,12 @@ test "whatever fails, the quote is the old one or the new one" with scenarios {
 }
 
 test "two switches at once act as if one ran after the other" with scenarios {
-  second = each("quote --to Metro", "quote --to Heritage", "quote --to Heritage --dry-run")
+  second = each(
+    "quote --to Metro",
+    "quote --to Heritage",
+    "quote --to Heritage --dry-run",
+    "quote --to Metro --length North=600",
+  )
   with_quote(oak_quote, () => check_concurrent("quote --to Metro", second, busy: ["changed"]))
 }
 

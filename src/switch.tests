@@ -2,6 +2,10 @@ import ./samples { heritage, metro }
 
 fn to_metro(text: Str) -> Text { switch(quote.parse(text), heritage(), metro()).text }
 
+fn surveyed(text: Str, given: [Str]) -> Switched {
+  switch(quote.parse(text), heritage(), metro(), given.map(one => lengths.read(one)))
+}
+
 test "products are replaced, and notes and charges stay where they are" {
   before = """
     range Heritage
@@ -85,4 +89,30 @@ test "a held gap may grow until it meets an open end" {
   expect to_metro(
     "range Heritage\nwall 910\nopen\nfiller H-FB 10 0.00\ngap 900\nholds 10 910\ntotal 0.00"
   ) == "range Metro\nwall 910\nopen\ngap 910\nholds 10 910\ntotal 0.00"
+}
+
+test "giving a wall the length that it has is the same as not naming it" {
+  last = each("gap 500", "gap 500\nopen", "unit H-L500 500 0.00", "appliance - 500 0.00")
+  text = samples.quote_of(["wall 01000 East", "unit H-B500 500 0.00", last])
+  expect surveyed(text, ["East=1000"]) == surveyed(text, [])
+}
+
+test "a wall has to add up as typed, even if it adds up to its new length" {
+  text = samples.quote_of(["wall 650 East", "unit H-B600 600 0.00"])
+  expect surveyed(text, ["East=600"]) fails Problem { line: 1, .. }
+}
+
+test "a filler goes below a last appliance, whose line stays as it is" {
+  washer = "appliance WM 600 Washer 399.00 # hers"
+  expect surveyed("range Heritage\nwall 600 East\n{washer}\ntotal 0.00", ["East=650"]).text
+    == "range Metro\nwall 650 East\n{washer}\nfiller M-FB 50 White base filler 14.00\ntotal 413.00"
+}
+
+test "a held gap may grow by 150 mm in each switch" {
+  text = "range Heritage\nwall 900 East\ngap 900\nholds 0 800\ntotal 0.00"
+  expect surveyed(text, ["East=1051"]) fails CannotFit { .. }
+  once = surveyed(text, ["East=1050"])
+  expect once.summary.contains("moved  gap from 0-900 to 0-1050")
+  expect switch(quote.parse(once.text), metro(), metro(), [lengths.read("East=1200")]).text
+    == "range Metro\nwall 1200 East\ngap 1200\nholds 0 800\ntotal 0.00"
 }

@@ -5,6 +5,7 @@ import ./problem { Problem }
 import ./quote
 import ./samples { heritage, metro }
 import ./switch
+import ./lengths
 
 table Part   | line: Str                 | width: Int {
   narrow     | "unit H-B300 300 1.00"    | 300
@@ -261,4 +262,22 @@ test "each span stays inside its piece through switch after switch" (parts: [(Pa
     expect checked_holds(text) == typed
     swap(edit source, edit target)
   }
+}
+
+test "a wall that isn't named is fitted just as it is with no new lengths" (
+  parts: [Part; 5],
+  change: u8,
+) {
+  length = 600 + Int(change) % 6 * 20
+  text = "wall 500 East\nunit H-B500 500 1.00\n" + quote_text([copy parts[..]], "\n")
+  asked = [lengths.read("East={length}")]
+  after = switch.switch(quote.parse(text), heritage(), metro(), asked).text
+  expect after.starts_with("wall {length} East\n")
+  expect walls_below_range(after) == walls_below_range(switched(text, heritage(), metro()))
+  check_bill(after, metro())
+}
+
+fn walls_below_range(text: Str) -> List<Str> {
+  below = text.cut_text("range Metro").1 else panic("the quote is in Metro")
+  below.lines().filter(line => line.words().first() is not some("handles" | "panels" | "total"))
 }
