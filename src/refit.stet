@@ -130,14 +130,18 @@ spec fn lacks_equivalent(listed: Listed, target: Catalog) -> Bool {
   }
 }
 
+spec fn lacks_filler(target: Catalog, level: Level, width: Int) -> Bool {
+  every strip in target.strips {
+    strip.level != level or not (strip.min_width <= width <= strip.max_width)
+  }
+}
+
 // The wall's last piece can't follow its end to a new place, and no filler can go after it.
 spec fn cannot_take_up(wall: Wall, target: Catalog, growth: Int) -> Bool {
   last = wall.pieces.last() else return false
   if stands_tall(last.piece) { return true }
   stays_put(last, target)
-    and (last.piece is :gap(_) or every strip in target.strips {
-      strip.level != closing_level(wall) or not (strip.min_width <= growth <= strip.max_width)
-    })
+    and (last.piece is :gap(_) or lacks_filler(target, closing_level(wall), growth))
 }
 
 // Each new piece has the line of the piece that it replaces. A filler that wasn't there before has
@@ -213,6 +217,9 @@ fn lay_out(wall: Wall, target: Catalog, watched: [Bank], growth: Int) -> List<Li
       }
     }
 
+    // A stretch is only empty after something that stays put.
+    invariant if at > 0 and start == at { stays_put(wall.pieces[at - 1], target) }
+
     invariant origin == length_of(fitted)
     invariant every i in 0..start { keeps_span(fitted, 0, wall.pieces[i]) }
 
@@ -269,6 +276,8 @@ fn check_end(wall: Wall, target: Catalog, growth: Int) {
 
 // Closes the new room after a last piece that stays put.
 fn closing_filler(wall: Wall, target: Catalog, room: Int) -> Listed {
+  claim if fails { lacks_filler(target, closing_level(wall), room) }
+
   (line, level) = (wall.pieces[wall.pieces.size - 1].line, closing_level(wall))
   fillers = cut_strips(target, level, room, none)
   piece = fillers.first_where(filler => filler.width() == room) else fail Misfit(
@@ -389,12 +398,12 @@ fn refit_stretch(
   stretch = pieces[start..end]
   if stretch.is_empty() { return [] }
   length: Int = stretch.sum(listed => Int(listed.piece.width())) + growth
-  if length < 0 {
-    fail Misfit(stretch[0].line, "the {origin} mm before this line can't be made any shorter")
-  }
-
   slots = slots_for(pieces, start, end, target, length)
   search.fill(slots, watched, origin, growth) else {
+    if length < 0 {
+      fail Misfit(stretch[0].line, "the {origin} mm before this line can't be made any shorter")
+    }
+
     (first, last) = (stretch[0].line, stretch[stretch.size - 1].line)
     lines = if first == last { "this line" } else { "lines {first} to {last}" }
     around = if stretch.any(listed => listed.hold is not none) { " around what's held" } else { "" }
@@ -558,12 +567,30 @@ fn cut_strips(target: Catalog, level: Level, room: Int, original_code: Str?) -> 
     piece is :filler(strip, _) and strip.level == level and is_available(piece, target)
   }
 
+  claim every strip in target.strips {
+    if strip.level == level and strip.min_width <= room <= strip.max_width {
+      any piece in result { piece.width() == room }
+    }
+  }
+
   strips = target.strips
     .filter(strip => strip.level == level)
     .sorted_by(strip => (strip.product.code != original_code, strip.product.price))
   var fillers = List<Piece>(), widths = Set<Int>()
-  for strip in strips {
+  for at, strip in strips {
+    invariant if widths.has(room) {
+      any piece in fillers { piece.width() == room }
+    }
+
+    invariant every i in 0..at {
+      if strips[i].min_width <= room <= strips[i].max_width { widths.has(room) }
+    }
+
     for width in strip.min_width..=min(strip.max_width, room) {
+      invariant if widths.has(room) {
+        any piece in fillers { piece.width() == room }
+      }
+
       if not widths.has(width) { fillers.push(:filler(strip, width)) }
       widths.add(width)
     }

@@ -2,8 +2,8 @@
 import ./audit
 import ./catalog { Catalog, Product }
 import ./draft { Draft }
-import ./kitchen { Piece, Wall }
-import ./lengths { NewLength }
+import ./kitchen { Piece, Wall, length_of }
+import ./lengths { NewLength, is_length_for }
 import ./problem { Problem }
 import ./quote { Item, Kind, Quote }
 import ./recount
@@ -51,8 +51,23 @@ pub fn switch(
 }
 
 fn refit_walls(walls: [Wall], target: Catalog, asked: [NewLength]) -> List<Wall> {
+  proved require every wall in walls { length_of(wall.pieces) == wall.length }
   claim if succeeds { refit.refit never failed and result.size == walls.size }
   claim if fails { refit.refit failed _ or lengths.for_walls failed _ }
+
+  // Each wall's new pieces add up to the length that it was given, or else to its own.
+  claim if succeeds {
+    every at, new in result {
+      length_of(new.pieces) == new.length and is_length_for(new.length, walls[at], asked)
+    }
+  }
+
+  // A wall that isn't named is refitted just as if none were.
+  claim before refit.refit(wall, range, growth) {
+    walls.has(wall)
+      and range == target
+      and (growth == 0 or any new in asked { new.name == wall.typed_name })
+  }
 
   wanted = lengths.for_walls(walls, asked)
   var fitted = List<Wall>(), problems = List<Problem>()
