@@ -82,6 +82,32 @@ come between it and its piece. It's refused, with exit code 2, under anything el
 cabinet, if FROM isn't below TO, or if it reaches outside its piece. To hold a cabinet that's listed
 as `unit`, change that word to `sink` or `fixed`.
 
+## Refitting a wall to its surveyed length
+Leave the `wall` line as it is, so that the quote still adds up, and give `--length NAME=MM` for
+each wall that's out. It works with any `--to`, including the quote's own range, and with
+`--dry-run`.
+
+    switch-range quote.txt --to Metro --length "Window wall=2080"
+
+NAME is the wall's whole name, with the capitals and spaces that it was typed with, and without any
+note. A wall with no name has to be given one first. MM follows the last `=`, in whole millimeters
+above zero. The wall is fitted straight to the new range and length, only the number on its `wall`
+line changes, and the summary heads it `Window wall, 2080 mm (was 2050)`. Giving a wall the length
+that it has is the same as not naming it. An upper row is a wall of its own, so name it too.
+
+The difference is at the right end, where a filler is recut, added or removed, or cabinets change
+width. It's only taken up to the right of all that's tall or stays put.
+
+| If the row ends with | It |
+|-|-|
+| an appliance, or a cabinet that stays put | can get longer by one filler, but not shorter. |
+| a held gap | can get shorter as far as the span, or longer by up to 150 mm in one switch. |
+| `open`, or a gap that isn't held | can't change, since it doesn't reach the corner. |
+| a tall cabinet or a tall filler | can't change, since tall pieces cover just what they did. |
+
+The exit code is 1 if a new length can't be fitted. It's 2 if the option is malformed, a wall is
+named twice, or NAME matches no wall or several. Either way the quote is unchanged.
+
 ## The catalogs
 Each range is a CSV file, named in lower case, in `catalogs/` or the folder that `--catalogs` names.
 Both the old and the new one are needed. See [metro.csv](example/catalogs/metro.csv).
@@ -102,7 +128,9 @@ read, and stop before the results are written as text.
 - Each wall has the length, and each piece the product, place and width, that the quote's lines give
   it. A piece is fixed if its line says `sink`, `fixed`, `appliance`, `gap` or `open`, or if the old
   catalog pins it.
-- A wall that doesn't add up is refused, and a refitted wall is exactly as long as it was.
+- A wall that doesn't add up is refused. A refitted wall is exactly as long as `--length` says. One
+  that isn't named is refitted to its own length, just as if none were. A name is refused just when
+  it's repeated, or belongs to no wall or several. Reading the option and the names is only tested.
 - Every fixed piece that isn't held keeps its position and its width.
 - Each `holds` line holds the piece right above it, with the span that was typed, and no other piece
   is held. After a refit, that span is wholly inside one cabinet of the same purpose and level, or
@@ -112,9 +140,10 @@ read, and stop before the results are written as text.
   the upper row.
 - Every new cabinet is in the new catalog, and has the purpose of the one that it replaces. Every
   filler can be cut from one of that catalog's strips.
-- A wall is only said not to fit if the range lacks a cabinet for it, or the search finds no fit.
-  The search is offered every width that the range has for each unit. That it misses no fit is only
-  tested.
+- A wall is only said not to fit if the range lacks a cabinet for it, the search finds no fit, or it
+  has a new length that its last piece rules out, as in the table above. The search is offered every
+  width that the range has for each unit. That it misses no fit is only tested, and so is the level
+  of a filler after a last piece that stays put.
 - The handles and end panels that it counts are just those that the new cabinets need, at the new
   catalog's prices.
 - Each total and subtotal is the sum of the lines that it covers, and each percentage is right to
@@ -134,12 +163,14 @@ read, and stop before the results are written as text.
   itself, but it shares the code that reads quotes and catalogs.
 - The audit also finds each `holds` line word for word, right below a piece that covers its span and
   has the keyword and purpose that it had. No held gap has grown by more than 150 mm at an edge.
+  Each wall has the length that `--length` gave it, or else the one that it had.
 
 **Only tested:**
 - That a fit is found whenever there is one, and is the best. Walls in generated ranges are compared
   with a model that tries every layout.
 - That a wall which fits with no `holds` lines still fits with them, and no held piece changes.
 - Which `holds` lines are refused.
+- That a quote with a new length can be switched again, beyond the audit's reading it back.
 - Finding and reading the files, and which equivalent, filler, handle or panel is chosen. Generated
   quotes with every kind of line are compared with what they should become, line for line.
 - That a split amount is refused. Generated amounts are typed in each of those ways, and have to be
@@ -157,3 +188,7 @@ A held piece doesn't end a run. Six 5 m walls, each with two held pieces of whic
 take 0.2 to 0.7 s in Metro. The slowest that were found, rows of 300 mm units with many fillers in
 made-up ranges, take about 1.5 s. A held gap that has to change is tried at every width, so one of
 100 m takes 0.7 s.
+
+A few centimeters of `--length` cost nothing. But there's no limit to it, so a mistyped length is
+filled with cabinets. Making a 1.2 m wall 1.26 km long takes 1.7 s and 320 MB, and a far longer one
+could run out of memory, which leaves the quote unchanged.
