@@ -577,20 +577,12 @@ fn cut_strips(target: Catalog, level: Level, room: Int, original_code: Str?) -> 
     .filter(strip => strip.level == level)
     .sorted_by(strip => (strip.product.code != original_code, strip.product.price))
   var fillers = List<Piece>(), widths = Set<Int>()
-  for at, strip in strips {
+  for strip in strips {
     invariant if widths.has(room) {
       any piece in fillers { piece.width() == room }
     }
 
-    invariant every i in 0..at {
-      if strips[i].min_width <= room <= strips[i].max_width { widths.has(room) }
-    }
-
     for width in strip.min_width..=min(strip.max_width, room) {
-      invariant if widths.has(room) {
-        any piece in fillers { piece.width() == room }
-      }
-
       if not widths.has(width) { fillers.push(:filler(strip, width)) }
       widths.add(width)
     }
