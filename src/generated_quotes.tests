@@ -171,6 +171,7 @@ fn Case.add_wall(edit self, edit rng: Rng, source: Catalog, target: Catalog) -> 
       @expected.push(Row { ..piece_row(new.piece, keyword), note })
     } else if listed.piece is :appliance(_) | :gap(_) {
       @keep(edit rng, was)
+      if own is [_, closing] { @expected.push(piece_row(closing.piece, keyword)) }
     } else {
       needs_pin =
         keyword == "unit" and listed.piece.is_fixed() and not own.any(new => new.piece.is_fixed())
