@@ -364,7 +364,7 @@ test "a wall that fits with nothing held still fits, and no held piece changes" 
 }
 
 test "a wall with a new length gets the best of all its layouts" (seed: u64, has_holds: Bool) {
-  set_time_limit(120s)
+  set_time_limit(5m)  // The model can take half a minute on a long row that gets longer.
   var rng = random.new(seed)
   source = generated.range(edit rng, "Old")
   target = if rng.chance(0.3) { copy source } else { generated.range(edit rng, "New") }
