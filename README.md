@@ -123,34 +123,35 @@ Both the old and the new one are needed. See [metro.csv](example/catalogs/metro.
 | `sides` | `finished` if a cabinet needs no end panels, and otherwise blank. |
 
 ## What's proved and what's tested
-**Proved.** The proofs of layouts and amounts start from the lines and catalogs as they've been
-read, and stop before the results are written as text.
-- Each wall has the length, and each piece the product, place and width, that the quote's lines give
-  it. A piece is fixed if its line says `sink`, `fixed`, `appliance`, `gap` or `open`, or if the old
-  catalog pins it.
-- A wall that doesn't add up is refused. A refitted wall is exactly as long as `--length` says. One
-  that isn't named is refitted to its own length, just as if none were. A name is refused just when
-  it's repeated, or belongs to no wall or several. Reading the option and the names is only tested.
-- Every fixed piece that isn't held keeps its position and its width.
-- Each `holds` line holds the piece right above it, with the span that was typed, and no other piece
-  is held. After a refit, that span is wholly inside one cabinet of the same purpose and level, or
-  inside its gap.
+**Proved.** Each of these is proved for one step of a switch, such as refitting a wall or adding up.
+Reading the files and options, passing one step's result to the next, and writing the new lines
+aren't proved. The audit and the tests below cover those.
+- Each wall has the length, and each piece the product, place and width, that the quote gives it.
+  A wall that doesn't add up is refused.
+- A wall that's named with `--length` comes out exactly that long. Any other is refitted to its own
+  length, as it would be without the option. A name is refused if it's repeated, or belongs to no
+  wall or several, and not otherwise.
+- A `sink`, `fixed`, `appliance`, `gap` or `open` keeps its place and width, unless it's held. So
+  does a `unit` that the old catalog lists as `sink` or `fixed`. If only the new catalog does, it's
+  the audit that checks this.
+- A `holds` line holds the piece right above it, and no other piece is held. After a refit, the span
+  that was typed is wholly inside one cabinet of the same purpose and level, or inside its gap.
 - Tall cabinets and tall fillers cover exactly the millimeters of each wall that they covered
   before. Walls aren't compared with each other, so it's up to the quote to leave a matching gap in
   the upper row.
-- Every new cabinet is in the new catalog, and has the purpose of the one that it replaces. Every
-  filler can be cut from one of that catalog's strips.
-- A wall is only said not to fit if the range lacks a cabinet for it, the search finds no fit, or it
-  has a new length that its last piece rules out, as in the table above. The search is offered every
-  width that the range has for each unit. That it misses no fit is only tested, and so is the level
-  of a filler after a last piece that stays put.
-- The handles and end panels that it counts are just those that the new cabinets need, at the new
-  catalog's prices.
-- Each total and subtotal is the sum of the lines that it covers, and each percentage is right to
-  the nearest cent.
-- What's saved comes from a switch to the range that was named, which fitted every wall. It's the
-  very text that passed the audit below, against the quote that was read. A dry run saves nothing.
-  No other file is changed.
+- Every new cabinet is in the new catalog, and has the purpose and level of the one that it
+  replaces. Every filler can be cut from one of that catalog's strips. That base rows get base
+  fillers, and upper rows upper ones, is only tested.
+- A wall is said not to fit for only three reasons: the range lacks a cabinet for it, its last piece
+  can't take up a new length, or the search finds no fit. The search is given every width that the
+  range has for each unit. That it misses no fit is only tested, and so is which last pieces count
+  as staying put.
+- The handles and end panels are just those that the new cabinets need, at the new catalog's prices.
+- Each total and subtotal is the sum of the lines that it covers.
+- Each percentage is its RATE of everything above it, to the nearest cent. The amount that was typed
+  is ignored, even if it's negative, so a discount needs its minus on the RATE: `percent -10 …`.
+- A quote is only saved if every wall was fitted, and the very text that's saved has passed the
+  audit. A dry run saves nothing, and no other file is changed.
 
 **Checked on every run.** If one of these checks fails, the command stops and saves nothing.
 - No unit is dropped: each has a cabinet of its own, or is in a row of like units that merged and
