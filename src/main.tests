@@ -600,3 +600,51 @@ test "a wrong --length is quoted, and the quote is unchanged" with scenarios {
     expect read_file("quote") == side
   })
 }
+
+fn expect_refusal(text: Str, range: Str, problem: Str) {
+  write_file("quote", text)
+  expect run_command("quote --to {range}{each("", " --dry-run")}")
+    == CommandResult { exit_code: 2, stderr: "switch-range: quote:{problem}\n" }
+  expect read_file("quote") == text
+}
+
+test "a discount whose minus is only on its amount is refused" with scenarios {
+  text = """
+    range Heritage
+    wall 600 A
+    unit H-B600 600 Oak base unit 235.00
+    handles H-KNOB 1 Pewter knob 8.50
+    percent 10% Trade discount -24.35
+    total 219.15
+
+    """
+  problem = "5: this amount is below zero, but its rate isn't. "
+    + "For a discount, put a minus before the rate, and otherwise take it off the amount"
+  with_quote(text, () => expect_refusal(text, each("Metro", "Heritage"), problem))
+}
+
+test "a tax on a bill below zero is worked out again" with scenarios {
+  before = """
+    range Heritage
+    wall 600 A
+    unit H-B600 600 Oak base unit 235.00
+    handles H-KNOB 1 Pewter knob 8.50
+    percent -10% Trade discount -24.35
+    charge Credit for returns -300.00
+    percent 20% VAT -16.17
+    total -97.02
+
+    """
+  after = """
+    range Metro
+    wall 600 A
+    unit M-B600 600 White base unit 99.00
+    handles M-KNOB 1 Steel knob 2.40
+    percent -10% Trade discount -10.14
+    charge Credit for returns -300.00
+    percent 20% VAT -41.75
+    total -250.49
+
+    """
+  expect_in_metro(before, after)
+}
