@@ -48,6 +48,8 @@ pub fn Line.typed_name(self) -> Text {
 // The line at index i is line i + 1 of the file.
 pub data Quote { lines: List<Line>, range: Text, has_byte_order_mark: Bool }
 
+pub fn Quote.entries(self) -> List<Entry> { @lines.map(line => copy line.entry) }
+
 pub fn parse(text: Str) -> Quote {
   var lines = List<Line>()
   for line in text.trim_prefix(byte_order_mark).split('\n') {

@@ -28,6 +28,9 @@ pub fn switch(
     audit.find_breach(original, source, result.text, target, asked) is none
   }
 
+  // Percentages are worked out from their rates, so each discount has to show in its rate.
+  claim if succeeds { totals.has_clear_discounts(original.entries()) }
+
   walls = kitchen.walls(original, source)
   fitted = refit_walls(walls, target, asked)
 

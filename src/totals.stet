@@ -6,7 +6,7 @@ import ./quote { Entry, Percentage, Quote }
 
 // Returns the quote's text with its sums put right. A line that's right already isn't touched.
 pub fn recount(quote: Quote) -> Text {
-  entries = with_sums(quote.lines.map(line => copy line.entry))
+  entries = with_sums(quote.entries())
   var lines = List<Text>()
   for at, line in quote.lines {
     if entries[at] != line.entry
@@ -41,6 +41,15 @@ spec fn is_share_of(amount: Money, rate: Percentage, cents: Int) -> Bool {
   -50_000 <= amount.units * 100_000 - cents * rate.units <= 50_000
 }
 
+// A percentage that takes money off a bill that isn't below zero has a rate that does so too.
+pub spec fn has_clear_discounts(entries: [Entry]) -> Bool {
+  every at, entry in entries {
+    if entry is :percent(rate, amount) and amount.units < 0 {
+      rate.units < 0 or entries[..at].sum(cents_charged) < 0
+    }
+  }
+}
+
 fn with_sums(entries: [Entry]) -> List<Entry> {
   // Every total is the sum of all the products, charges and percentages above it.
   claim if succeeds {
@@ -60,6 +69,15 @@ fn with_sums(entries: [Entry]) -> List<Entry> {
       if entry is :percent(rate, _) {
         result.get(at) is some(:percent(_, amount))
           and is_share_of(amount, rate, result[..at].sum(cents_charged))
+      }
+    }
+  }
+
+  // A rate below zero never adds to a bill above zero, and the next switch can tell what's meant.
+  claim if succeeds {
+    has_clear_discounts(result) and every at, entry in result {
+      if entry is :percent(rate, amount) and rate.units < 0 {
+        amount.units <= 0 or result[..at].sum(cents_charged) < 0
       }
     }
   }
