@@ -1,10 +1,9 @@
 # Notes
 
 ## Open questions
-- **May a larder or a tall filler at a wall's right end take up a new length?** The ticket for
-  `--length` has the pieces at that end take it up, but rule 7 says that what's tall covers exactly
-  what it did, and the ticket doesn't lift that. For now rule 7 wins, so such a wall is refused with
-  exit code 1, even if recutting its tall filler would do.
+- **What should a discount do once a switch takes the bill above it below zero,** as a large deposit
+  can? For now it's still its rate of that bill, so `percent -10` of -98.60 is 9.86, which makes the
+  refund smaller. Rule 13 is taken to be about the bill as it's saved.
 
 ## Rules that must always hold
 1. Every wall's units and fillers add up to its exact length.
@@ -22,6 +21,8 @@
 11. A wall that I name with `--length` comes out exactly as long as I said, and the saved quote can
     be switched again.
 12. Every wall that I don't name is fitted just as it is without `--length`.
+13. A discount on a bill above zero never becomes a surcharge, and every saved quote can be switched
+    again.
 
 ## Other rules
 - The best fit changes the place or width of the fewest held pieces. Next it keeps the most units at

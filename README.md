@@ -41,6 +41,10 @@ wall of their own. Lengths are in millimeters. An amount is one word with two de
 Only cabinets take handles and end panels. Those for an appliance or an island's back belong on a
 `charge` line, or they'll be recounted away.
 
+A percentage is worked out from its RATE, so a discount needs its minus there: `percent -10 …`. A
+`percent` line whose amount is below zero when its RATE isn't is refused, with exit code 2, unless
+the amounts above it, as typed and leaving out subtotals and totals, add up to less than zero.
+
 A `charge` or `appliance` line is refused, with exit code 2, if its amount looks split in one of
 these two ways. Write the amount as one word, or keep the description's last word as follows.
 - That word is a lone `-`, `–` or `−`, however far from the amount, as in
@@ -148,8 +152,10 @@ aren't proved. The audit and the tests below cover those.
   as staying put.
 - The handles and end panels are just those that the new cabinets need, at the new catalog's prices.
 - Each total and subtotal is the sum of the lines that it covers.
-- Each percentage is its RATE of everything above it, to the nearest cent. The amount that was typed
-  is ignored, even if it's negative, so a discount needs its minus on the RATE: `percent -10 …`.
+- Each percentage is its RATE of everything above it, to the nearest cent, so a RATE below zero
+  never adds to a bill above zero.
+- A quote isn't switched if a percentage's minus is only on its amount, unless the bill above it is
+  below zero. That check refuses nothing else, and the sums that a switch works out always pass it.
 - A quote is only saved if every wall was fitted, and the very text that's saved has passed the
   audit. A dry run saves nothing, and no other file is changed.
 

@@ -31,6 +31,7 @@ pub fn switch(
   // Percentages are worked out from their rates, so each discount has to show in its rate.
   claim if succeeds { totals.has_clear_discounts(original.entries()) }
 
+  totals.check_discounts(original.entries())
   walls = kitchen.walls(original, source)
   fitted = refit_walls(walls, target, asked)
 

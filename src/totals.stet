@@ -50,6 +50,27 @@ pub spec fn has_clear_discounts(entries: [Entry]) -> Bool {
   }
 }
 
+// Takes the lines as they were typed. Only a percentage's rate is kept, so a discount whose minus
+// is just on its amount would come back as a surcharge.
+pub fn check_discounts(entries: [Entry]) {
+  claim succeeds == has_clear_discounts(entries)
+
+  var cents_above = i128(0)
+  for at, entry in entries {
+    invariant cents_above == entries[..at].sum(cents_charged)
+
+    if entry is :percent(rate, amount) and amount < 0 and rate >= 0 and cents_above >= 0 {
+      fail Problem(
+        at + 1,
+        "this amount is below zero, but its rate isn't. "
+          + "For a discount, put a minus before the rate, and otherwise take it off the amount",
+      )
+    }
+
+    cents_above += charged(entry).units
+  }
+}
+
 fn with_sums(entries: [Entry]) -> List<Entry> {
   // Every total is the sum of all the products, charges and percentages above it.
   claim if succeeds {
@@ -107,19 +128,21 @@ fn with_sums(entries: [Entry]) -> List<Entry> {
       else => entry
     }
 
-    charged = match updated {
-      :item(item) => item.price
-      :charge(amount) | :percent(_, amount) => amount
-      else => Money(0)
-    }
-
-    total = total.checked_add(charged) else fail too_large(at)
-    subtotal = subtotal.checked_add(charged) else fail too_large(at)
+    total = total.checked_add(charged(updated)) else fail too_large(at)
+    subtotal = subtotal.checked_add(charged(updated)) else fail too_large(at)
     if entry is :subtotal(_) | :total(_) { subtotal = 0 }
     counted.push(updated)
   }
 
   counted
+}
+
+fn charged(entry: Entry) -> Money {
+  match entry {
+    :item(item) => item.price
+    :charge(amount) | :percent(_, amount) => amount
+    else => Money(0)
+  }
 }
 
 fn too_large(at: Int) -> Problem { Problem(at + 1, "the amounts are too large to add up") }

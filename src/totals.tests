@@ -41,3 +41,9 @@ test "a sum that's too large is refused" {
     ..,
   }
 }
+
+test "the typed amounts above a percentage may add up to more than a sum can hold" {
+  huge = "charge -90000000000000000.00\n".repeat(2)
+  typed = quote.parse("range Oak\n{huge}percent 20 -1.00\ntotal 0.00")
+  check_discounts(typed.entries())
+}
