@@ -648,3 +648,27 @@ test "a tax on a bill below zero is worked out again" with scenarios {
     """
   expect_in_metro(before, after)
 }
+
+const heritage_extras = "H-PBG,panel,,base,,,,,160.00,Oak grooved end panel\n"
+  + "H-BRASS,handle,knob,,,,,,19.00,Brass knob\n"
+
+test "a second kind of end panel is refused" with scenarios {
+  text = """
+    range Heritage
+    wall 600 Island
+    open
+    unit H-B600 600 Oak base unit 235.00
+    open
+    handles H-KNOB 1 Pewter knob 8.50
+    panels H-PB 1 Oak base end panel 85.00
+    panels H-PBG 1 Oak grooved end panel 160.00 # faces the dining room
+    total 488.50
+
+    """
+  problem = "8: there's no telling which units have this second kind of base end panel. "
+    + "List the same one as on line 7, and put any difference in price on a charge line"
+  with_quote(text, () => {
+    write_file("catalogs/heritage.csv", samples.heritage_csv + heritage_extras)
+    expect_refusal(text, each("Heritage", "Metro"), problem)
+  })
+}
