@@ -6,6 +6,7 @@ import ./generated { pick }
 import ./kitchen { Listed, Piece }
 import ./layouts
 import ./lengths { NewLength }
+import ./problem { Problem }
 import ./quote
 import ./switch { CannotFit }
 
@@ -79,6 +80,7 @@ data Case {
   asked: List<NewLength> = [],
   typed: List<Text> = [],
   expected: List<Row> = [],
+  unmergeable: List<Int> = [],  // The lines that should get the quote refused.
 }
 
 // Types a line, usually with a numbered note, which it returns.
@@ -209,17 +211,26 @@ fn shows_side(piece: Piece, beside: Piece, level: Level) -> Bool {
   }
 }
 
-// Types none, one or two lines for a fitting. Returns what's still to be added to the quote.
+// The products on a fitting's lines, of which there are up to three. They're usually all the same.
+fn some_lines<T: Copy>(edit rng: Rng, listed: [T]) -> List<T> {
+  usual = pick(edit rng, listed)
+  List.filled_by(pick(edit rng, [0, 0, 0, 1, 1, 1, 2, 2, 3]), _ => {
+    if rng.chance(0.1) { pick(edit rng, listed) } else { usual }
+  })
+}
+
+// Types a fitting's lines. Returns what's still to be added to the quote.
 fn Case.add_fitting(
   edit self,
   edit rng: Rng,
-  was: Row,
+  keyword: Str,
+  products: [Product],
   take rows: List<Row>,
-  lines: Int,
 ) -> List<Row> {
-  for _ in 0..lines {
+  for product in products {
     @add_other_lines(edit rng)
-    @replace(edit rng, was, replace(edit rows, []))
+    @replace(edit rng, product_row(keyword, product, 9, 9), replace(edit rows, []))
+    if product != products[0] { @unmergeable.push(@typed.size) }
   }
 
   rows
@@ -236,8 +247,8 @@ fn Case.add_fittings(
   target: Catalog,
   walls: [List<Piece>],
 ) {
-  (handle, handle_lines) = (pick(edit rng, source.handles), rng.below(3))
-  style = target.handles.find_where(new => handle_lines > 0 and new.style == handle.style) else 0
+  typed = some_lines(edit rng, source.handles)
+  style = target.handles.find_where(new => new.style == typed.first()?.style) else 0
   count = walls.sum(wall => wall.sum(piece => if piece is :cabinet(unit) {
     Int(unit.handles)
   } else {
@@ -245,18 +256,15 @@ fn Case.add_fittings(
   }))
 
   handles = fitting_rows("handles", target.handles[style].product, count)
-  var missing =
-    @add_fitting(edit rng, product_row("handles", handle.product, 9, 9), handles, handle_lines)
+  var missing = @add_fitting(edit rng, "handles", typed.map(was => copy was.product), handles)
 
   for level in Level.all {
-    (panel, lines) = (pick(edit rng, source.panels.filter(was => was.level == level)), rng.below(3))
+    lines = some_lines(edit rng, source.panels.filter(was => was.level == level))
     options = target.panels.filter(new => new.level == level)
-    chosen = options.find_where(new => lines > 0 and new == panel) else 0
+    chosen = options.find_where(new => new == lines.first()) else 0
     panels =
       fitting_rows("panels", options[chosen].product, walls.sum(wall => panels_needed(wall, level)))
-    missing.append(
-      @add_fitting(edit rng, product_row("panels", panel.product, 9, 9), panels, lines)
-    )
+    missing.append(@add_fitting(edit rng, "panels", lines.map(was => copy was.product), panels))
   }
 
   @expected.append(missing)
@@ -307,12 +315,17 @@ fn check_generated_quote(seed: u64, is_crlf: Bool, has_holds: Bool, has_lengths:
     read_from_csv(source),
     read_from_csv(target),
     case.asked,
-  ) catch CannotFit(refusal) {
-    expect refusal.problems.size == misfits
+  ) catch e {
+    match e {
+      CannotFit(refusal) => expect refusal.problems.size == misfits
+      Problem(problem) => expect case.unmergeable.first() == problem.line
+      else => panic("every new length is for one wall")
+    }
+
     return
   }
 
-  expect misfits == 0
+  expect misfits == 0 and case.unmergeable.is_empty()
   expect switched.text.split_text(ending).map(tidy) == case.expected_lines()
   if has_lengths {
     again = switch.switch(quote.parse(switched.text), target, target)

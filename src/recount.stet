@@ -4,13 +4,29 @@ import ./draft { Draft }
 import ./fittings { handles_needed, panels_needed }
 import ./kitchen { Wall }
 import ./problem { Problem }
-import ./quote { Item, Kind, Quote }
+import ./quote { Entry, Item, Kind, Line, Quote }
 import ./refit { Misfit }
 
 // What one line of the quote counts.
 type Fitting = handles | panels(Level)
 
 type Existing { line: Int, fitting: Fitting, product: Product }
+
+// What a line counts, if it's for handles or for one of the catalog's end panels.
+spec fn fitting_of(entry: Entry, source: Catalog) -> Fitting? {
+  :item(item) = entry else return none
+  if item.kind == :handles { return :handles }
+  if item.kind != :panels { return none }
+  :panels((try source.panels.first_where(panel => panel.product.code == item.code)).level)
+}
+
+spec fn are_merged(first: Line, later: Line, source: Catalog) -> Bool {
+  fitting_of(first.entry, source) is some(fitting) and fitting_of(later.entry, source) == fitting
+}
+
+spec fn name_one_product(first: Line, later: Line) -> Bool {
+  first.entry is :item(a) and later.entry is :item(b) and a.code == b.code
+}
 
 // Each count goes on the first line that had it before. One that's new is added below the others.
 pub fn update(
@@ -20,6 +36,15 @@ pub fn update(
   target: Catalog,
   fitted: [Wall],
 ) {
+  // Nothing that was chosen is merged into a different product.
+  claim if succeeds {
+    every first in original.lines {
+      every later in original.lines {
+        if are_merged(first, later, source) { name_one_product(first, later) }
+      }
+    }
+  }
+
   existing = existing_lines(original, source)
   var needed = Map<Fitting, Item>()
   handle = chosen_handle(existing, source)
