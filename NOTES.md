@@ -23,6 +23,7 @@
 12. Every wall that I don't name is fitted just as it is without `--length`.
 13. A discount on a bill above zero never becomes a surcharge, and every saved quote can be switched
     again.
+14. A handle or panel that I chose is never merged into a different product.
 
 ## Other rules
 - The best fit changes the place or width of the fewest held pieces. Next it keeps the most units at
@@ -76,7 +77,7 @@
 - A wall that's named twice is refused even if the lengths agree, or one is the length that it has.
 - Only cabinets take handles and end panels.
 - End panels take up no wall.
-- A quote has one kind of handle. It becomes the new range's handle of that style, or else its
+- A handle becomes the new range's handle of that style, or else its
   first.
 - An end panel stays if the new range lists it unchanged, and else becomes the first of its level.
 - A side needs an end panel beside a gap, an open end or a cabinet of another level that isn't

@@ -39,7 +39,8 @@ wall of their own. Lengths are in millimeters. An amount is one word with two de
 | `total DESCRIPTION AMOUNT` | The sum of everything above. A quote has to end with one. |
 
 Only cabinets take handles and end panels. Those for an appliance or an island's back belong on a
-`charge` line, or they'll be recounted away.
+`charge` line, or they'll be recounted away. A quote has one kind of handle, and one kind of end
+panel for each level. A line that names a second kind is refused, with exit code 2.
 
 A percentage is worked out from its RATE, so a discount needs its minus there: `percent -10 …`. A
 `percent` line whose amount is below zero when its RATE isn't is refused, with exit code 2, unless
@@ -151,6 +152,7 @@ aren't proved. The audit and the tests below cover those.
   range has for each unit. That it misses no fit is only tested, and so is which last pieces count
   as staying put.
 - The handles and end panels are just those that the new cabinets need, at the new catalog's prices.
+  Their lines are only merged if they name the same product.
 - Each total and subtotal is the sum of the lines that it covers.
 - Each percentage is its RATE of everything above it, to the nearest cent, so a RATE below zero
   never adds to a bill above zero.

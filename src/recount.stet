@@ -10,6 +10,10 @@ import ./refit { Misfit }
 // What one line of the quote counts.
 type Fitting = handles | panels(Level)
 
+fn Fitting.noun(self) -> Text {
+  if self is :panels(level) { "{level.name} end panel" } else { "handle" }
+}
+
 type Existing { line: Int, fitting: Fitting, product: Product }
 
 // What a line counts, if it's for handles or for one of the catalog's end panels.
@@ -46,6 +50,7 @@ pub fn update(
   }
 
   existing = existing_lines(original, source)
+  check_repeats(existing)
   var needed = Map<Fitting, Item>()
   handle = chosen_handle(existing, source)
   if handles_item(fitted, target, handle) is some(item) { needed[:handles] = item }
@@ -65,7 +70,20 @@ pub fn update(
   }
 }
 
+spec fn is_found(found: [Existing], lines: [Line], at: Int, source: Catalog) -> Bool {
+  fitting = fitting_of(lines[at].entry, source) else return true
+  any listed in found {
+    listed.fitting == fitting
+      and lines[at].entry is :item(item)
+      and listed.product.code == item.code
+  }
+}
+
 fn existing_lines(original: Quote, source: Catalog) -> List<Existing> {
+  claim if succeeds {
+    every at in 0..original.lines.size { is_found(result, original.lines, at, source) }
+  }
+
   var found = List<Existing>()
   for at, text_line in original.lines {
     :item(item) = text_line.entry else continue
@@ -84,13 +102,30 @@ fn existing_lines(original: Quote, source: Catalog) -> List<Existing> {
   found
 }
 
-fn chosen_handle(existing: [Existing], source: Catalog) -> Handle? {
-  lines = existing.filter(listed => listed.fitting == :handles)
-  first = try lines.first()
-  if lines.first_where(listed => listed.product != first.product) is some(other) {
-    fail Problem(other.line, "there's no telling which units have this second kind of handle")
+// Refuses a line that can't be merged into the first of its fitting.
+fn check_repeats(existing: [Existing]) {
+  claim succeeds == every a in existing {
+    every b in existing {
+      if a.fitting == b.fitting { a.product == b.product }
+    }
   }
 
+  for listed in existing {
+    first = existing.first_where(other => other.fitting == listed.fitting)
+      else panic("a line has its own fitting")
+    if listed.product != first.product {
+      fail Problem(
+        listed.line,
+        "there's no telling which units have this second kind of {listed.fitting.noun()}. "
+          + "List the same one as on line {first.line}, "
+          + "and put any difference in price on a charge line",
+      )
+    }
+  }
+}
+
+fn chosen_handle(existing: [Existing], source: Catalog) -> Handle? {
+  first = try existing.first_where(listed => listed.fitting == :handles)
   source.handles.first_where(handle => handle.product == first.product)
 }
 
