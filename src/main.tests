@@ -672,3 +672,33 @@ test "a second kind of end panel is refused" with scenarios {
     expect_refusal(text, each("Heritage", "Metro"), problem)
   })
 }
+
+test "a new price list keeps the chosen handle and panel" with scenarios {
+  before = """
+    range Heritage
+    wall 600 Island
+    unit H-B600 600 Oak base unit 235.00
+    open
+    handles H-BRASS 1 Brass knob 19.00
+    panels H-PBG 1 Oak grooved end panel 160.00
+    total 414.00
+
+    """
+  after = """
+    range Heritage27
+    wall 600 Island
+    unit H-B600 600 Oak base unit 235.00
+    open
+    handles H-BRASS 1 Brass knob 21.00
+    panels H-PBG 1 Oak grooved end panel 170.00
+    total 426.00
+
+    """
+  raised = heritage_extras.replace("19.00", "21.00").replace("160.00", "170.00")
+  with_quote(before, () => {
+    write_file("catalogs/heritage.csv", samples.heritage_csv + heritage_extras)
+    write_file("catalogs/heritage27.csv", samples.heritage_csv + raised)
+    run = run_command("quote --to Heritage27 --dry-run")
+    expect (run.exit_code, run.stdout) == (0, after)
+  })
+}
