@@ -32,15 +32,16 @@ pub fn range(edit rng: Rng, name: Str) -> Catalog {
       strip = product(edit rng, name, "filler-{level.name}-{variant}")
       made.strips.push(Strip { product: strip, level, min_width, max_width })
     }
-
-    for variant in 0..2 {
-      panel = product(edit rng, name, "panel-{level.name}-{variant}")
-      made.panels.push(Panel { product: panel, level })
-    }
   }
 
-  for style in rng.sample(["bar", "cup", "knob"], 2) {
-    made.handles.push(Handle { product: product(edit rng, name, style), style })
+  // Another range may lack one of these codes, or give it to another level or style.
+  for at, code in rng.sample(["P1", "P2", "P3", "P4", "P5", "P6", "P7"], 6) {
+    made.panels.push(Panel { product: product(edit rng, name, code), level: Level.all[at % 3] })
+  }
+
+  for code in rng.sample(["H1", "H2", "H3", "H4"], 3) {
+    style = pick(edit rng, ["bar", "cup", "knob", "knob"])
+    made.handles.push(Handle { product: product(edit rng, name, code), style })
   }
 
   made

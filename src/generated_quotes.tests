@@ -248,20 +248,22 @@ fn Case.add_fittings(
   walls: [List<Piece>],
 ) {
   typed = some_lines(edit rng, source.handles)
-  style = target.handles.find_where(new => new.style == typed.first()?.style) else 0
+  in_style = target.handles.filter(new => new.style == typed.first()?.style)
+  same = in_style.first_where(new => new.product.code == typed[0].product.code)
+  handle = same else in_style.first() else target.handles[0]
   count = walls.sum(wall => wall.sum(piece => if piece is :cabinet(unit) {
     Int(unit.handles)
   } else {
     0
   }))
 
-  handles = fitting_rows("handles", target.handles[style].product, count)
+  handles = fitting_rows("handles", handle.product, count)
   var missing = @add_fitting(edit rng, "handles", typed.map(was => copy was.product), handles)
 
   for level in Level.all {
     lines = some_lines(edit rng, source.panels.filter(was => was.level == level))
     options = target.panels.filter(new => new.level == level)
-    chosen = options.find_where(new => new == lines.first()) else 0
+    chosen = options.find_where(new => new.product.code == lines.first()?.product.code) else 0
     panels =
       fitting_rows("panels", options[chosen].product, walls.sum(wall => panels_needed(wall, level)))
     missing.append(@add_fitting(edit rng, "panels", lines.map(was => copy was.product), panels))

@@ -144,6 +144,15 @@ fn handles_item(fitted: [Wall], target: Catalog, chosen: Handle?) -> Item? {
       and any listing in target.handles { bills_for(item, listing.product, needed) }
   }
 
+  // What was chosen is never swapped while the range still has it.
+  claim if succeeds and result is some(item) and chosen is some(was) {
+    every listing in target.handles {
+      if listing.product.code == was.product.code and listing.style == was.style {
+        item.code == was.product.code
+      }
+    }
+  }
+
   claim (fails Misfit) == (needed != 0 and target.handles.is_empty())
 
   count = fittings.count_handles(fitted)
@@ -161,6 +170,13 @@ fn panels_item(fitted: [Wall], target: Catalog, level: Level, chosen: Product?) 
   claim if succeeds and result is some(item) {
     item.kind == :panels and any listing in target.panels {
       listing.level == level and bills_for(item, listing.product, needed)
+    }
+  }
+
+  // What was chosen is never swapped while the range still has it.
+  claim if succeeds and result is some(item) and chosen is some(was) {
+    every listing in target.panels {
+      if listing.product.code == was.code and listing.level == level { item.code == was.code }
     }
   }
 
