@@ -23,7 +23,8 @@
 12. Every wall that I don't name is fitted just as it is without `--length`.
 13. A discount on a bill above zero never becomes a surcharge, and every saved quote can be switched
     again.
-14. A handle or panel that I chose is never merged into a different product.
+14. A handle or panel that I chose is never swapped while the new range still has it, nor merged into
+    a different product.
 
 ## Other rules
 - The best fit changes the place or width of the fewest held pieces. Next it keeps the most units at
@@ -77,9 +78,10 @@
 - A wall that's named twice is refused even if the lengths agree, or one is the length that it has.
 - Only cabinets take handles and end panels.
 - End panels take up no wall.
-- A handle becomes the new range's handle of that style, or else its
-  first.
-- An end panel stays if the new range lists it unchanged, and else becomes the first of its level.
+- A handle stays if the new range has its code in the same style. Otherwise it becomes the range's
+  first of that style, or else its first of all.
+- An end panel stays if the new range has its code at the same level, and else becomes the first of
+  that level. A handle or panel that stays takes the new price and description.
 - A side needs an end panel beside a gap, an open end or a cabinet of another level that isn't
   tall. A tall cabinet also needs one beside an appliance.
 - Handles get one line, and panels one for each level. Repeats are merged into the first, and a line

@@ -153,6 +153,8 @@ aren't proved. The audit and the tests below cover those.
   as staying put.
 - The handles and end panels are just those that the new cabinets need, at the new catalog's prices.
   Their lines are only merged if they name the same product.
+- A chosen handle stays if the new range has its code in the same style, and so does an end panel at
+  the same level. Finding the chosen one in the quote is only tested.
 - Each total and subtotal is the sum of the lines that it covers.
 - Each percentage is its RATE of everything above it, to the nearest cent, so a RATE below zero
   never adds to a bill above zero.
@@ -180,8 +182,9 @@ aren't proved. The audit and the tests below cover those.
 - That a wall which fits with no `holds` lines still fits with them, and no held piece changes.
 - Which `holds` lines are refused.
 - That a quote with a new length can be switched again, beyond the audit's reading it back.
-- Finding and reading the files, and which equivalent, filler, handle or panel is chosen. Generated
-  quotes with every kind of line are compared with what they should become, line for line.
+- Finding and reading the files, which equivalent or filler is chosen, and what replaces a handle or
+  panel that the range lacks. Generated quotes with every kind of line are compared with what they
+  should become, line for line.
 - That a split amount is refused. Generated amounts are typed in each of those ways, and have to be
   billed whole or refused.
 - Which replacement gets a note, where new lines go, the columns and the summary.

@@ -158,7 +158,9 @@ fn handles_item(fitted: [Wall], target: Catalog, chosen: Handle?) -> Item? {
   count = fittings.count_handles(fitted)
   if count == 0 { return none }
   line = fitted[0].line
-  handle = target.handles.min_by(handle => (handle != chosen, handle.style != chosen?.style))
+  in_style = target.handles.filter(handle => handle.style == chosen?.style)
+  handle = in_style.min_by(handle => handle.product.code != chosen?.product.code)
+    else target.handles.first()
     else fail Misfit(line, "{target.name} has no handles for its units")
   counted(:handles, handle.product, count, line)
 }
@@ -186,7 +188,7 @@ fn panels_item(fitted: [Wall], target: Catalog, level: Level, chosen: Product?) 
   sides = fittings.bare_sides_at_level(fitted, level)
   line = (try sides.first()).line
   panels = target.panels.filter(panel => panel.level == level)
-  panel = panels.min_by(panel => panel.product != chosen)
+  panel = panels.min_by(panel => panel.product.code != chosen?.code)
     else fail Misfit(line, "{target.name} has no {level.name} end panel for this unit")
   counted(:panels, panel.product, sides.size, line)
 }
