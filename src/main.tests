@@ -702,3 +702,65 @@ test "a new price list keeps the chosen handle and panel" with scenarios {
     expect (run.exit_code, run.stdout) == (0, after)
   })
 }
+
+test "rooms that are priced separately can't each have a handles line" with scenarios {
+  text = """
+    range Heritage
+    wall 600 Kitchen
+    unit H-B600 600 Oak base unit 235.00
+    handles H-KNOB 1 Pewter knob 8.50
+    percent -20 Kitchen offer -48.70
+    subtotal Kitchen 194.80
+    wall 600 Utility
+    unit H-D600 600 Oak drawers 375.00
+    handles H-KNOB 3 Pewter knob 25.50
+    subtotal Utility 400.50
+    total 595.30
+
+    """
+  problem = "9: handles are counted for the whole quote, "
+    + "but a sum or a percentage parts this line from line 4. "
+    + "List them all on one line, or give each room a quote of its own"
+  with_quote(text, () => expect_refusal(text, each("Heritage", "Metro"), problem))
+}
+
+test "repeats with no sum or percentage between them are merged" with scenarios {
+  before = """
+    range Heritage
+    wall 600 Left
+    unit H-B600 600 Oak base unit 235.00
+    open
+    handles H-KNOB 1 Pewter knob 8.50
+    panels H-PB 1 Oak base end panel 85.00
+    wall 1100 Right
+    open
+    unit H-D600 600 Oak drawers 375.00
+    unit H-L500 500 Oak larder 610.00
+    handles H-KNOB 5 Pewter knob 42.50
+    panels H-PB 1 Oak base end panel 85.00
+    subtotal Furniture 1441.00
+    panels H-PT 1 Oak tall end panel 190.00
+    total 1631.00
+
+    """
+  after = """
+    range Heritage
+    wall 600 Left
+    unit H-B600 600 Oak base unit 235.00
+    open
+    handles H-KNOB 6 Pewter knob 51.00
+    panels H-PB 2 Oak base end panel 170.00
+    wall 1100 Right
+    open
+    unit H-D600 600 Oak drawers 375.00
+    unit H-L500 500 Oak larder 610.00
+    subtotal Furniture 1441.00
+    panels H-PT 1 Oak tall end panel 190.00
+    total 1631.00
+
+    """
+  with_quote(before, () => {
+    run = run_command("quote --to Heritage --dry-run")
+    expect (run.exit_code, run.stdout) == (0, after)
+  })
+}
