@@ -5,6 +5,7 @@ import ./problem { Problem }
 import ./quote
 import ./samples { heritage, metro }
 import ./switch
+import ./totals
 
 table Amount | cents: Int {
   refund     | -30_000
@@ -75,4 +76,42 @@ test "a discount is never saved as a surcharge, and what's saved can be switched
   expect unclear.is_empty()
   expect switch.switch(quote.parse(saved), target, target).text == saved
   _ = switch.switch(quote.parse(saved), target, source)
+}
+
+// Each of these cupboards takes one handle, and one panel at its open end.
+table RoomLine | text: Str {
+  cupboard     | "wall 600\nunit H-B600 600 235.00\nopen"
+  handle       | "handles H-KNOB 1 8.50"
+  panel        | "panels H-PB 1 85.00"
+  delivery     | "charge 60.00"
+  offer        | "percent -20 0.00"
+  subtotal     | "subtotal 0.00"
+  total        | "total 0.00"
+}
+
+fn sums(text: Str) -> List<Str> {
+  text.lines().filter(line => line.cut(' ').0 is "percent" | "subtotal" | "total")
+}
+
+test "repricing a quote that's right changes none of its sums, or is refused" (
+  drawn: [RoomLine; 7],
+) {
+  var lines = copy drawn[..]
+  needed = [RoomLine.cupboard, :handle, :panel]
+  count = needed.map(line => lines.count(other => other == line)).max() else 0
+  for line in needed {
+    while lines.count(other => other == line) < count { lines.push(line) }
+  }
+
+  text = lines.map(line => line.text).join("\n")
+  right = totals.recount(quote.parse("range Heritage\n{text}\ntotal 0.00"))
+  repriced = switch.switch(quote.parse(right), heritage(), heritage()).text catch Problem(e) {
+    typed = right.lines()
+    first = typed.find(typed[e.line - 1]) else panic("a line is in its quote")
+    expect typed[first].cut(' ').0 is "handles" | "panels"
+    expect not sums(typed[first..e.line].join("\n")).is_empty()
+    return
+  }
+
+  expect sums(repriced) == sums(right)
 }

@@ -227,10 +227,16 @@ fn Case.add_fitting(
   products: [Product],
   take rows: List<Row>,
 ) -> List<Row> {
-  for product in products {
+  var is_past_sum = false
+  for at, product in products {
+    start = @expected.size
     @add_other_lines(edit rng)
+    if at > 0 and @expected[start..].any(row => row.amount is not :nothing | :cents(_)) {
+      is_past_sum = true
+    }
+
     @replace(edit rng, product_row(keyword, product, 9, 9), replace(edit rows, []))
-    if product != products[0] { @unmergeable.push(@typed.size) }
+    if is_past_sum or product != products[0] { @unmergeable.push(@typed.size) }
   }
 
   rows

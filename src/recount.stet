@@ -32,6 +32,10 @@ spec fn name_one_product(first: Line, later: Line) -> Bool {
   first.entry is :item(a) and later.entry is :item(b) and a.code == b.code
 }
 
+spec fn count_sums(lines: [Line]) -> Int {
+  lines.count(line => line.entry is :percent(..) | :subtotal(_) | :total(_))
+}
+
 // Each count goes on the first line that had it before. One that's new is added below the others.
 pub fn update(
   edit draft: Draft,
@@ -45,6 +49,17 @@ pub fn update(
     every first in original.lines {
       every later in original.lines {
         if are_merged(first, later, source) { name_one_product(first, later) }
+      }
+    }
+  }
+
+  // Nor is it merged across a sum or a percentage, which would change what that covers.
+  claim if succeeds {
+    every from, first in original.lines {
+      every to, later in original.lines {
+        if are_merged(first, later, source) {
+          count_sums(original.lines[..from]) == count_sums(original.lines[..to])
+        }
       }
     }
   }
