@@ -24,7 +24,7 @@
 13. A discount on a bill above zero never becomes a surcharge, and every saved quote can be switched
     again.
 14. A handle or panel that I chose is never swapped while the new range still has it, nor merged into
-    a different product.
+    a different product or across a sum or a percentage.
 
 ## Other rules
 - The best fit changes the place or width of the fewest held pieces. Next it keeps the most units at
@@ -84,8 +84,9 @@
   that level. A handle or panel that stays takes the new price and description.
 - A side needs an end panel beside a gap, an open end or a cabinet of another level that isn't
   tall. A tall cabinet also needs one beside an appliance.
-- Handles get one line, and panels one for each level. Repeats are merged into the first, and a line
-  that's missing is added below the others, or else below the walls.
+- Handles get one line, and panels one for each level. A line that's missing is added below the
+  others, or else below the walls.
+- A wall that can't be fitted is reported before a handles or panels line that's wrong.
 - A range that lacks the handles or a panel that the kitchen needs can't be fitted.
 - A code that isn't in the old catalog, a width that disagrees with it, or a line that isn't
   understood gets the quote refused.

@@ -42,6 +42,10 @@ Only cabinets take handles and end panels. Those for an appliance or an island's
 `charge` line, or they'll be recounted away. A quote has one kind of handle, and one kind of end
 panel for each level. A line that names a second kind is refused, with exit code 2.
 
+Handles and panels are counted for the whole quote, so rooms that are priced separately need a quote
+each. A second `handles` line, or a second `panels` line of one level, is merged into the first. If
+a `percent`, `subtotal` or `total` line comes between them, it's refused, with exit code 2.
+
 A percentage is worked out from its RATE, so a discount needs its minus there: `percent -10 …`. A
 `percent` line whose amount is below zero when its RATE isn't is refused, with exit code 2, unless
 the amounts above it, as typed and leaving out subtotals and totals, add up to less than zero.
@@ -152,7 +156,7 @@ aren't proved. The audit and the tests below cover those.
   range has for each unit. That it misses no fit is only tested, and so is which last pieces count
   as staying put.
 - The handles and end panels are just those that the new cabinets need, at the new catalog's prices.
-  Their lines are only merged if they name the same product.
+  Their lines are only merged if they name the same product, with no sum or percentage between.
 - A chosen handle stays if the new range has its code in the same style, and so does an end panel at
   the same level. Finding the chosen one in the quote is only tested.
 - Each total and subtotal is the sum of the lines that it covers.

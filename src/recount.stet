@@ -14,7 +14,8 @@ fn Fitting.noun(self) -> Text {
   if self is :panels(level) { "{level.name} end panel" } else { "handle" }
 }
 
-type Existing { line: Int, fitting: Fitting, product: Product }
+// `sums_above` counts percentages as well as subtotals and totals.
+type Existing { line: Int, fitting: Fitting, product: Product, sums_above: Int }
 
 // What a line counts, if it's for handles or for one of the catalog's end panels.
 spec fn fitting_of(entry: Entry, source: Catalog) -> Fitting? {
@@ -91,6 +92,7 @@ spec fn is_found(found: [Existing], lines: [Line], at: Int, source: Catalog) -> 
     listed.fitting == fitting
       and lines[at].entry is :item(item)
       and listed.product.code == item.code
+      and listed.sums_above == count_sums(lines[..at])
   }
 }
 
@@ -99,18 +101,24 @@ fn existing_lines(original: Quote, source: Catalog) -> List<Existing> {
     every at in 0..original.lines.size { is_found(result, original.lines, at, source) }
   }
 
-  var found = List<Existing>()
+  var found = List<Existing>(), sums_above = 0
   for at, text_line in original.lines {
+    if text_line.entry is :percent(..) | :subtotal(_) | :total(_) { sums_above += 1 }
     :item(item) = text_line.entry else continue
     line = at + 1
     if item.kind == :handles {
       handle = source.handles.first_where(handle => handle.product.code == item.code)
         else fail Problem(line, "{source.name} has no handle {item.code}")
-      found.push(Existing { line, fitting: :handles, product: handle.product })
+      found.push(Existing { line, fitting: :handles, product: handle.product, sums_above })
     } else if item.kind == :panels {
       panel = source.panels.first_where(panel => panel.product.code == item.code)
         else fail Problem(line, "{source.name} has no end panel {item.code}")
-      found.push(Existing { line, fitting: :panels(panel.level), product: panel.product })
+      found.push(Existing {
+        line,
+        fitting: :panels(panel.level),
+        product: panel.product,
+        sums_above,
+      })
     }
   }
 
@@ -121,13 +129,22 @@ fn existing_lines(original: Quote, source: Catalog) -> List<Existing> {
 fn check_repeats(existing: [Existing]) {
   claim succeeds == every a in existing {
     every b in existing {
-      if a.fitting == b.fitting { a.product == b.product }
+      if a.fitting == b.fitting { a.product == b.product and a.sums_above == b.sums_above }
     }
   }
 
   for listed in existing {
     first = existing.first_where(other => other.fitting == listed.fitting)
       else panic("a line has its own fitting")
+    if listed.sums_above != first.sums_above {
+      fail Problem(
+        listed.line,
+        "{listed.fitting.noun()}s are counted for the whole quote, "
+          + "but a sum or a percentage parts this line from line {first.line}. "
+          + "List them all on one line, or give each room a quote of its own",
+      )
+    }
+
     if listed.product != first.product {
       fail Problem(
         listed.line,
