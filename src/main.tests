@@ -764,3 +764,65 @@ test "repeats with no sum or percentage between them are merged" with scenarios 
     expect (run.exit_code, run.stdout) == (0, after)
   })
 }
+
+test "a surveyed wall's new filler goes at the wall, and not beside the hob" with scenarios {
+  before = """
+    range Heritage
+    wall 1600 Oven wall
+    fixed H-D600 600 Oak drawers 375.00 # the hob goes here
+    unit H-B1000 1000 Oak double base unit 360.00 # pan storage
+    handles H-KNOB 5 Pewter knob 42.50
+    total 777.50
+
+    """
+  after = """
+    range Heritage
+    wall 1570 Oven wall
+    fixed H-D600 600 Oak drawers 375.00 # the hob goes here
+    unit H-B300 300 Oak base unit 165.00 # pan storage
+    unit H-B600 600 Oak base unit 235.00
+    filler H-FB 70 Oak base filler 38.00
+    handles H-KNOB 5 Pewter knob 42.50
+    total 855.50
+
+    """
+  with_quote(before, () => {
+    run = run_command("quote --to Heritage --length 'Oven wall=1570' --dry-run")
+    expect (run.exit_code, run.stdout) == (0, after)
+  })
+}
+
+test "only a wall whose length changes has its filler moved to the wall" with scenarios {
+  before = """
+    range Heritage
+    wall 1700 Left
+    appliance DW-60 600 Dishwasher 449.00
+    unit H-D500 500 Oak drawers 340.00
+    unit H-B600 600 Oak base unit 235.00
+    wall 1700 Right
+    appliance WM-60 600 Washer 399.00
+    unit H-D500 500 Oak drawers 340.00
+    unit H-B600 600 Oak base unit 235.00
+    handles H-KNOB 8 Pewter knob 68.00
+    total 2066.00
+
+    """
+  stdout = """
+    Left, 1680 mm (was 1700)
+      was  appliance 600, drawers 500, cupboard 600
+      now  appliance 600, drawers 450, cupboard 600, filler 30
+
+    Right, 1700 mm
+      was  appliance 600, drawers 500, cupboard 600
+      now  appliance 600, filler 50, drawers 450, cupboard 600
+
+                Heritage     Metro
+    Handles            8        10
+    End panels         0         0
+    Total       2,066.00  1,396.00
+
+    """
+  with_quote(before, () => {
+    expect run_command("quote --to Metro --length Left=1680") == CommandResult { stdout }
+  })
+}
