@@ -1,8 +1,8 @@
 // A slow model of a refit, written from NOTES.md. It starts from a wall and a catalog, and tries
 // every layout. It only cuts fillers on the grid, where there's always a fit that's among the best.
 import random
-import ./catalog { Cabinet, Catalog, Level }
-import ./generated { grid }
+import ./catalog { Cabinet, Catalog, Level, Strip }
+import ./generated { grid, pick }
 import ./kitchen { Listed, Piece, Wall }
 import ./refit
 import ./samples
@@ -253,6 +253,43 @@ fn Stretch.layout_in(self, fitted: [Listed], target: Catalog) -> Layout {
   Layout { added, shares }
 }
 
+// The joint after the last held piece, or else the first.
+fn Stretch.last_run(self) -> Int {
+  (@pieces.find_last_where(listed => listed.hold is not none) else -1) + 1
+}
+
+// Returns the layouts that this stretch's part of a refitted wall may have come from. On a wall
+// with a new length, a new filler that begins the last run is moved after a last cabinet of its
+// level.
+fn Stretch.sources(self, fitted: [Listed], target: Catalog) -> List<Layout> {
+  if @growth == 0 { return [@layout_in(fitted, target)] }
+  start = @last_run()
+  run = fitted.filter(new => @pieces[start..].any(was => was.line == new.line))
+  if run is [.., cabinet, strip]
+      and cabinet.piece is :cabinet(_)
+      and strip.piece is :filler(_, width)
+      and @pieces[strip.line - @pieces[0].line].piece is :cabinet(_)
+      and level_of(strip.piece) == level_of(cabinet.piece) {
+    rest = Stretch { ..self, growth: @growth - width }.layout_in(fitted[..fitted.size - 1], target)
+    var found = List<Layout>()
+    for joint in [start, @pieces.size] {
+      if rest.added[joint].is_empty() and @fillers_at(joint, width, target).has(strip.piece) {
+        found.push(copy rest)
+        found[found.size - 1].added[joint].push(strip.piece)
+      }
+    }
+
+    return found
+  }
+
+  layout = @layout_in(fitted, target)
+  if layout.added[start] is [strip] and run.last()?.piece is some(:cabinet(last)) {
+    expect level_of(strip) != last.purpose.level
+  }
+
+  [layout]
+}
+
 fn in_place(pinned: Piece, target: Catalog) -> Piece? {
   if pinned is :cabinet(was) { equivalent(was, was.width, target) } else { pinned }
 }
@@ -292,9 +329,10 @@ pub fn checked_refit(wall: Wall, target: Catalog, growth: Int = 0) -> List<Liste
   }
 
   for stretch in stretches(wall, target, growth) {
-    layout = stretch.layout_in(fitted, target)
-    expect not stretch.drops_a_unit(layout.shares)
-    expect stretch.best_score(target) == stretch.score(layout)
+    sources = stretch.sources(fitted, target)
+    expect sources.all(layout => not stretch.drops_a_unit(layout.shares))
+    expect stretch.best_score(target) is some(best)
+      and sources.any(layout => stretch.score(layout) == best)
   }
 
   fitted
@@ -377,4 +415,35 @@ test "a wall with a new length gets the best of all its layouts" (seed: u64, has
 
     _ = checked_refit(wall, target, generated.growth(edit rng, wall))
   }
+}
+
+// The ranges above seldom have a best fit that begins with a filler. Here a strip closes most gaps,
+// and the new range has none of the old widths but the narrowest.
+test "a surveyed wall's new filler is at the wall wherever it may be" (seed: u64, has_holds: Bool) {
+  set_time_limit(5m)
+  var rng = random.new(seed)
+  var source = samples.range_of([300, 500], [300, 450], min_filler: grid)
+  var target = samples.range_of([300, 400], [300, 400], min_filler: grid)
+  if rng.chance(0.3) {
+    make_drawers_upper(edit source)
+    make_drawers_upper(edit target)
+  }
+
+  for _ in 0..5 {
+    wall = if has_holds {
+      generated.held_wall(edit rng, source)
+    } else {
+      generated.wall(edit rng, source)
+    }
+
+    _ = checked_refit(wall, target, pick(edit rng, [-grid, grid]))
+  }
+}
+
+fn make_drawers_upper(edit range: Catalog) {
+  for edit cabinet in range.cabinets {
+    if cabinet.purpose.name == "drawers" { cabinet.purpose.level = :upper }
+  }
+
+  range.strips.push(Strip { ..range.strips[0], level: :upper })
 }
