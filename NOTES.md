@@ -36,6 +36,9 @@
 - Only a wall's last run, after its last tall edge or piece that stays put, takes up a new length.
 - The last piece's right edge counts for nothing if it's at the wall's new end. If a new filler
   follows it, it counts from the old end. A filler's growth counts as usual.
+- A new filler is only moved to a surveyed wall's end once the best fit has been chosen. It's
+  written right below the last cabinet, and never takes the note of an old filler that's removed. If
+  that takes it past a `percent` or `subtotal` line inside the wall, it's billed where it now is.
 - A width that the range does have still changes if the wall fits in no other way, or if a better
   fit by that rule needs it.
 - A sink's cabinet, an appliance housing or a corner keeps both of its edges unless it's held, so a
@@ -62,7 +65,7 @@
   is upper, and otherwise a base one.
 - No filler is added beside another, unless a tall edge is between them. So a 150 mm filler between
   a wall and a sink can't go into Metro, whose strips are at most 120 mm. Nor is one added
-  in place of an old one that's removed.
+  in place of an old one that's removed, except by that move to a surveyed wall's end.
 - Purposes and styles match whatever their case and spacing.
 - Among equivalents of one width, the same code wins, and then the cheapest, whatever end panels it
   needs.

@@ -107,6 +107,11 @@ that it has is the same as not naming it. An upper row is a wall of its own, so 
 The difference is at the right end, where a filler is recut, added or removed, or cabinets change
 width. It's only taken up to the right of all that's tall or stays put.
 
+A new filler goes at the wall, where it can be scribed. If the best fit would begin the last stretch
+with one, and end it with a cabinet of the same level, the filler moves to the right end and the
+rest moves left. That stretch is what's right of all that's tall, is held or stays put. A filler
+that the quote had already isn't moved, and nor is one on a wall that keeps its length.
+
 | If the row ends with | It |
 |-|-|
 | an appliance, or a cabinet that stays put | can get longer by one filler, but not shorter. |
@@ -182,7 +187,8 @@ aren't proved. The audit and the tests below cover those.
 
 **Only tested:**
 - That a fit is found whenever there is one, and is the best. Walls in generated ranges are compared
-  with a model that tries every layout.
+  with a model that tries every layout. It also checks that a surveyed wall's new filler is moved to
+  the wall.
 - That a wall which fits with no `holds` lines still fits with them, and no held piece changes.
 - Which `holds` lines are refused.
 - That a quote with a new length can be switched again, beyond the audit's reading it back.

@@ -399,7 +399,7 @@ fn refit_stretch(
   if stretch.is_empty() { return [] }
   length: Int = stretch.sum(listed => Int(listed.piece.width())) + growth
   slots = slots_for(pieces, start, end, target, length)
-  search.fill(slots, watched, origin, growth) else {
+  fitted = search.fill(slots, watched, origin, growth) else {
     if length < 0 {
       fail Misfit(stretch[0].line, "the {origin} mm before this line can't be made any shorter")
     }
@@ -412,6 +412,29 @@ fn refit_stretch(
       "no {target.name} units and fillers make up the {length} mm of {lines}{around}",
     )
   }
+
+  if growth == 0 { fitted } else { with_filler_at_wall(fitted, stretch) }
+}
+
+// A surveyed wall needs a strip to scribe. So if a new filler begins the pieces after all that's
+// held, and they end with a cabinet of its level, it goes after that cabinet.
+fn with_filler_at_wall(fitted: [Listed], stretch: [Listed]) -> List<Listed> {
+  last_held = fitted.find_last_where(new => {
+    new.piece is not :filler(..)
+      and stretch.any(was => was.line == new.line and was.hold is not none)
+  })
+
+  start = (last_held else -1) + 1
+  [first, .., last] = fitted[start..] else return fitted
+  is_new_filler = first.piece is :filler(..)
+    and stretch.any(was => was.line == first.line and was.piece is :cabinet(_))
+  if not (is_new_filler
+      and last.piece is :cabinet(_)
+      and last.piece.level() == first.piece.level()) {
+    return fitted
+  }
+
+  fitted[..start] + fitted[start + 1..] + [Listed { line: last.line, piece: first.piece }]
 }
 
 spec fn is_slot_for(slot: Slot, original: Listed) -> Bool {

@@ -252,3 +252,33 @@ test "a filler after an appliance has its row's level, and is never tall" {
   expect outcome(["wall 1100", first, "appliance - 600"], metro(), 50)
     .ends_with("3:600 3:{code}/50")
 }
+
+test "a surveyed wall's new filler moves past all that's right of what's tall, held or fixed" {
+  (first, fitted) = each(
+    ("appliance - 600", "2:600"),
+    ("fixed H-B600 600 0.00\nholds 0 600", "2:M-B600"),
+    ("gap 600 0.00\nholds 0 600", "2:600"),
+    ("unit H-L500 500 0.00\nfiller H-FT 100", "2:M-L600"),
+  )
+  lines = ["wall 2300", first, "unit H-D500 500", "unit H-B600 600", "unit H-D600 600"]
+  at = first.count("\n") + 3
+  expect outcome(lines, metro(), -10)
+    == "{fitted} {at}:M-D450 {at + 1}:M-B600 {at + 2}:M-D600 {at + 2}:M-FB/40"
+}
+
+test "a surveyed wall's filler stays if it's old, or the wall doesn't end in its kind of cabinet" {
+  (drawers, cupboard) = ("unit H-D500 500", "unit H-B600 600")
+  expect outcome(["wall 650", "filler H-FB 50", cupboard], metro(), -20) == "2:M-FB/30 3:M-B600"
+  expect outcome(["wall 1500", drawers, "unit H-U1000 1000"], metro(), -20)
+    == "2:M-FB/30 2:M-D450 3:M-U400 3:M-U600"
+  expect outcome(["wall 1100", drawers, "fixed H-B600 600", "holds 500 1000"], metro(), -20)
+    == "2:M-FB/30 2:M-D450 3:M-B600"
+  expect outcome(["wall 1220", drawers, cupboard, "filler H-FB 120"], metro(), 10)
+    == "2:M-FB/60 2:M-D450 3:M-B600 4:M-FB/120"
+}
+
+test "a new filler that moves to the wall doesn't take the line of one that's removed" {
+  (cupboard, drawers) = ("unit H-B600 600", "unit H-D600 600")
+  lines = ["wall 2320", "unit H-D500 500", cupboard, drawers, cupboard, "filler H-FB 20"]
+  expect outcome(lines, metro(), -35) == "2:M-D450 3:M-B600 4:M-D600 5:M-B600 5:M-FB/35"
+}
