@@ -23,8 +23,8 @@
 12. Every wall that I don't name is fitted just as it is without `--length`.
 13. A discount on a bill above zero never becomes a surcharge, and every saved quote can be switched
     again.
-14. A handle or panel that I chose is never swapped while the new range still has it, nor merged into
-    a different product or across a sum or a percentage.
+14. A handle or panel that I chose is never swapped while the new range still has it, nor merged
+    into a different product or across a sum or a percentage.
 
 ## Other rules
 - The best fit changes the place or width of the fewest held pieces. Next it keeps the most units at

@@ -110,7 +110,7 @@ width. It's only taken up to the right of all that's tall or stays put.
 A new filler goes at the wall, where it can be scribed. If the best fit would begin the last stretch
 with one, and end it with a cabinet of the same level, the filler moves to the right end and the
 rest moves left. That stretch is what's right of all that's tall, is held or stays put. A filler
-that the quote had already isn't moved, and nor is one on a wall that keeps its length.
+that the quote had already keeps its place in the order, as do all on a wall that keeps its length.
 
 | If the row ends with | It |
 |-|-|

@@ -719,7 +719,7 @@ test "rooms that are priced separately can't each have a handles line" with scen
 
     """
   problem = "9: handles are counted for the whole quote, "
-    + "but a sum or a percentage parts this line from line 4. "
+    + "but a sum or a percentage comes between this line and line 4. "
     + "List them all on one line, or give each room a quote of its own"
   with_quote(text, () => expect_refusal(text, each("Heritage", "Metro"), problem))
 }

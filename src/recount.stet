@@ -140,7 +140,7 @@ fn check_repeats(existing: [Existing]) {
       fail Problem(
         listed.line,
         "{listed.fitting.noun()}s are counted for the whole quote, "
-          + "but a sum or a percentage parts this line from line {first.line}. "
+          + "but a sum or a percentage comes between this line and line {first.line}. "
           + "List them all on one line, or give each room a quote of its own",
       )
     }

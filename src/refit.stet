@@ -428,12 +428,8 @@ fn with_filler_at_wall(fitted: [Listed], stretch: [Listed]) -> List<Listed> {
   [first, .., last] = fitted[start..] else return fitted
   is_new_filler = first.piece is :filler(..)
     and stretch.any(was => was.line == first.line and was.piece is :cabinet(_))
-  if not (is_new_filler
-      and last.piece is :cabinet(_)
-      and last.piece.level() == first.piece.level()) {
-    return fitted
-  }
-
+  suits_last = last.piece is :cabinet(_) and last.piece.level() == first.piece.level()
+  if not (is_new_filler and suits_last) { return fitted }
   fitted[..start] + fitted[start + 1..] + [Listed { line: last.line, piece: first.piece }]
 }
 
