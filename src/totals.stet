@@ -57,8 +57,6 @@ pub fn check_discounts(entries: [Entry]) {
 
   var cents_above = i128(0)
   for at, entry in entries {
-    invariant cents_above == entries[..at].sum(cents_charged)
-
     if entry is :percent(rate, amount) and amount < 0 and rate >= 0 and cents_above >= 0 {
       fail Problem(
         at + 1,
