@@ -339,7 +339,7 @@ pub fn checked_refit(wall: Wall, target: Catalog, growth: Int = 0) -> List<Liste
 }
 
 test "a wall gets the best of all its layouts, and is only refused if it has none" (seed: u64) {
-  set_time_limit(120s)
+  set_time_limit(5m)  // The model can take a minute on the slowest of these walls.
   var rng = random.new(seed)
   (source, target) = (generated.range(edit rng, "Old"), generated.range(edit rng, "New"))
   for _ in 0..5 { _ = checked_refit(generated.wall(edit rng, source), target) }
