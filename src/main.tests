@@ -2,6 +2,7 @@
 import server/scenarios {
   CommandResult, check_all_or_nothing, check_concurrent, read_file, run_command, write_file,
 }
+import ./command { expect_misfit, expect_refusal, expect_switch, with_quote }
 import ./samples
 
 const oak_quote = "range Heritage\nwall 500 North\nunit H-U500 500 175.00\ntotal 175.00\n"
@@ -27,15 +28,6 @@ const changes = """
 
   """
 
-fn with_quote(text: Str, scene: fn()) {
-  files: [(Str, [u8])] = [
-    ("quote", text),
-    ("catalogs/heritage.csv", samples.heritage_csv),
-    ("catalogs/metro.csv", samples.metro_csv),
-  ]
-  scenarios.run(main, autostart: false, files: files, scene)
-}
-
 test "the quote is switched in place" with scenarios {
   with_quote(oak_quote, () => {
     expect run_command("quote --to Metro") == CommandResult { stdout: changes }
@@ -53,12 +45,7 @@ test "a dry run prints the new quote, and keeps the old one" with scenarios {
 
 test "one wall that can't be fitted leaves the whole quote unchanged" with scenarios {
   text = oak_quote + "wall 150 South\nunit H-R150 150 120.00\ntotal 295.00\n"
-  stderr = "switch-range: quote:6: can't fit South: Metro has no wine rack (base)\n"
-    + "switch-range: quote is unchanged\n"
-  with_quote(text, () => {
-    expect run_command("quote --to Metro") == CommandResult { exit_code: 1, stderr }
-    expect read_file("quote") == text
-  })
+  expect_misfit(text, "--to Metro", "quote:6: can't fit South: Metro has no wine rack (base)")
 }
 
 test "a file that's missing or wrong is named" with scenarios {
@@ -102,27 +89,16 @@ test "two switches at once act as if one ran after the other" with scenarios {
 }
 
 test "a catalog is named in lower case, in any alphabet" with scenarios {
-  with_quote(oak_quote, () => {
-    write_file("catalogs/élan.csv", samples.metro_csv)
+  with_quote(oak_quote, catalogs: [("élan.csv", samples.metro_csv)], () => {
     expect run_command("quote --to Élan").stderr == ""
     expect read_file("quote") == white_quote.replace("Metro", "Élan")
   })
 }
 
 test "an empty catalog is a wrong file, and not a kitchen that won't fit" with scenarios {
-  with_quote(oak_quote, () => {
-    write_file("catalogs/metro.csv", each("", "<html>Not found</html>\n"))
-    stderr = "switch-range: catalogs/metro.csv:1: there are no products in this catalog\n"
-    expect run_command("quote --to Metro") == CommandResult { exit_code: 2, stderr }
-  })
-}
-
-fn expect_in_metro(before: Str, after: Str, moved: [Str] = []) {
-  with_quote(before, () => {
-    run = run_command("quote --to Metro --dry-run")
-    expect (run.exit_code, run.stdout) == (0, after)
-    expect moved_lines(run.stderr) == moved
-  })
+  csv = each("", "<html>Not found</html>\n")
+  message = "catalogs/metro.csv:1: there are no products in this catalog"
+  expect_refusal(oak_quote, "--to Metro", message, catalogs: [("metro.csv", csv)])
 }
 
 test "a larder doesn't run into the upper cupboards" with scenarios {
@@ -154,7 +130,7 @@ test "a larder doesn't run into the upper cupboards" with scenarios {
     total 724.40
 
     """
-  expect_in_metro(before, after)
+  expect_switch(before, "--to Metro", after)
 }
 
 test "a larder that shrinks leaves no hole in the upper row" with scenarios {
@@ -180,7 +156,7 @@ test "a larder that shrinks leaves no hole in the upper row" with scenarios {
     total 439.70
 
     """
-  expect_in_metro(before, after)
+  expect_switch(before, "--to Metro", after)
 }
 
 test "a base unit may get a filler beside a larder" with scenarios {
@@ -207,7 +183,7 @@ test "a base unit may get a filler beside a larder" with scenarios {
     total 572.40
 
     """
-  expect_in_metro(before, after)
+  expect_switch(before, "--to Metro", after)
 }
 
 test "a wall is refused if it only fits by moving a larder's edge" with scenarios {
@@ -218,13 +194,8 @@ test "a wall is refused if it only fits by moving a larder's edge" with scenario
     unit M-B600 600 White base unit 99.00
     total 328.00
     """
-  stderr = "switch-range: quote:3: can't fit Base: "
-    + "no Heritage units and fillers make up the 400 mm of this line\n"
-    + "switch-range: quote is unchanged\n"
-  with_quote(text, () => {
-    expect run_command("quote --to Heritage") == CommandResult { exit_code: 1, stderr }
-    expect read_file("quote") == text
-  })
+  message = "quote:3: can't fit Base: no Heritage units and fillers make up the 400 mm of this line"
+  expect_misfit(text, "--to Heritage", message)
 }
 
 test "a line with a split amount is refused, and the quote is unchanged" with scenarios {
@@ -240,13 +211,8 @@ test "a line with a split amount is refused, and the quote is unchanged" with sc
     ),
   )
   text = "range Heritage\n{lines}\n"
-  stderr = "switch-range: quote:{line}: write the amount as one word, "
-    + "or {remedy} in the description\n"
-  with_quote(text, () => {
-    expect run_command("quote --to Metro{each("", " --dry-run")}")
-      == CommandResult { exit_code: 2, stderr }
-    expect read_file("quote") == text
-  })
+  message = "quote:{line}: write the amount as one word, or {remedy} in the description"
+  expect_refusal(text, "--to Metro", message)
 }
 
 test "a number or a dash that isn't part of the amount is left alone" with scenarios {
@@ -258,8 +224,9 @@ test "a number or a dash that isn't part of the amount is left alone" with scena
     charge Discount -50.00
     """
   wall = "wall 1200 Base\nappliance DW-60 600 449.00"
-  expect_in_metro(
+  expect_switch(
     "range Heritage\n{wall}\nunit H-B600 600 Oak base unit 235.00\n{charges}\ntotal 1464.00\n",
+    "--to Metro",
     "range Metro\n{wall}\nunit M-B600 600 White base unit 99.00\n"
       + "handles M-BAR 1 Steel bar handle 3.90\n{charges}\ntotal 1331.90\n",
   )
@@ -305,7 +272,7 @@ test "a held sink gets a filler on each side, and the right one goes below its h
     total 1012.80
 
     """
-  expect_in_metro(before, after, ["  moved  sink from 600-1600 to 700-1500"])
+  expect_switch(before, "--to Metro", after, ["  moved  sink from 600-1600 to 700-1500"])
 }
 
 test "a sink and a hob that share a neighbor are fitted together" with scenarios {
@@ -339,7 +306,7 @@ test "a sink and a hob that share a neighbor are fitted together" with scenarios
     total 747.00
 
     """
-  expect_in_metro(before, after, [
+  expect_switch(before, "--to Metro", after, [
     "  moved  sink from 500-1500 to 600-1400",
     "  moved  cupboard from 1800-2800 to 2000-2600",
   ])
@@ -347,26 +314,16 @@ test "a sink and a hob that share a neighbor are fitted together" with scenarios
 
 test "a span that no cabinet covers leaves the quote unchanged" with scenarios {
   text = held_sink.replace("620 1380", "600 1401")
-  stderr = "switch-range: quote:3: can't fit Window wall: "
-    + "no Metro units and fillers make up the 2000 mm of lines 3 to 6 around what's held\n"
-    + "switch-range: quote is unchanged\n"
-  with_quote(text, () => {
-    expect run_command("quote --to Metro") == CommandResult { exit_code: 1, stderr }
-    expect read_file("quote") == text
-  })
+  message = "quote:3: can't fit Window wall: "
+    + "no Metro units and fillers make up the 2000 mm of lines 3 to 6 around what's held"
+  expect_misfit(text, "--to Metro", message)
 }
 
 test "a span that's measured from its cabinet's edge is refused" with scenarios {
   text = held_sink.replace("620 1380", "120 880")
-  stderr = "switch-range: quote:5: "
-    + "this span has to be inside the piece above, which is from 500 to 1500 mm\n"
-  with_quote(text, () => {
-    expect run_command("quote --to Metro") == CommandResult { exit_code: 2, stderr }
-    expect read_file("quote") == text
-  })
+  message = "quote:5: this span has to be inside the piece above, which is from 500 to 1500 mm"
+  expect_refusal(text, "--to Metro", message)
 }
-
-fn moved_lines(summary: Str) -> List<Str> { summary.lines().filter(line => line.contains("moved")) }
 
 test "wall units grow toward a held window" with scenarios {
   before = """
@@ -399,11 +356,7 @@ test "wall units grow toward a held window" with scenarios {
     total 597.50
 
     """
-  with_quote(before, () => {
-    run = run_command("quote --to Heritage --dry-run")
-    expect (run.exit_code, run.stdout) == (0, after)
-    expect moved_lines(run.stderr) == ["  moved  gap from 400-1600 to 500-1500"]
-  })
+  expect_switch(before, "--to Heritage", after, ["  moved  gap from 400-1600 to 500-1500"])
 }
 
 test "a larder doesn't grow into a held gap" with scenarios {
@@ -416,13 +369,9 @@ test "a larder doesn't grow into a held gap" with scenarios {
     total 229.00
 
     """
-  stderr = "switch-range: quote:3: can't fit Door wall: "
-    + "no Heritage units and fillers make up the 400 mm of this line\n"
-    + "switch-range: quote is unchanged\n"
-  with_quote(text, () => {
-    expect run_command("quote --to Heritage") == CommandResult { exit_code: 1, stderr }
-    expect read_file("quote") == text
-  })
+  message = "quote:3: can't fit Door wall: "
+    + "no Heritage units and fillers make up the 400 mm of this line"
+  expect_misfit(text, "--to Heritage", message)
 }
 
 test "a held sink's move is reported, and the quote can be switched again" with scenarios {
@@ -490,13 +439,6 @@ test "a filler is recut for a wall's surveyed length" with scenarios {
   })
 }
 
-fn expect_with_lengths(before: Str, options: Str, after: Str) {
-  with_quote(before, () => {
-    run = run_command("quote --to Metro {options} -n")
-    expect (run.exit_code, run.stdout) == (0, after)
-  })
-}
-
 test "several walls are fitted straight to a new range and new lengths" with scenarios {
   before = """
     range Heritage
@@ -527,7 +469,7 @@ test "several walls are fitted straight to a new range and new lengths" with sce
     total 701.20
 
     """
-  expect_with_lengths(before, "--length 'Back upper=1515' --length Back=1510", after)
+  expect_switch(before, "--to Metro --length 'Back upper=1515' --length Back=1510", after)
 }
 
 const side = """
@@ -551,7 +493,7 @@ test "a longer wall gets a filler at its right end" with scenarios {
     total 294.00
 
     """
-  expect_with_lengths(side, "--length Side=1260", after)
+  expect_switch(side, "--to Metro --length Side=1260", after)
 }
 
 test "a shorter wall gets a narrower last cabinet" with scenarios {
@@ -564,7 +506,7 @@ test "a shorter wall gets a narrower last cabinet" with scenarios {
     total 262.00
 
     """
-  expect_with_lengths(side, "--length Side=1000", after)
+  expect_switch(side, "--to Metro --length Side=1000", after)
 }
 
 test "a length that can't be fitted leaves the quote unchanged" with scenarios {
@@ -576,14 +518,8 @@ test "a length that can't be fitted leaves the quote unchanged" with scenarios {
     total 178.60
 
     """
-  stderr = "switch-range: quote:3: can't fit Alcove: "
-    + "no Metro units and fillers make up the 460 mm of this line\n"
-    + "switch-range: quote is unchanged\n"
-  with_quote(text, () => {
-    expect run_command("quote --to Metro --length Alcove=460")
-      == CommandResult { exit_code: 1, stderr }
-    expect read_file("quote") == text
-  })
+  message = "quote:3: can't fit Alcove: no Metro units and fillers make up the 460 mm of this line"
+  expect_misfit(text, "--to Metro --length Alcove=460", message)
 }
 
 test "a wrong --length is quoted, and the quote is unchanged" with scenarios {
@@ -594,18 +530,7 @@ test "a wrong --length is quoted, and the quote is unchanged" with scenarios {
     ("Side", `"Side": expected NAME=MM, in whole millimeters above zero`),
     ("Side=1200 --length Side=1260", `"Side=1200": this wall is named again by "Side=1260"`),
   )
-  with_quote(side, () => {
-    expect run_command("quote --to Metro --length {given}")
-      == CommandResult { exit_code: 2, stderr: "switch-range: --length {message}\n" }
-    expect read_file("quote") == side
-  })
-}
-
-fn expect_refusal(text: Str, range: Str, problem: Str) {
-  write_file("quote", text)
-  expect run_command("quote --to {range}{each("", " --dry-run")}")
-    == CommandResult { exit_code: 2, stderr: "switch-range: quote:{problem}\n" }
-  expect read_file("quote") == text
+  expect_refusal(side, "--to Metro --length {given}", "--length {message}")
 }
 
 test "a discount whose minus is only on its amount is refused" with scenarios {
@@ -618,9 +543,9 @@ test "a discount whose minus is only on its amount is refused" with scenarios {
     total 219.15
 
     """
-  problem = "5: this amount is below zero, but its rate isn't. "
+  message = "quote:5: this amount is below zero, but its rate isn't. "
     + "For a discount, put a minus before the rate, and otherwise take it off the amount"
-  with_quote(text, () => expect_refusal(text, each("Metro", "Heritage"), problem))
+  expect_refusal(text, "--to {each("Metro", "Heritage")}", message)
 }
 
 test "a tax on a bill below zero is worked out again" with scenarios {
@@ -646,11 +571,13 @@ test "a tax on a bill below zero is worked out again" with scenarios {
     total -250.49
 
     """
-  expect_in_metro(before, after)
+  expect_switch(before, "--to Metro", after)
 }
 
 const heritage_extras = "H-PBG,panel,,base,,,,,160.00,Oak grooved end panel\n"
   + "H-BRASS,handle,knob,,,,,,19.00,Brass knob\n"
+
+const fuller_heritage: Str = samples.heritage_csv + heritage_extras
 
 test "a second kind of end panel is refused" with scenarios {
   text = """
@@ -665,12 +592,10 @@ test "a second kind of end panel is refused" with scenarios {
     total 488.50
 
     """
-  problem = "8: there's no telling which units have this second kind of base end panel. "
+  message = "quote:8: there's no telling which units have this second kind of base end panel. "
     + "List the same one as on line 7, and put any difference in price on a charge line"
-  with_quote(text, () => {
-    write_file("catalogs/heritage.csv", samples.heritage_csv + heritage_extras)
-    expect_refusal(text, each("Heritage", "Metro"), problem)
-  })
+  catalogs = [("heritage.csv", fuller_heritage)]
+  expect_refusal(text, "--to {each("Heritage", "Metro")}", message, catalogs)
 }
 
 test "a new price list keeps the chosen handle and panel" with scenarios {
@@ -694,13 +619,10 @@ test "a new price list keeps the chosen handle and panel" with scenarios {
     total 426.00
 
     """
-  raised = heritage_extras.replace("19.00", "21.00").replace("160.00", "170.00")
-  with_quote(before, () => {
-    write_file("catalogs/heritage.csv", samples.heritage_csv + heritage_extras)
-    write_file("catalogs/heritage27.csv", samples.heritage_csv + raised)
-    run = run_command("quote --to Heritage27 --dry-run")
-    expect (run.exit_code, run.stdout) == (0, after)
-  })
+  raised =
+    samples.heritage_csv + heritage_extras.replace("19.00", "21.00").replace("160.00", "170.00")
+  catalogs = [("heritage.csv", fuller_heritage), ("heritage27.csv", raised[..])]
+  expect_switch(before, "--to Heritage27", after, catalogs: catalogs)
 }
 
 test "rooms that are priced separately can't each have a handles line" with scenarios {
@@ -718,10 +640,10 @@ test "rooms that are priced separately can't each have a handles line" with scen
     total 595.30
 
     """
-  problem = "9: handles are counted for the whole quote, "
+  message = "quote:9: handles are counted for the whole quote, "
     + "but a sum or a percentage comes between this line and line 4. "
     + "List them all on one line, or give each room a quote of its own"
-  with_quote(text, () => expect_refusal(text, each("Heritage", "Metro"), problem))
+  expect_refusal(text, "--to {each("Heritage", "Metro")}", message)
 }
 
 test "repeats with no sum or percentage between them are merged" with scenarios {
@@ -759,10 +681,7 @@ test "repeats with no sum or percentage between them are merged" with scenarios 
     total 1631.00
 
     """
-  with_quote(before, () => {
-    run = run_command("quote --to Heritage --dry-run")
-    expect (run.exit_code, run.stdout) == (0, after)
-  })
+  expect_switch(before, "--to Heritage", after)
 }
 
 test "a surveyed wall's new filler goes at the wall, and not beside the hob" with scenarios {
@@ -786,10 +705,7 @@ test "a surveyed wall's new filler goes at the wall, and not beside the hob" wit
     total 855.50
 
     """
-  with_quote(before, () => {
-    run = run_command("quote --to Heritage --length 'Oven wall=1570' --dry-run")
-    expect (run.exit_code, run.stdout) == (0, after)
-  })
+  expect_switch(before, "--to Heritage --length 'Oven wall=1570'", after)
 }
 
 test "only a wall whose length changes has its filler moved to the wall" with scenarios {
