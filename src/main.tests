@@ -3,7 +3,7 @@
 import server/scenarios {
   CommandResult, check_all_or_nothing, check_concurrent, read_file, run_command, write_file,
 }
-import ./command { expect_misfit, expect_refusal, with_quote }
+import ./command { expect_misfit, expect_refusal, expect_switch, with_quote }
 import ./samples
 
 const oak_quote = "range Heritage\nwall 500 North\nunit H-U500 500 175.00\ntotal 175.00\n"
@@ -48,6 +48,44 @@ test "a dry run prints the new quote, and keeps the old one" with scenarios {
 test "one wall that can't be fitted leaves the whole quote unchanged" with scenarios {
   text = oak_quote + "wall 150 South\nunit H-R150 150 120.00\ntotal 295.00\n"
   expect_misfit(text, "--to Metro", "quote:6: can't fit South: Metro has no wine rack (base)")
+}
+
+test "the line that can't be fitted is named, even after others that can" with scenarios {
+  text = """
+    range Heritage
+    wall 600 North
+    unit H-B600 600 Oak base unit 235.00
+    wall 750 South
+    unit H-B600 600 Oak base unit 235.00
+    unit H-R150 150 Oak wine rack 120.00
+    total 590.00
+
+    """
+  expect_misfit(text, "--to Metro", "quote:6: can't fit South: Metro has no wine rack (base)")
+}
+
+test "a unit that only the old catalog fixes is written as fixed, below its note" with scenarios {
+  (note, note_line) = each(("", ""), (" # left-hand bowl", "# left-hand bowl\n"))
+  before = """
+    range Heritage
+    wall 1400 A
+    unit H-B600 600 Oak base unit 235.00
+    unit H-S800 800 Oak sink base 310.00{note}
+    handles H-KNOB 3 Pewter knob 25.50
+    total 570.50
+
+    """
+  after = """
+    range Loose
+    wall 1400 A
+    unit M-B600 600 White base unit 99.00
+    {note_line}fixed M-S800 800 White sink base 129.00
+    handles M-KNOB 3 Steel knob 7.20
+    total 235.20
+
+    """
+  loose = samples.metro_csv.replace("M-S800,sink", "M-S800,unit")
+  expect_switch(before, "--to Loose", after, catalogs: [("loose.csv", loose)])
 }
 
 test "whatever fails, the quote is the old one or the new one" with scenarios {

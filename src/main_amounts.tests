@@ -1,6 +1,61 @@
 // The whole command, on prices, charges and percentages.
-import server/scenarios
-import ./command { expect_refusal, expect_switch }
+import server/scenarios { run_command, write_file }
+import ./command { expect_refusal, expect_switch, with_quote }
+import ./samples
+
+test "a price that was edited by hand is replaced, and a description becomes a note"
+    with scenarios {
+  before = """
+    range Heritage
+    wall 1200 Side
+    unit H-B600 600 Bin cupboard 235.00 # by the door
+    unit H-D600 600 Oak drawers 300.00
+    handles H-CUP 4 Pewter cup handle 46.00
+    total 581.00
+
+    """
+  after = """
+    range Metro
+    wall 1200 Side
+    unit M-B600 600 White base unit 99.00 # by the door  # was: Bin cupboard
+    unit M-D600 600 White drawers 169.00
+    handles M-BAR 5 Steel bar handle 19.50
+    total 287.50
+
+    """
+
+  // The prices come from the folder that's named, and not from the usual one.
+  with_quote(before, catalogs: [("heritage.csv", ""), ("metro.csv", "")], () => {
+    write_file("lists/heritage.csv", samples.heritage_csv)
+    write_file("lists/metro.csv", samples.metro_csv)
+    run = run_command("quote --to Metro --catalogs lists --dry-run")
+    expect (run.exit_code, run.stdout) == (0, after)
+  })
+}
+
+test "a discount is its rate of a bill that the switch takes below zero" with scenarios {
+  before = """
+    range Heritage
+    wall 600 A
+    unit H-B600 600 Oak base unit 235.00
+    handles H-KNOB 1 Pewter knob 8.50
+    charge Deposit -200.00
+    percent -10 Sale -4.35
+    total 39.15
+
+    """
+  after = """
+    range Metro
+    wall 600 A
+    unit M-B600 600 White base unit 99.00
+    handles M-KNOB 1 Steel knob 2.40
+    charge Deposit -200.00
+    percent -10 Sale 9.86
+    total -88.74
+
+    """
+  expect_switch(before, "--to Metro", after)
+}
 
 test "a tax on a bill below zero is worked out again" with scenarios {
   before = """

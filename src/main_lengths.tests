@@ -164,6 +164,70 @@ test "only a wall whose length changes has its filler moved to the wall" with sc
   })
 }
 
+test "a wall that ends with an appliance gets longer by a filler below it" with scenarios {
+  before = """
+    range Metro
+    wall 1200 Utility
+    unit M-B600 600 White base unit 99.00
+    appliance WM-60 600 Washer 399.00 # her own
+    handles M-KNOB 1 Steel knob 2.40
+    total 500.40
+
+    """
+  after = """
+    range Metro
+    wall 1250 Utility
+    unit M-B600 600 White base unit 99.00
+    appliance WM-60 600 Washer 399.00 # her own
+    filler M-FB 50 White base filler 14.00
+    handles M-KNOB 1 Steel knob 2.40
+    total 514.40
+
+    """
+  expect_switch(before, "--to Metro --length Utility=1250", after)
+}
+
+test "a surveyed wall's new filler goes at the wall, and not beside a held sink" with scenarios {
+  before = """
+    range Heritage
+    wall 1900 Window wall
+    sink H-S800 800 Oak sink base 310.00
+    holds 20 780 Sink
+    unit H-D500 500 Oak drawers 340.00 # cutlery
+    unit H-B600 600 Oak base unit 235.00
+    total 885.00
+
+    """
+  after = """
+    range Metro
+    wall 1880 Window wall
+    sink M-S800 800 White sink base 129.00
+    holds 20 780 Sink
+    unit M-D450 450 White drawers 149.00 # cutlery
+    unit M-B600 600 White base unit 99.00
+    filler M-FB 30 White base filler 14.00
+    handles M-BAR 7 Steel bar handle 27.30
+    total 418.30
+
+    """
+  expect_switch(before, "--to Metro --length 'Window wall=1880'", after)
+}
+
+test "a wall that ends with a tall filler can't have a new length" with scenarios {
+  text = """
+    range Heritage
+    wall 1200 Back
+    unit H-B600 600 Oak base unit 235.00
+    unit H-L500 500 Oak larder 610.00
+    filler H-FT 100 Oak tall filler 72.00
+    total 917.00
+
+    """
+  message = "quote:5: can't fit Back: "
+    + "what's tall has to cover just what it did, so it can't take up a new length"
+  expect_misfit(text, "--to Heritage --length Back=1230", message)
+}
+
 test "a length that can't be fitted leaves the quote unchanged" with scenarios {
   text = """
     range Metro
@@ -186,4 +250,17 @@ test "a wrong --length is quoted, and the quote is unchanged" with scenarios {
     ("Side=1200 --length Side=1260", `"Side=1200": this wall is named again by "Side=1260"`),
   )
   expect_refusal(side, "--to Metro --length {given}", "--length {message}")
+}
+
+test "a wall that only adds up to its new length is refused" with scenarios {
+  text = """
+    range Heritage
+    wall 1200 Side
+    unit H-B600 600 Oak base unit 235.00
+    unit H-D500 500 Oak drawers 340.00
+    total 575.00
+
+    """
+  message = "quote:2: this wall is 1200 mm long, but its lines add up to 1100 mm"
+  expect_refusal(text, "--to Metro --length Side=1100", message)
 }
