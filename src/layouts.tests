@@ -2,7 +2,7 @@
 // every layout. It only cuts fillers on the grid, where there's always a fit that's among the best.
 import random
 import ./catalog { Cabinet, Catalog, Level, Strip }
-import ./generated { grid, pick }
+import ./random_kitchens { grid, pick }
 import ./kitchen { Listed, Piece, Wall }
 import ./refit
 import ./samples
@@ -341,8 +341,11 @@ pub fn checked_refit(wall: Wall, target: Catalog, growth: Int = 0) -> List<Liste
 test "a wall gets the best of all its layouts, and is only refused if it has none" (seed: u64) {
   set_time_limit(5m)  // The model can take a minute on the slowest of these walls.
   var rng = random.new(seed)
-  (source, target) = (generated.range(edit rng, "Old"), generated.range(edit rng, "New"))
-  for _ in 0..5 { _ = checked_refit(generated.wall(edit rng, source), target) }
+  (source, target) =
+    (random_kitchens.range(edit rng, "Old"), random_kitchens.range(edit rng, "New"))
+  for _ in 0..5 {
+    _ = checked_refit(random_kitchens.wall(edit rng, source), target)
+  }
 }
 
 fn range_with_widths(edit rng: random.Rng, widths: [Int]) -> Catalog {
@@ -355,7 +358,9 @@ test "narrow units get the best layout that drops none of them" (seed: u64) {
   var rng = random.new(seed)
   source = range_with_widths(edit rng, [100, 150, 300, 400])
   target = range_with_widths(edit rng, [300, 350, 400, 500, 600])
-  for _ in 0..5 { _ = checked_refit(generated.wall(edit rng, source), target) }
+  for _ in 0..5 {
+    _ = checked_refit(random_kitchens.wall(edit rng, source), target)
+  }
 }
 
 // Where each of a wall's held pieces is in `pieces`, and its width there.
@@ -379,22 +384,23 @@ test "a wall with held pieces gets the best of all its layouts" (seed: u64, is_n
       range_with_widths(edit rng, [300, 350, 400, 500, 600]),
     )
   } else {
-    (generated.range(edit rng, "Old"), generated.range(edit rng, "New"))
+    (random_kitchens.range(edit rng, "Old"), random_kitchens.range(edit rng, "New"))
   }
 
   for _ in 0..5 {
-    _ = checked_refit(generated.held_wall(edit rng, source), target)
+    _ = checked_refit(random_kitchens.wall(edit rng, source, has_holds: true), target)
   }
 }
 
 test "a wall that fits with nothing held still fits, and no held piece changes" (seed: u64) {
   set_time_limit(120s)
   var rng = random.new(seed)
-  (source, target) = (generated.range(edit rng, "Old"), generated.range(edit rng, "New"))
+  (source, target) =
+    (random_kitchens.range(edit rng, "Old"), random_kitchens.range(edit rng, "New"))
   for _ in 0..20 {
-    wall = generated.held_wall(edit rng, source)
+    wall = random_kitchens.wall(edit rng, source, has_holds: true)
     plain = Wall { ..wall, pieces: wall.pieces.map(listed => Listed { ..listed, hold: none }) }
-    for growth in [0, generated.growth(edit rng, wall)] {
+    for growth in [0, random_kitchens.growth(edit rng, wall)] {
       _ = refit.refit(plain, target, growth) catch _ { continue }
       expect held_places(wall, refit.refit(wall, target, growth)) == held_places(wall, wall.pieces)
     }
@@ -404,16 +410,11 @@ test "a wall that fits with nothing held still fits, and no held piece changes" 
 test "a wall with a new length gets the best of all its layouts" (seed: u64, has_holds: Bool) {
   set_time_limit(5m)  // The model can take half a minute on a long row that gets longer.
   var rng = random.new(seed)
-  source = generated.range(edit rng, "Old")
-  target = if rng.chance(0.3) { copy source } else { generated.range(edit rng, "New") }
+  source = random_kitchens.range(edit rng, "Old")
+  target = if rng.chance(0.3) { copy source } else { random_kitchens.range(edit rng, "New") }
   for _ in 0..5 {
-    wall = if has_holds {
-      generated.held_wall(edit rng, source)
-    } else {
-      generated.wall(edit rng, source)
-    }
-
-    _ = checked_refit(wall, target, generated.growth(edit rng, wall))
+    wall = random_kitchens.wall(edit rng, source, has_holds)
+    _ = checked_refit(wall, target, random_kitchens.growth(edit rng, wall))
   }
 }
 
@@ -430,12 +431,7 @@ test "a surveyed wall's new filler is at the wall wherever it may be" (seed: u64
   }
 
   for _ in 0..5 {
-    wall = if has_holds {
-      generated.held_wall(edit rng, source)
-    } else {
-      generated.wall(edit rng, source)
-    }
-
+    wall = random_kitchens.wall(edit rng, source, has_holds)
     _ = checked_refit(wall, target, pick(edit rng, [-grid, grid]))
   }
 }

@@ -1,8 +1,9 @@
-// Types up generated ranges and walls, with every kind of line, and works out the whole quote that
-// a switch should give. The layouts come from `checked_refit`, and the rest from NOTES.md.
+// A model of a whole switch. It types up random ranges and walls, with every kind of line, and
+// works out just what the quote should become. The layouts come from `checked_refit`, and the rest
+// from README.md and NOTES.md.
 import random { Rng }
 import ./catalog { Cabinet, Catalog, Level, Product }
-import ./generated { pick }
+import ./random_kitchens { pick }
 import ./kitchen { Listed, Piece }
 import ./layouts
 import ./lengths { NewLength }
@@ -134,15 +135,10 @@ fn Case.add_other_lines(edit self, edit rng: Rng) {
 
 // Adds a wall, and returns its new pieces, or none if it can't be fitted.
 fn Case.add_wall(edit self, edit rng: Rng, source: Catalog, target: Catalog) -> List<Piece>? {
-  wall = if @has_holds {
-    generated.held_wall(edit rng, source)
-  } else {
-    generated.wall(edit rng, source)
-  }
-
+  wall = random_kitchens.wall(edit rng, source, @has_holds)
   var name = "North", growth = 0
   if @has_lengths and rng.chance(0.7) {
-    (name, growth) = ("East{@asked.size}", generated.growth(edit rng, wall))
+    (name, growth) = ("East{@asked.size}", random_kitchens.growth(edit rng, wall))
     @asked.push(lengths.read("{name}={wall.length + growth}"))
   }
 
@@ -302,8 +298,8 @@ fn Case.expected_lines(self) -> List<Text> {
 
 fn check_generated_quote(seed: u64, is_crlf: Bool, has_holds: Bool, has_lengths: Bool = false) {
   var rng = random.new(seed)
-  source = generated.range(edit rng, "Old")
-  target = if rng.chance(0.15) { copy source } else { generated.range(edit rng, "New") }
+  source = random_kitchens.range(edit rng, "Old")
+  target = if rng.chance(0.15) { copy source } else { random_kitchens.range(edit rng, "New") }
   var case = Case {
     has_holds,
     has_lengths,

@@ -1,5 +1,6 @@
-// Random ranges and walls. They're built directly, and not by the code that reads files. Every
-// width is a multiple of `grid`, and there are few of them, so that fits and ties are common.
+// Draws random ranges and walls for the slow models, and has no tests of its own. They're built
+// directly, and not by the code that reads files. Every width is a multiple of `grid`, and there
+// are few of them, so that fits and ties are common.
 import random { Rng }
 import ./catalog { Cabinet, Catalog, Handle, Level, Panel, Product, Purpose, Strip }
 import ./kitchen { Hold, Listed, Piece, Wall }
@@ -64,8 +65,13 @@ fn cabinets(edit rng: Rng, name: Str, job: Job) -> List<Cabinet> {
   made
 }
 
-// The pieces are numbered from line 1. Neighbors often have one purpose, so that they can merge.
-pub fn wall(edit rng: Rng, source: Catalog) -> Wall {
+// The pieces are numbered from line 1.
+pub fn wall(edit rng: Rng, source: Catalog, has_holds: Bool = false) -> Wall {
+  if has_holds { held_wall(edit rng, source) } else { plain_wall(edit rng, source) }
+}
+
+// Neighbors often have one purpose, so that they can merge.
+fn plain_wall(edit rng: Rng, source: Catalog) -> Wall {
   var pieces = List<Listed>(), purpose = pick(edit rng, source.cabinets).purpose, length = 0
   count = rng.between(1, 5)
   while pieces.size < count or length == 0 {
@@ -79,8 +85,8 @@ pub fn wall(edit rng: Rng, source: Catalog) -> Wall {
 }
 
 // A wall with more gaps and fixed cabinets, most of which are held. A hold has its piece's line.
-pub fn held_wall(edit rng: Rng, source: Catalog) -> Wall {
-  var pieces = wall(edit rng, source).pieces, start = 0
+fn held_wall(edit rng: Rng, source: Catalog) -> Wall {
+  var pieces = plain_wall(edit rng, source).pieces, start = 0
   for edit listed in pieces {
     if rng.chance(0.15) { listed.piece = :gap(300) }
     if rng.chance(0.3) and edit listed.piece is :cabinet(cabinet) { cabinet.is_fixed = true }

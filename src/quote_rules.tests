@@ -1,5 +1,6 @@
-// Switches generated quotes, and checks the rules on the text that comes out. The checks split the
-// text themselves, and tell what a product is from its code.
+// Switches generated and damaged quotes between the example's two ranges, and checks the rules that
+// must always hold on the text that comes out, without working out what it should be. The checks
+// split the text themselves, and tell what a product is from its code.
 import ./catalog { Catalog }
 import ./problem { Problem }
 import ./quote
