@@ -4,7 +4,7 @@ import ./bill_audit
 import ./catalog { Catalog }
 import ./lengths { NewLength }
 import ./quote { Line, Quote }
-import ./survey { Plan, Spot }
+import ./audit_reader { Plan, Spot }
 
 pub type Breach =
   | unreadable
@@ -31,8 +31,8 @@ pub fn find_breach(
   asked: [NewLength] = [],
 ) -> Breach? {
   switched = quote.parse(text) catch _ { return :unreadable }
-  old_walls = survey.walls(original, source) else return :unreadable
-  new_walls = survey.walls(switched, target) else return :unreadable
+  old_walls = audit_reader.walls(original, source) else return :unreadable
+  new_walls = audit_reader.walls(switched, target) else return :unreadable
   if new_walls.map(wall => wall.length)
       != original.lines.filter_map(line => wanted_length(line, asked)) {
     return :wall_changed
@@ -201,7 +201,7 @@ fn own_words(quote: Quote, catalog: Catalog) -> List<Text> {
     note = words[note_at..].join(" ")
     kept: Text = match line.entry {
       :item(item) if item.kind != :appliance => {
-        listed = survey.product_for(item, catalog)?.description
+        listed = audit_reader.product_for(item, catalog)?.description
         if item.description.is_empty() or listed == item.description {
           note
         } else {

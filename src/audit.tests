@@ -55,8 +55,8 @@ fn breach_between(
   source: Catalog,
   target: Catalog,
 ) -> Breach? {
-  was = survey.walls(wall_quote(length, before), source) else return :unreadable
-  now = survey.walls(wall_quote(length, after), target) else return :unreadable
+  was = audit_reader.walls(wall_quote(length, before), source) else return :unreadable
+  now = audit_reader.walls(wall_quote(length, after), target) else return :unreadable
   compare_walls(was[0], now[0], target)
 }
 
@@ -127,7 +127,7 @@ test "a width that the catalog doesn't sell is noticed" {
     ["unit H-B300 450", "filler H-FB 50"],
     ["gap 495", "filler H-FB 5"],
   )
-  expect survey.walls(wall_quote(500, after), heritage()) is none
+  expect audit_reader.walls(wall_quote(500, after), heritage()) is none
 }
 
 const example: Str = embed "../example/quote.txt"

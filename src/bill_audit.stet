@@ -2,7 +2,7 @@
 // themselves, and don't call the modules that wrote the bill.
 import ./catalog { Catalog, Level }
 import ./quote { Item, Quote }
-import ./survey { Plan, Spot }
+import ./audit_reader { Plan, Spot }
 
 fn items(quote: Quote) -> List<Item> {
   quote.lines.filter_map(line => if line.entry is :item(item) { some(copy item) } else { none })
@@ -11,7 +11,7 @@ fn items(quote: Quote) -> List<Item> {
 pub fn has_catalog_prices(quote: Quote, catalog: Catalog) -> Bool {
   for item in items(quote) {
     if item.kind == :appliance { continue }
-    product = survey.product_for(item, catalog) else return false
+    product = audit_reader.product_for(item, catalog) else return false
     count: Int = if item.kind is :handles | :panels { item.number } else { 1 }
     if i128(item.price.units) != i128(product.price.units) * count { return false }
   }

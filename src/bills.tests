@@ -104,7 +104,7 @@ test "repricing a quote that's right changes none of its sums, or is refused" (
   }
 
   text = lines.map(line => line.text).join("\n")
-  right = totals.recount(quote.parse("range Heritage\n{text}\ntotal 0.00"))
+  right = totals.add_up(quote.parse("range Heritage\n{text}\ntotal 0.00"))
   repriced = switch.switch(quote.parse(right), heritage(), heritage()).text catch Problem(e) {
     typed = right.lines()
     first = typed.find(typed[e.line - 1]) else panic("a line is in its quote")

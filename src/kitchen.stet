@@ -62,16 +62,18 @@ pub spec fn Listed.is_pinned(self) -> Bool { @piece.is_fixed() and @hold is none
 
 pub spec fn length_of(pieces: [Listed]) -> Int { pieces.sum(listed => listed.piece.width()) }
 
+// A wall has two names, since messages and the summary show its words with single spaces, while
+// --length has to match the spacing that was typed.
 pub data Wall {
   line: Int,
-  name: Text,
+  display_name: Text,
+  typed_name: Text = "",
   length: Millimeters,
   pieces: List<Listed> = [],
-  typed_name: Text = "",
 }
 
 pub fn Wall.title(self) -> Text {
-  if @name.is_empty() { "the wall at line {@line}" } else { @name }
+  if @display_name.is_empty() { "the wall at line {@line}" } else { @display_name }
 }
 
 // Returns where each piece starts and ends.
@@ -146,7 +148,7 @@ spec fn is_as_typed(wall: Wall, at: Int, quote: Quote, catalog: Catalog) -> Bool
 spec fn are_as_typed(walls: [Wall], quote: Quote, catalog: Catalog) -> Bool {
   every wall in walls {
     quote.lines.get(wall.line - 1) is some(heading)
-      and heading.entry == :wall(wall.length, wall.name)
+      and heading.entry == :wall(wall.length, wall.display_name)
       and every at in 0..wall.pieces.size { is_as_typed(wall, at, quote, catalog) }
   }
 }
@@ -256,7 +258,7 @@ fn list_walls(quote: Quote, catalog: Catalog) -> List<Wall> {
     line = at + 1
     piece: Piece = match text_line.entry {
       :wall(length, name) => {
-        found.push(Wall { line, name, length, typed_name: text_line.typed_name() })
+        found.push(Wall { line, display_name: name, length, typed_name: text_line.typed_name() })
         continue
       }
       :gap(width) => :gap(width)

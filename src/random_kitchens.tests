@@ -81,7 +81,7 @@ fn plain_wall(edit rng: Rng, source: Catalog) -> Wall {
     pieces.push(Listed { line: pieces.size + 1, piece: next })
   }
 
-  Wall { line: 0, name: "", length, pieces }
+  Wall { line: 0, display_name: "", length, pieces }
 }
 
 // A wall with more gaps and fixed cabinets, most of which are held. A hold has its piece's line.
@@ -109,7 +109,7 @@ fn held_wall(edit rng: Rng, source: Catalog) -> Wall {
     start += listed.piece.width()
   }
 
-  Wall { line: 0, name: "", length: start, pieces }
+  Wall { line: 0, display_name: "", length: start, pieces }
 }
 
 // How much longer a survey finds the wall, which always has some length left.

@@ -6,7 +6,7 @@ import ./kitchen { Piece, Wall, length_of }
 import ./lengths { NewLength, is_length_for }
 import ./problem { Problem }
 import ./quote { Item, Kind, Quote }
-import ./recount
+import ./fitting_lines
 import ./refit { Misfit }
 import ./summary
 import ./totals
@@ -38,12 +38,12 @@ pub fn switch(
   var draft = Draft(original)
   draft.rename_range(target.name)
   for at, wall in walls { write_wall(edit draft, original, wall, fitted[at]) }
-  recount.update(edit draft, original, source, target, fitted) catch Misfit(misfit) {
+  fitting_lines.update(edit draft, original, source, target, fitted) catch Misfit(misfit) {
     fail CannotFit { problems: [misfit.problem] }
   }
 
   edited = quote.parse(draft.text()) catch problem { panic("wrote a bad line: {problem.message}") }
-  text = totals.recount(edited) catch problem {
+  text = totals.add_up(edited) catch problem {
     fail Problem(draft.original_line(problem.line), problem.message)
   }
 

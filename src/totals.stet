@@ -5,7 +5,7 @@ import ./problem { Problem }
 import ./quote { Entry, Percentage, Quote }
 
 // Returns the quote's text with its sums put right. A line that's right already isn't touched.
-pub fn recount(quote: Quote) -> Text {
+pub fn add_up(quote: Quote) -> Text {
   entries = with_sums(quote.entries())
   var lines = List<Text>()
   for at, line in quote.lines {

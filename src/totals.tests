@@ -1,5 +1,5 @@
-fn recounted(text: Str) -> Text {
-  recount(quote.parse("range Oak\n" + text)).trim_prefix("range Oak\n")
+fn added_up(text: Str) -> Text {
+  add_up(quote.parse("range Oak\n" + text)).trim_prefix("range Oak\n")
 }
 
 test "each sum is worked out from the lines above it" {
@@ -27,16 +27,16 @@ test "each sum is worked out from the lines above it" {
     subtotal               192.61
     total                 1155.65
     """
-  expect recounted(before) == after
+  expect added_up(before) == after
 }
 
 test "a sum that's right keeps its spelling" {
-  expect recounted("charge 1000.00\ntotal 1,000.00") == "charge 1000.00\ntotal 1,000.00"
+  expect added_up("charge 1000.00\ntotal 1,000.00") == "charge 1000.00\ntotal 1,000.00"
 }
 
 test "a sum that's too large is refused" {
   huge = "charge 90000000000000000.00\n"
-  expect recounted(huge + each(huge, "percent 200 0.00\n") + "total 0.00") fails Problem {
+  expect added_up(huge + each(huge, "percent 200 0.00\n") + "total 0.00") fails Problem {
     line: 3,
     ..,
   }
