@@ -61,16 +61,16 @@ fn wanted_length(line: Line, asked: [NewLength]) -> Int? {
 
 fn compare_walls(was: Plan, now: Plan, target: Catalog) -> Breach? {
   if not keeps_holds(was, now) { return :hold_broken }
-  pinned = was.spots.filter(spot => spot.holds is none and is_pinned(spot, target))
-  if not pinned.all(spot => has_spot(now.spots, spot)) { return :fixed_piece_moved }
-  if not now.spots.all(spot => spot.holds is not none or has_right_pin(spot, pinned)) {
+  staying = was.spots.filter(spot => stays_put(spot, target))
+  if not staying.all(spot => has_spot(now.spots, spot)) { return :fixed_piece_moved }
+  if not now.spots.all(spot => spot.holds is not none or has_right_pin(spot, staying)) {
     return :pin_changed
   }
 
   if tall_stretches(was) != tall_stretches(now) { return :tall_edge_moved }
 
-  old_rows = sides(was).flat_map(side => rows(side, pinned))
-  new_rows = sides(now).flat_map(side => rows(side, pinned))
+  old_rows = sides(was).flat_map(side => rows(side, staying))
+  new_rows = sides(now).flat_map(side => rows(side, staying))
   if old_rows.map(row => copy row[0].use) != new_rows.map(row => copy row[0].use) {
     return :purpose_changed
   }
@@ -116,15 +116,16 @@ fn has_stray_holds(quote: Quote) -> Bool {
   false
 }
 
-fn is_pinned(spot: Spot, target: Catalog) -> Bool {
+fn stays_put(spot: Spot, target: Catalog) -> Bool {
+  if spot.holds is not none { return false }
   :cabinet(purpose) = spot.use else return spot.use != :filler
   spot.pin is not none
     or target.cabinets.any(cabinet => cabinet.purpose == purpose and cabinet.is_fixed)
 }
 
 // A pin has to last, or the next switch could move its cabinet. Only what stayed put may gain one.
-fn has_right_pin(spot: Spot, pinned: [Spot]) -> Bool {
-  was = pinned.first_where(other => is_same_place(other, spot)) else return spot.pin is none
+fn has_right_pin(spot: Spot, staying: [Spot]) -> Bool {
+  was = staying.first_where(other => is_same_place(other, spot)) else return spot.pin is none
   was.pin is none or spot.pin == was.pin
 }
 
@@ -144,12 +145,13 @@ fn tall_stretches(wall: Plan) -> List<(Int, Int)> {
     .map(side => (side[0].start, side.sum(spot => spot.width)))
 }
 
-// Groups the neighbors that have one use, looking past fillers. What's pinned or held stands alone.
-fn rows(side: [Spot], pinned: [Spot]) -> List<List<Spot>> {
+// Groups the neighbors that have one use, looking past fillers. What stays put or is held stands
+// alone.
+fn rows(side: [Spot], staying: [Spot]) -> List<List<Spot>> {
   spots = side.filter(spot => spot.use != :filler)
   spots
     .chunks_by(spot => {
-      is_alone = spot.holds is not none or has_spot(pinned, spot)
+      is_alone = spot.holds is not none or has_spot(staying, spot)
       (copy spot.use, if is_alone { some((spot.start, spot.width)) } else { none })
     })
     .map(row => copy row)

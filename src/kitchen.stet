@@ -18,6 +18,7 @@ pub fn Piece.width(self) -> Millimeters {
   }
 }
 
+// This goes by the quote and its own catalog. Whether the piece may move is `Listed.stays_put`.
 pub fn Piece.is_fixed(self) -> Bool {
   match self {
     :cabinet(cabinet) => cabinet.is_fixed
@@ -57,8 +58,17 @@ pub data Hold { line: Int, span: Span }
 // A piece, and the number of the line that lists it.
 pub data Listed { line: Int, piece: Piece, hold: Hold? = none }
 
-// A fixed piece keeps both of its edges, unless it's held.
-pub spec fn Listed.is_pinned(self) -> Bool { @piece.is_fixed() and @hold is none }
+// Such a piece stays put in any range.
+pub spec fn Listed.is_fixed_and_not_held(self) -> Bool { @piece.is_fixed() and @hold is none }
+
+// Whether the piece keeps both of its edges in a switch to `target`. One corner unit can't become
+// two, even if only the new catalog says that it's a corner.
+pub fn Listed.stays_put(self, target: Catalog) -> Bool {
+  if @hold is not none { return false }
+  :cabinet(original) = @piece else return @piece.is_fixed()
+  original.is_fixed
+    or target.cabinets.any(cabinet => cabinet.is_fixed and cabinet.purpose == original.purpose)
+}
 
 pub spec fn length_of(pieces: [Listed]) -> Int { pieces.sum(listed => listed.piece.width()) }
 
@@ -113,7 +123,7 @@ spec fn distance_along(lines: [Line]) -> Int {
   distance_along(lines[..lines.size - 1]) + typed_width(last.entry)
 }
 
-spec fn must_stay(entry: Entry, catalog: Catalog) -> Bool {
+spec fn is_listed_as_fixed(entry: Entry, catalog: Catalog) -> Bool {
   :item(item) = entry else return entry is :gap(_)
   listing = catalog.cabinets.first_where(cabinet => cabinet.product.code == item.code)
   item.kind is :sink | :fixed | :appliance
@@ -142,7 +152,7 @@ spec fn is_as_typed(wall: Wall, at: Int, quote: Quote, catalog: Catalog) -> Bool
     and is_named_by(listed.piece, quote.lines[listed.line - 1].entry, catalog)
     and length_of(wall.pieces[..at]) == distance_along(quote.lines[..listed.line - 1])
     and listed.piece.width() == typed_width(quote.lines[listed.line - 1].entry)
-    and listed.piece.is_fixed() == must_stay(quote.lines[listed.line - 1].entry, catalog)
+    and listed.piece.is_fixed() == is_listed_as_fixed(quote.lines[listed.line - 1].entry, catalog)
 }
 
 spec fn are_as_typed(walls: [Wall], quote: Quote, catalog: Catalog) -> Bool {
@@ -301,7 +311,7 @@ fn look_up(item: Item, catalog: Catalog, line: Int) -> Piece {
   require item.kind.is_on_wall
   claim if succeeds { is_named_by(result, :item(item), catalog) }
   claim if succeeds {
-    result.width() == item.number and result.is_fixed() == must_stay(:item(item), catalog)
+    result.width() == item.number and result.is_fixed() == is_listed_as_fixed(:item(item), catalog)
   }
 
   width = Int(item.number)

@@ -15,7 +15,7 @@ fn width_of(pieces: [Piece]) -> Int { pieces.sum(piece => Int(piece.width())) }
 
 fn length_of(pieces: [Listed]) -> Int { pieces.sum(listed => Int(listed.piece.width())) }
 
-fn is_pinned(listed: Listed, target: Catalog) -> Bool {
+fn stays_put(listed: Listed, target: Catalog) -> Bool {
   listed.hold is none and match listed.piece {
     :cabinet(was) =>
       was.is_fixed or target.cabinets.any(new => new.purpose == was.purpose and new.is_fixed)
@@ -71,7 +71,7 @@ fn selections(offered: [Piece], room: Int) -> List<List<Piece>> {
 // The held pieces that changed, the units that did, the distance, and the price of the cabinets.
 type Score = (Int, Int, Int, Int)
 
-// A stretch has nothing pinned in it, and is either all tall or not tall at all. An end is exposed
+// Nothing in a stretch stays put, and it's either all tall or not tall at all. An end is exposed
 // if it's beside a gap. Only the one at the wall's right end grows or shrinks with the wall.
 data Stretch { pieces: List<Listed>, start: Int, is_exposed: [Bool; 2], growth: Int }
 
@@ -79,7 +79,7 @@ fn Stretch.length(self) -> Int { length_of(@pieces) + @growth }
 
 fn stretches(wall: Wall, target: Catalog, growth: Int) -> List<Stretch> {
   parts = wall.pieces
-    .split_where(listed => is_pinned(listed, target))
+    .split_where(listed => stays_put(listed, target))
     .flat_map(part => part.chunks_by(listed => level_of(listed.piece) == :tall))
   gaps = wall.pieces.filter(listed => listed.piece is :gap(_)).map(listed => listed.line)
   parts.map(part => Stretch {
@@ -290,11 +290,11 @@ fn Stretch.sources(self, fitted: [Listed], target: Catalog) -> List<Layout> {
   [layout]
 }
 
-fn in_place(pinned: Piece, target: Catalog) -> Piece? {
-  if pinned is :cabinet(was) { equivalent(was, was.width, target) } else { pinned }
+fn in_place(piece: Piece, target: Catalog) -> Piece? {
+  if piece is :cabinet(was) { equivalent(was, was.width, target) } else { piece }
 }
 
-// The filler that goes after a wall's last piece, if that's pinned and the wall grows.
+// The filler that goes after a wall's last piece, if that stays put and the wall grows.
 fn closing(wall: Wall, growth: Int, target: Catalog) -> Piece? {
   var level = Level.base
   for listed in wall.pieces {
@@ -308,21 +308,21 @@ fn closing(wall: Wall, growth: Int, target: Catalog) -> Piece? {
 
 // Refits a wall, and expects the best layout, or a refusal only if the model has none either.
 pub fn checked_refit(wall: Wall, target: Catalog, growth: Int = 0) -> List<Listed>? {
-  pinned = wall.pieces.filter(listed => is_pinned(listed, target))
+  staying = wall.pieces.filter(listed => stays_put(listed, target))
   last = wall.pieces[wall.pieces.size - 1]
-  needs_closing = growth != 0 and is_pinned(last, target)
+  needs_closing = growth != 0 and stays_put(last, target)
   is_stuck = (growth != 0 and level_of(last.piece) == :tall)
     or (needs_closing and closing(wall, growth, target) is none)
   fitted = refit.refit(wall, target, growth) catch _ {
     expect is_stuck
-      or pinned.any(listed => in_place(listed.piece, target) is none)
+      or staying.any(listed => in_place(listed.piece, target) is none)
       or stretches(wall, target, growth).any(stretch => stretch.best_score(target) is none)
     return none
   }
 
   expect not is_stuck and length_of(fitted) == wall.length + growth
   expect fitted.map(new => new.line).is_sorted()
-  for was in pinned {
+  for was in staying {
     var own = fitted.filter(new => new.line == was.line)
     if needs_closing and was == last { expect own.pop()?.piece == closing(wall, growth, target) }
     expect own is [only] and in_place(was.piece, target) == only.piece

@@ -22,7 +22,7 @@ spec fn may_replace(new: Piece, original: Listed) -> Bool {
   match new {
     :cabinet(cabinet) => original.piece is :cabinet(was) and cabinet.purpose == was.purpose
     :filler(..) => original.piece is :cabinet(_) | :filler(..)
-      and not original.is_pinned()
+      and not original.is_fixed_and_not_held()
       and stands_tall(new) == stands_tall(original.piece)
     :gap(_) if original.hold is not none => original.piece is :gap(_)
     :appliance(_) | :gap(_) => new == original.piece
@@ -58,7 +58,7 @@ spec fn has_in_place(fitted: [Listed], original: Listed, start: Int) -> Bool {
 
 spec fn keeps_fixed_pieces(fitted: [Listed], originals: [Listed]) -> Bool {
   every at, listed in originals {
-    if listed.is_pinned() { has_in_place(fitted, listed, length_of(originals[..at])) }
+    if listed.is_fixed_and_not_held() { has_in_place(fitted, listed, length_of(originals[..at])) }
   }
 }
 
@@ -123,10 +123,11 @@ spec fn all_available(fitted: [Listed], target: Catalog) -> Bool {
 // The range has no cabinet for this purpose, or none of this width for one that has to stay put.
 spec fn lacks_equivalent(listed: Listed, target: Catalog) -> Bool {
   :cabinet(was) = listed.piece else return false
-  is_pinned = was.is_fixed
+  is_fixed_in_either_range = was.is_fixed
     or any new in target.cabinets { new.purpose == was.purpose and new.is_fixed }
   every new in target.cabinets {
-    new.purpose != was.purpose or (is_pinned and listed.hold is none and new.width != was.width)
+    new.purpose != was.purpose
+      or (is_fixed_in_either_range and listed.hold is none and new.width != was.width)
   }
 }
 
@@ -140,7 +141,7 @@ spec fn lacks_filler(target: Catalog, level: Level, width: Int) -> Bool {
 spec fn cannot_take_up(wall: Wall, target: Catalog, growth: Int) -> Bool {
   last = wall.pieces.last() else return false
   if stands_tall(last.piece) { return true }
-  stays_put(last, target)
+  last.stays_put(target)
     and (last.piece is :gap(_) or lacks_filler(target, closing_level(wall), growth))
 }
 
@@ -210,15 +211,15 @@ fn lay_out(wall: Wall, target: Catalog, watched: [Bank], growth: Int) -> List<Li
     invariant 0 <= start <= at and length_of(fitted) == length_of(wall.pieces[..start])
 
     // Each fixed piece so far is before this stretch, and has been put in its place.
-    invariant every i in start..at { not wall.pieces[i].is_pinned() }
+    invariant every i in start..at { not wall.pieces[i].is_fixed_and_not_held() }
     invariant every i in 0..start {
-      if wall.pieces[i].is_pinned() {
+      if wall.pieces[i].is_fixed_and_not_held() {
         has_in_place(fitted, wall.pieces[i], length_of(wall.pieces[..i]))
       }
     }
 
     // A stretch is only empty after something that stays put.
-    invariant if at > 0 and start == at { stays_put(wall.pieces[at - 1], target) }
+    invariant if at > 0 and start == at { wall.pieces[at - 1].stays_put(target) }
 
     invariant origin == length_of(fitted)
     invariant every i in 0..start { keeps_span(fitted, 0, wall.pieces[i]) }
@@ -230,7 +231,7 @@ fn lay_out(wall: Wall, target: Catalog, watched: [Bank], growth: Int) -> List<Li
 
     invariant skyline(fitted) == skyline(wall.pieces[..start])
 
-    if stays_put(listed, target) {
+    if listed.stays_put(target) {
       fitted.append(refit_stretch(wall.pieces, start, at, origin, target, watched))
       fitted.push(replace_in_place(listed, target))
       start = at + 1
@@ -269,7 +270,7 @@ fn check_end(wall: Wall, target: Catalog, growth: Int) {
     )
   }
 
-  if growth < 0 and stays_put(last, target) {
+  if growth < 0 and last.stays_put(target) {
     fail Misfit(last.line, "this has to stay put, so the wall can't be any shorter")
   }
 }
@@ -293,14 +294,6 @@ fn closing_level(wall: Wall) -> Level {
   if levels.last() == :upper { :upper } else { :base }
 }
 
-// One corner unit can't become two, even if only the new catalog says that it's a corner.
-fn stays_put(listed: Listed, target: Catalog) -> Bool {
-  if listed.hold is not none { return false }
-  :cabinet(original) = listed.piece else return listed.piece.is_fixed()
-  original.is_fixed
-    or target.cabinets.any(cabinet => cabinet.is_fixed and cabinet.purpose == original.purpose)
-}
-
 fn replace_in_place(listed: Listed, target: Catalog) -> Listed {
   require listed.piece is not :filler(..)
   claim if succeeds {
@@ -308,7 +301,7 @@ fn replace_in_place(listed: Listed, target: Catalog) -> Listed {
   }
 
   claim if succeeds { is_available(result.piece, target) }
-  claim if fails and stays_put(listed, target) { lacks_equivalent(listed, target) }
+  claim if fails and listed.stays_put(target) { lacks_equivalent(listed, target) }
 
   :cabinet(original) = listed.piece else return listed
   options = equivalents(original, target, listed.line)
@@ -365,7 +358,7 @@ fn refit_stretch(
 ) -> List<Listed> {
   require 0 <= start <= end <= pieces.size
   proved require growth == 0 or (start < end and not stands_tall(pieces[start].piece))
-  proved require every i in start..end { not pieces[i].is_pinned() }
+  proved require every i in start..end { not pieces[i].is_fixed_and_not_held() }
   proved require every i in start..end {
     stands_tall(pieces[i].piece) == stands_tall(pieces[start].piece)
   }
@@ -460,7 +453,7 @@ spec fn has_every_width(slot: Slot, original: Listed, target: Catalog) -> Bool {
 
 fn slots_for(pieces: [Listed], start: Int, end: Int, target: Catalog, room: Int) -> List<Slot> {
   require 0 <= start < end <= pieces.size
-  proved require every i in start..end { not pieces[i].is_pinned() }
+  proved require every i in start..end { not pieces[i].is_fixed_and_not_held() }
   proved require every i in start..end {
     stands_tall(pieces[i].piece) == stands_tall(pieces[start].piece)
   }
@@ -504,7 +497,7 @@ fn slots_for(pieces: [Listed], start: Int, end: Int, target: Catalog, room: Int)
 }
 
 fn own_slot(listed: Listed, next: read Listed?, target: Catalog, room: Int) -> Slot {
-  proved require not listed.is_pinned()
+  proved require not listed.is_fixed_and_not_held()
   claim if succeeds {
     is_slot_for(result, listed)
       and asks_for_span(result, listed)
@@ -529,7 +522,7 @@ fn own_slot(listed: Listed, next: read Listed?, target: Catalog, room: Int) -> S
     :filler(strip, _) if listed.hold is none =>
       (:old_filler, cut_strips(target, strip.level, room, strip.product.code))
     :gap(_) if listed.hold is some(hold) => (:held_gap(hold.span), [])
-    else => panic("a stretch has nothing pinned in it, and only cabinets and gaps are held")
+    else => panic("nothing in a stretch stays put, and only cabinets and gaps are held")
   }
 
   Slot { line: listed.line, role, width: listed.piece.width(), options }
@@ -542,7 +535,7 @@ fn may_merge(unit: Cabinet, next: read Listed?) -> Bool {
 
 // One filler may be added where a held piece meets its neighbor, unless that's a filler already.
 fn joint_slot(left: Listed, right: Listed, target: Catalog, room: Int) -> List<Slot> {
-  proved require not left.is_pinned(), not right.is_pinned()
+  proved require not left.is_fixed_and_not_held(), not right.is_fixed_and_not_held()
   proved require stands_tall(left.piece) == stands_tall(right.piece)
   claim every slot in result { is_slot_for(slot, left) or is_slot_for(slot, right) }
   claim every slot in result { offers_only_available(slot, target) and slot.width == 0 }
@@ -563,7 +556,7 @@ fn joint_slot(left: Listed, right: Listed, target: Catalog, room: Int) -> List<S
 
 // A filler may be added at each end of a stretch, unless it has its own there already.
 fn end_slot(last: Listed, beyond: read Listed?, target: Catalog, room: Int) -> List<Slot> {
-  proved require not last.is_pinned()
+  proved require not last.is_fixed_and_not_held()
   claim every slot in result { is_slot_for(slot, last) and slot.width == 0 }
   claim every slot in result { offers_only_available(slot, target) }
 
