@@ -14,8 +14,8 @@ fn Fitting.noun(self) -> Text {
   if self is :panels(level) { "{level.name} end panel" } else { "handle" }
 }
 
-// `sums_above` counts percentages as well as subtotals and totals.
-type Existing { line: Int, fitting: Fitting, product: Product, sums_above: Int }
+// Each percentage, subtotal or total ends a section of the bill. They're numbered from 0.
+type Existing { line: Int, fitting: Fitting, product: Product, section: Int }
 
 // What a line counts, if it's for handles or for one of the catalog's end panels.
 spec fn fitting_of(entry: Entry, source: Catalog) -> Fitting? {
@@ -33,11 +33,10 @@ spec fn name_one_product(first: Line, later: Line) -> Bool {
   first.entry is :item(a) and later.entry is :item(b) and a.code == b.code
 }
 
-spec fn count_sums(lines: [Line]) -> Int {
+spec fn section_after(lines: [Line]) -> Int {
   lines.count(line => line.entry is :percent(..) | :subtotal(_) | :total(_))
 }
 
-// Each count goes on the first line that had it before. One that's new is added below the others.
 pub fn update(
   edit draft: Draft,
   original: Quote,
@@ -59,7 +58,7 @@ pub fn update(
     every from, first in original.lines {
       every to, later in original.lines {
         if are_merged(first, later, source) {
-          count_sums(original.lines[..from]) == count_sums(original.lines[..to])
+          section_after(original.lines[..from]) == section_after(original.lines[..to])
         }
       }
     }
@@ -67,6 +66,16 @@ pub fn update(
 
   existing = existing_lines(original, source)
   check_repeats(existing)
+  write(edit draft, original, existing, needed_items(existing, source, target, fitted))
+}
+
+// Returns the one line that each fitting should have, unless the walls need none of it.
+fn needed_items(
+  existing: [Existing],
+  source: Catalog,
+  target: Catalog,
+  fitted: [Wall],
+) -> Map<Fitting, Item> {
   var needed = Map<Fitting, Item>()
   handle = chosen_handle(existing, source)
   if handles_item(fitted, target, handle) is some(item) { needed[:handles] = item }
@@ -75,13 +84,27 @@ pub fn update(
     if panels_item(fitted, target, level, panel) is some(item) { needed[:panels(level)] = item }
   }
 
+  needed
+}
+
+// A fitting's whole count goes on its first line, so any repeat of that line is removed. A fitting
+// that had no line is added below the others.
+fn write(edit draft: Draft, original: Quote, existing: [Existing], needed: Map<Fitting, Item>) {
+  var seen = Set<Fitting>()
   for listed in existing {
-    items: List<Item> = if needed.get(listed.fitting) is some(item) { [item] } else { [] }
+    is_first = not seen.has(listed.fitting)
+    items: List<Item> = if is_first and needed.get(listed.fitting) is some(item) {
+      [item]
+    } else {
+      []
+    }
+
     draft.replace(listed.line, listed.product, items)
-    needed.retain((fitting, _) => fitting != listed.fitting)
+    seen.add(listed.fitting)
   }
 
-  for _, item in needed {
+  for fitting, item in needed {
+    if seen.has(fitting) { continue }
     draft.add_below(existing.last()?.line else end_of_walls(original), item)
   }
 }
@@ -92,7 +115,7 @@ spec fn is_found(found: [Existing], lines: [Line], at: Int, source: Catalog) -> 
     listed.fitting == fitting
       and lines[at].entry is :item(item)
       and listed.product.code == item.code
-      and listed.sums_above == count_sums(lines[..at])
+      and listed.section == section_after(lines[..at])
   }
 }
 
@@ -101,24 +124,19 @@ fn existing_lines(original: Quote, source: Catalog) -> List<Existing> {
     every at in 0..original.lines.size { is_found(result, original.lines, at, source) }
   }
 
-  var found = List<Existing>(), sums_above = 0
+  var found = List<Existing>(), section = 0
   for at, text_line in original.lines {
-    if text_line.entry is :percent(..) | :subtotal(_) | :total(_) { sums_above += 1 }
+    if text_line.entry is :percent(..) | :subtotal(_) | :total(_) { section += 1 }
     :item(item) = text_line.entry else continue
     line = at + 1
     if item.kind == :handles {
       handle = source.handles.first_where(handle => handle.product.code == item.code)
         else fail Problem(line, "{source.name} has no handle {item.code}")
-      found.push(Existing { line, fitting: :handles, product: handle.product, sums_above })
+      found.push(Existing { line, fitting: :handles, product: handle.product, section })
     } else if item.kind == :panels {
       panel = source.panels.first_where(panel => panel.product.code == item.code)
         else fail Problem(line, "{source.name} has no end panel {item.code}")
-      found.push(Existing {
-        line,
-        fitting: :panels(panel.level),
-        product: panel.product,
-        sums_above,
-      })
+      found.push(Existing { line, fitting: :panels(panel.level), product: panel.product, section })
     }
   }
 
@@ -129,14 +147,14 @@ fn existing_lines(original: Quote, source: Catalog) -> List<Existing> {
 fn check_repeats(existing: [Existing]) {
   claim succeeds == every a in existing {
     every b in existing {
-      if a.fitting == b.fitting { a.product == b.product and a.sums_above == b.sums_above }
+      if a.fitting == b.fitting { a.product == b.product and a.section == b.section }
     }
   }
 
   for listed in existing {
     first = existing.first_where(other => other.fitting == listed.fitting)
       else panic("a line has its own fitting")
-    if listed.sums_above != first.sums_above {
+    if listed.section != first.section {
       fail Problem(
         listed.line,
         "{listed.fitting.noun()}s are counted for the whole quote, "
@@ -191,7 +209,8 @@ fn handles_item(fitted: [Wall], target: Catalog, chosen: Handle?) -> Item? {
   if count == 0 { return none }
   line = fitted[0].line
   in_style = target.handles.filter(handle => handle.style == chosen?.style)
-  handle = in_style.min_by(handle => handle.product.code != chosen?.product.code)
+  handle = in_style.first_where(handle => handle.product.code == chosen?.product.code)
+    else in_style.first()
     else target.handles.first()
     else fail Misfit(line, "{target.name} has no handles for its units")
   counted(:handles, handle.product, count, line)
@@ -220,7 +239,8 @@ fn panels_item(fitted: [Wall], target: Catalog, level: Level, chosen: Product?) 
   sides = fittings.bare_sides_at_level(fitted, level)
   line = (try sides.first()).line
   panels = target.panels.filter(panel => panel.level == level)
-  panel = panels.min_by(panel => panel.product.code != chosen?.code)
+  panel = panels.first_where(panel => panel.product.code == chosen?.code)
+    else panels.first()
     else fail Misfit(line, "{target.name} has no {level.name} end panel for this unit")
   counted(:panels, panel.product, sides.size, line)
 }
