@@ -50,11 +50,12 @@ fn Cost.plus(self, other: Cost) -> Cost {
 }
 
 data State {
-  slot: Int,                  // The slots before this one are done.
-  filled: Int,                // From the left end of the wall.
-  is_resizing: Bool = false,  // This slot has a cabinet already, or is a gap that changes.
-  has_merged: Bool = false,   // Two units of this slot's bank have merged, if it's a watched one.
-  banked: u32 = 0,            // The width of that bank's cabinets, up to what a merge needs.
+  slot: Int,                      // The slots before this one are done.
+  filled: Int,                    // From the left end of the wall.
+  has_cabinet: Bool = false,      // This unit has one already, or shares its neighbor's.
+  is_gap_changing: Bool = false,  // This held gap's new end is still to be chosen.
+  has_merged: Bool = false,       // Two units of this slot's bank have merged, if it's watched.
+  banked: u32 = 0,                // The width of that bank's cabinets, up to what a merge needs.
 }
 
 State is Ordered
@@ -78,7 +79,8 @@ data Move { to: State, option: Int?, cost: Cost }
 data Route {
   cost: Cost,
   slot: Int,
-  was_resizing: Bool,
+  had_cabinet: Bool,
+  was_gap_changing: Bool,
   had_merged: Bool,
   banked: u32,
   option: Int?,
@@ -194,7 +196,8 @@ fn find_routes(
       routes[to] = Route {
         cost,
         slot: state.slot,
-        was_resizing: state.is_resizing,
+        had_cabinet: state.has_cabinet,
+        was_gap_changing: state.is_gap_changing,
         had_merged: state.has_merged,
         banked: state.banked,
         option: move.option,
@@ -240,94 +243,127 @@ fn limit_at(slots: [Slot], at: Int, watched: [Bank]) -> Limit? {
 fn within_limit(from: State, to: State, role: Role, limit: Limit) -> State? {
   added = if role is :unit(_) { to.filled - from.filled } else { 0 }
   banked = u32(min(from.banked + added, limit.min_width))
-  has_merged = from.has_merged or (to.slot > from.slot and to.is_resizing)
+  has_merged = from.has_merged or (to.slot > from.slot and to.has_cabinet)
   if to.slot == from.slot or not limit.is_last_slot { return State { ..to, has_merged, banked } }
   if has_merged and banked < limit.min_width { none } else { to }
 }
 
-// `is_cheapest` says that no other way to reach this slot costs less.
+// `is_cheapest` says that no other way to reach this slot costs less. Of two fits that cost the
+// same, the one that's found first wins, so the order of the moves matters.
 fn moves(state: State, slot: Slot, edge: Edge, is_cheapest: Bool) -> List<Move> {
   claim every move in result { is_step(slot, state.slot, move.option, move.to) }
 
   var found = List<Move>()
   found.reserve(slot.options.size + 2)
   match slot.role {
-    :unit(merges_with_next) => {
-      for option in 0..slot.options.size {
-        add_cabinet_moves(edit found, state, slot, option, edge)
-      }
-
-      if state.is_resizing {
-        done = finish(state, none, 0, edge, Cost {})
-        found.push(done)
-        if merges_with_next {
-          cost = done.cost.plus(Cost { changes: 1, distance: cabinet_distance })
-          found.push(Move { to: State { ..done.to, is_resizing: true }, option: none, cost })
-        }
-      }
-    }
-    :old_filler | :new_filler(_) => {
-      var if_filled = Cost {}
-      if slot.role is :new_filler(is_exposed) {
-        // With no filler here, there's just the one edge, which the last slot has counted.
-        found.push(finish(state, none, 0, Edge { ..edge, free_at: state.filled }, Cost {}))
-        if_filled = Cost { changes: if is_exposed { 1 } else { 0 }, distance: filler_distance }
-      } else {
-        found.push(finish(state, none, 0, edge, Cost { distance: filler_distance }))
-      }
-
-      for option, piece in slot.options {
-        lost_space = Cost { distance: max(piece.width() - slot.width, 0) }
-        found.push(finish(state, option, piece.width(), edge, if_filled.plus(lost_space)))
-      }
-    }
-    :held_cabinet(span) => for option, piece in slot.options {
-      :cabinet(cabinet) = piece else panic("a held cabinet's options are cabinets")
-      if not state.can_cover(span, cabinet.width) { continue }
-      is_resized = cabinet.width != slot.width
-      cost = Cost {
-        moved: if is_resized or state.filled + slot.width != edge.was { 1 } else { 0 },
-        changes: if is_resized { 1 } else { 0 },
-        price: cabinet.product.price.units,
-      }
-
-      found.push(finish(state, option, cabinet.width, edge, cost))
-    }
-    :held_gap(span) if state.is_resizing => for end in span.to..=edge.was + max_gap_growth {
-      width = end - state.filled
-      if state.can_cover(span, width) { found.push(finish(state, width, width, edge, Cost {})) }
-    }
-    :held_gap(span) => {
-      if state.filled + slot.width == edge.was and state.can_cover(span, slot.width) {
-        found.push(finish(state, slot.width, slot.width, edge, Cost {}))
-      }
-
-      // Where a gap starts has no bearing on where it may end. So a gap that changes only needs its
-      // cheapest start, which saves trying every pair of edges.
-      if is_cheapest {
-        found.push(Move {
-          to: State { ..state, is_resizing: true },
-          option: none,
-          cost: Cost { moved: 1 },
-        })
-      }
-    }
+    :unit(merges_with_next) => add_unit_moves(edit found, state, slot, edge, merges_with_next)
+    :old_filler => add_old_filler_moves(edit found, state, slot, edge)
+    :new_filler(is_exposed) => add_new_filler_moves(edit found, state, slot, edge, is_exposed)
+    :held_cabinet(span) => add_held_cabinet_moves(edit found, state, slot, edge, span)
+    :held_gap(span) if state.is_gap_changing => add_gap_end_moves(edit found, state, edge, span)
+    :held_gap(span) => add_gap_start_moves(edit found, state, slot, edge, span, is_cheapest)
   }
 
   found
+}
+
+fn add_unit_moves(edit found: List<Move>, state: State, slot: Slot, edge: Edge, may_merge: Bool) {
+  for option in 0..slot.options.size { add_cabinet_moves(edit found, state, slot, option, edge) }
+  if not state.has_cabinet { return }
+  done = finish(state, none, 0, edge, Cost {})
+  found.push(done)
+  if may_merge {
+    cost = done.cost.plus(Cost { changes: 1, distance: cabinet_distance })
+    found.push(Move { to: State { ..done.to, has_cabinet: true }, option: none, cost })
+  }
 }
 
 // A cabinet can be part of a combination, or take the unit's place as it is if it's just as wide.
 fn add_cabinet_moves(edit found: List<Move>, state: State, slot: Slot, option: Int, edge: Edge) {
   :cabinet(cabinet) = slot.options[option] else panic("a unit's options are cabinets")
   price = Cost { price: cabinet.product.price.units }
-  extra = if state.is_resizing { Cost { distance: cabinet_distance } } else { Cost { changes: 1 } }
-  to = State { slot: state.slot, filled: state.filled + cabinet.width, is_resizing: true }
-  if not state.is_resizing and cabinet.width == slot.width {
+  extra = if state.has_cabinet { Cost { distance: cabinet_distance } } else { Cost { changes: 1 } }
+  to = State { slot: state.slot, filled: state.filled + cabinet.width, has_cabinet: true }
+  if not state.has_cabinet and cabinet.width == slot.width {
     found.push(finish(state, option, cabinet.width, edge, price))
   }
 
   found.push(Move { to, option, cost: price.plus(extra) })
+}
+
+fn add_old_filler_moves(edit found: List<Move>, state: State, slot: Slot, edge: Edge) {
+  found.push(finish(state, none, 0, edge, Cost { distance: filler_distance }))
+  add_strip_moves(edit found, state, slot, edge, Cost {})
+}
+
+fn add_new_filler_moves(
+  edit found: List<Move>,
+  state: State,
+  slot: Slot,
+  edge: Edge,
+  is_exposed: Bool,
+) {
+  // With no filler here, there's just the one edge, which the last slot has counted.
+  found.push(finish(state, none, 0, Edge { ..edge, free_at: state.filled }, Cost {}))
+  cost = Cost { changes: if is_exposed { 1 } else { 0 }, distance: filler_distance }
+  add_strip_moves(edit found, state, slot, edge, cost)
+}
+
+// A strip of any width costs `cost`, and whatever it grows by.
+fn add_strip_moves(edit found: List<Move>, state: State, slot: Slot, edge: Edge, cost: Cost) {
+  for option, piece in slot.options {
+    lost_space = Cost { distance: max(piece.width() - slot.width, 0) }
+    found.push(finish(state, option, piece.width(), edge, cost.plus(lost_space)))
+  }
+}
+
+fn add_held_cabinet_moves(
+  edit found: List<Move>,
+  state: State,
+  slot: Slot,
+  edge: Edge,
+  span: Span,
+) {
+  for option, piece in slot.options {
+    :cabinet(cabinet) = piece else panic("a held cabinet's options are cabinets")
+    if not state.can_cover(span, cabinet.width) { continue }
+    is_resized = cabinet.width != slot.width
+    cost = Cost {
+      moved: if is_resized or state.filled + slot.width != edge.was { 1 } else { 0 },
+      changes: if is_resized { 1 } else { 0 },
+      price: cabinet.product.price.units,
+    }
+
+    found.push(finish(state, option, cabinet.width, edge, cost))
+  }
+}
+
+// A held gap stays just as it was, or else changes, and then a second move chooses its end.
+fn add_gap_start_moves(
+  edit found: List<Move>,
+  state: State,
+  slot: Slot,
+  edge: Edge,
+  span: Span,
+  is_cheapest: Bool,
+) {
+  if state.filled + slot.width == edge.was and state.can_cover(span, slot.width) {
+    found.push(finish(state, slot.width, slot.width, edge, Cost {}))
+  }
+
+  // Where a gap starts has no bearing on where it may end. So a gap that changes only needs its
+  // cheapest start, which saves trying every pair of edges.
+  if is_cheapest {
+    to = State { ..state, is_gap_changing: true }
+    found.push(Move { to, option: none, cost: Cost { moved: 1 } })
+  }
+}
+
+fn add_gap_end_moves(edit found: List<Move>, state: State, edge: Edge, span: Span) {
+  for end in span.to..=edge.was + max_gap_growth {
+    width = end - state.filled
+    if state.can_cover(span, width) { found.push(finish(state, width, width, edge, Cost {})) }
+  }
 }
 
 // Adds a last piece to the slot, or none, and goes on to the next.
@@ -355,7 +391,8 @@ fn trace_back(slots: [Slot], routes: Map<State, Route>, start: State, goal: Stat
     state = State {
       slot: route.slot,
       filled: state.filled,
-      is_resizing: route.was_resizing,
+      has_cabinet: route.had_cabinet,
+      is_gap_changing: route.was_gap_changing,
       has_merged: route.had_merged,
       banked: route.banked,
     }
