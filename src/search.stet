@@ -1,6 +1,7 @@
 // Finds the best way to fill a stretch of wall exactly. It's a shortest-path search over how many
 // slots have been filled and how many millimeters that took, so it finds a fit if there is one.
 import ./banks { Bank }
+import ./catalog { Cabinet }
 import ./kitchen { Listed, Piece, length_of }
 import ./numbers { Span }
 
@@ -22,12 +23,13 @@ pub fn Role.span(self) -> Span? {
   if self is :held_cabinet(span) | :held_gap(span) { span } else { none }
 }
 
-// A place in the old layout, with the width that it had and the pieces that may go there now.
+// A place in the old layout, with the width that it had and the pieces that may go there now. The
+// search only chooses widths, so if two options have the same one, the first is used.
 pub data Slot { line: Int, role: Role, width: Int, options: List<Piece> }
 
-// An option is an index, or for a gap its width.
-fn Slot.piece(self, option: Int) -> Piece {
-  if @role is :held_gap(_) { :gap(option) } else { @options[option] }
+fn Slot.piece(self, width: Int) -> Piece {
+  if @role is :held_gap(_) { return :gap(width) }
+  @options.first_where(piece => piece.width() == width) else panic("the search chose this width")
 }
 
 // Fits are compared by these, in this order.
@@ -61,7 +63,7 @@ data State {
 State is Ordered
 
 fn State.can_cover(self, span: Span, width: Int) -> Bool {
-  Span { from: @filled, to: @filled + width }.covers(span)
+  width > 0 and Span { from: @filled, to: @filled + width }.covers(span)
 }
 
 // Where a slot's right edge was, and where it may be at no cost. Those only differ at the end of a
@@ -72,19 +74,11 @@ fn Edge.distance_to(self, place: Int) -> Int {
   if place == @free_at { 0 } else { (place - @was).abs() }
 }
 
-// `option` is the piece that the move adds, if any.
-data Move { to: State, option: Int?, cost: Cost }
+// A move adds one piece, which is as wide as `filled` grows, or none if that stays the same.
+data Move { to: State, cost: Cost }
 
-// The cheapest way that's known to reach a state: its whole cost, and its last move.
-data Route {
-  cost: Cost,
-  slot: Int,
-  had_cabinet: Bool,
-  was_gap_changing: Bool,
-  had_merged: Bool,
-  banked: u32,
-  option: Int?,
-}
+// The cheapest way that's known to reach a state: its whole cost, and the state before it.
+data Route { cost: Cost, from: State }
 
 pub spec fn offers(slot: Slot, listed: Listed) -> Bool {
   slot.line == listed.line
@@ -114,18 +108,16 @@ pub spec fn covers_spans(pieces: [Listed], origin: Int, slots: [Slot]) -> Bool {
   }
 }
 
-// A move from the slot at `at` skips no slot, and only leaves a held one by covering its span.
-spec fn is_step(slot: Slot, at: Int, option: Int?, to: State) -> Bool {
-  if to.slot != at + 1 { return to.slot == at }
+// A move skips no slot, and only leaves a held one with a piece that covers its span.
+spec fn is_step(slot: Slot, from: State, to: State) -> Bool {
+  if to.slot != from.slot + 1 { return to.slot == from.slot }
   span = slot.role.span() else return true
-  chosen = option else return false
-  width = if slot.role is :held_gap(_) { chosen } else { slot.options.get(chosen)?.width() else 0 }
-  to.filled - width <= span.from and span.to <= to.filled
+  from.filled < to.filled and from.filled <= span.from and span.to <= to.filled
 }
 
 spec fn are_steps(routes: Map<State, Route>, slots: [Slot]) -> Bool {
   every to, route in routes {
-    slots.get(route.slot) is some(slot) and is_step(slot, route.slot, route.option, to)
+    slots.get(route.from.slot) is some(slot) and is_step(slot, route.from, to)
   }
 }
 
@@ -184,7 +176,6 @@ fn find_routes(
     was = edges[state.slot + 1]
     edge = Edge { was, free_at: if was == edges[slots.size] { goal.filled } else { was } }
     for move in moves(state, slots[state.slot], edge, is_cheapest) {
-      cost = spent.plus(move.cost)
       allowed = starts[move.to.slot]
       if not (allowed.from <= move.to.filled <= allowed.to) { continue }
       var to = move.to
@@ -192,17 +183,9 @@ fn find_routes(
         to = within_limit(state, to, slots[state.slot].role, limit) else continue
       }
 
+      cost = spent.plus(move.cost)
       if routes.get(to) is some(known) and known.cost <= cost { continue }
-      routes[to] = Route {
-        cost,
-        slot: state.slot,
-        had_cabinet: state.has_cabinet,
-        was_gap_changing: state.is_gap_changing,
-        had_merged: state.has_merged,
-        banked: state.banked,
-        option: move.option,
-      }
-
+      routes[to] = Route { cost, from: state }
       queue.push((cost, to), (a, b) => a < b)
     }
   }
@@ -251,7 +234,7 @@ fn within_limit(from: State, to: State, role: Role, limit: Limit) -> State? {
 // `is_cheapest` says that no other way to reach this slot costs less. Of two fits that cost the
 // same, the one that's found first wins, so the order of the moves matters.
 fn moves(state: State, slot: Slot, edge: Edge, is_cheapest: Bool) -> List<Move> {
-  claim every move in result { is_step(slot, state.slot, move.option, move.to) }
+  claim every move in result { is_step(slot, state, move.to) }
 
   var found = List<Move>()
   found.reserve(slot.options.size + 2)
@@ -268,31 +251,40 @@ fn moves(state: State, slot: Slot, edge: Edge, is_cheapest: Bool) -> List<Move> 
 }
 
 fn add_unit_moves(edit found: List<Move>, state: State, slot: Slot, edge: Edge, may_merge: Bool) {
-  for option in 0..slot.options.size { add_cabinet_moves(edit found, state, slot, option, edge) }
+  for piece in slot.options {
+    :cabinet(cabinet) = piece else panic("a unit's options are cabinets")
+    add_cabinet_moves(edit found, state, slot, edge, cabinet)
+  }
+
   if not state.has_cabinet { return }
-  done = finish(state, none, 0, edge, Cost {})
+  done = finish(state, 0, edge, Cost {})
   found.push(done)
   if may_merge {
     cost = done.cost.plus(Cost { changes: 1, distance: cabinet_distance })
-    found.push(Move { to: State { ..done.to, has_cabinet: true }, option: none, cost })
+    found.push(Move { to: State { ..done.to, has_cabinet: true }, cost })
   }
 }
 
 // A cabinet can be part of a combination, or take the unit's place as it is if it's just as wide.
-fn add_cabinet_moves(edit found: List<Move>, state: State, slot: Slot, option: Int, edge: Edge) {
-  :cabinet(cabinet) = slot.options[option] else panic("a unit's options are cabinets")
+fn add_cabinet_moves(
+  edit found: List<Move>,
+  state: State,
+  slot: Slot,
+  edge: Edge,
+  cabinet: Cabinet,
+) {
   price = Cost { price: cabinet.product.price.units }
   extra = if state.has_cabinet { Cost { distance: cabinet_distance } } else { Cost { changes: 1 } }
   to = State { slot: state.slot, filled: state.filled + cabinet.width, has_cabinet: true }
   if not state.has_cabinet and cabinet.width == slot.width {
-    found.push(finish(state, option, cabinet.width, edge, price))
+    found.push(finish(state, cabinet.width, edge, price))
   }
 
-  found.push(Move { to, option, cost: price.plus(extra) })
+  found.push(Move { to, cost: price.plus(extra) })
 }
 
 fn add_old_filler_moves(edit found: List<Move>, state: State, slot: Slot, edge: Edge) {
-  found.push(finish(state, none, 0, edge, Cost { distance: filler_distance }))
+  found.push(finish(state, 0, edge, Cost { distance: filler_distance }))
   add_strip_moves(edit found, state, slot, edge, Cost {})
 }
 
@@ -304,16 +296,17 @@ fn add_new_filler_moves(
   is_exposed: Bool,
 ) {
   // With no filler here, there's just the one edge, which the last slot has counted.
-  found.push(finish(state, none, 0, Edge { ..edge, free_at: state.filled }, Cost {}))
+  found.push(finish(state, 0, Edge { ..edge, free_at: state.filled }, Cost {}))
   cost = Cost { changes: if is_exposed { 1 } else { 0 }, distance: filler_distance }
   add_strip_moves(edit found, state, slot, edge, cost)
 }
 
 // A strip of any width costs `cost`, and whatever it grows by.
 fn add_strip_moves(edit found: List<Move>, state: State, slot: Slot, edge: Edge, cost: Cost) {
-  for option, piece in slot.options {
-    lost_space = Cost { distance: max(piece.width() - slot.width, 0) }
-    found.push(finish(state, option, piece.width(), edge, cost.plus(lost_space)))
+  for piece in slot.options {
+    width = piece.width()
+    lost_space = Cost { distance: max(width - slot.width, 0) }
+    found.push(finish(state, width, edge, cost.plus(lost_space)))
   }
 }
 
@@ -324,7 +317,7 @@ fn add_held_cabinet_moves(
   edge: Edge,
   span: Span,
 ) {
-  for option, piece in slot.options {
+  for piece in slot.options {
     :cabinet(cabinet) = piece else panic("a held cabinet's options are cabinets")
     if not state.can_cover(span, cabinet.width) { continue }
     is_resized = cabinet.width != slot.width
@@ -334,7 +327,7 @@ fn add_held_cabinet_moves(
       price: cabinet.product.price.units,
     }
 
-    found.push(finish(state, option, cabinet.width, edge, cost))
+    found.push(finish(state, cabinet.width, edge, cost))
   }
 }
 
@@ -348,28 +341,28 @@ fn add_gap_start_moves(
   is_cheapest: Bool,
 ) {
   if state.filled + slot.width == edge.was and state.can_cover(span, slot.width) {
-    found.push(finish(state, slot.width, slot.width, edge, Cost {}))
+    found.push(finish(state, slot.width, edge, Cost {}))
   }
 
   // Where a gap starts has no bearing on where it may end. So a gap that changes only needs its
   // cheapest start, which saves trying every pair of edges.
   if is_cheapest {
     to = State { ..state, is_gap_changing: true }
-    found.push(Move { to, option: none, cost: Cost { moved: 1 } })
+    found.push(Move { to, cost: Cost { moved: 1 } })
   }
 }
 
 fn add_gap_end_moves(edit found: List<Move>, state: State, edge: Edge, span: Span) {
   for end in span.to..=edge.was + max_gap_growth {
     width = end - state.filled
-    if state.can_cover(span, width) { found.push(finish(state, width, width, edge, Cost {})) }
+    if state.can_cover(span, width) { found.push(finish(state, width, edge, Cost {})) }
   }
 }
 
-// Adds a last piece to the slot, or none, and goes on to the next.
-fn finish(state: State, option: Int?, width: Int, edge: Edge, cost: Cost) -> Move {
+// Adds a last piece to the slot, or none if `width` is 0, and goes on to the next.
+fn finish(state: State, width: Int, edge: Edge, cost: Cost) -> Move {
   to = State { slot: state.slot + 1, filled: state.filled + width }
-  Move { to, option, cost: cost.plus(Cost { distance: edge.distance_to(to.filled) }) }
+  Move { to, cost: cost.plus(Cost { distance: edge.distance_to(to.filled) }) }
 }
 
 fn trace_back(slots: [Slot], routes: Map<State, Route>, start: State, goal: State) -> List<Listed> {
@@ -388,20 +381,12 @@ fn trace_back(slots: [Slot], routes: Map<State, Route>, start: State, goal: Stat
     }
 
     route = routes.get(state) else panic("every state that was reached has a route")
-    state = State {
-      slot: route.slot,
-      filled: state.filled,
-      has_cabinet: route.had_cabinet,
-      is_gap_changing: route.was_gap_changing,
-      has_merged: route.had_merged,
-      banked: route.banked,
+    (slot, width) = (slots[route.from.slot], state.filled - route.from.filled)
+    if width != 0 {
+      pieces.insert(0, Listed { line: slot.line, piece: slot.piece(width) })
     }
 
-    if route.option is some(option) {
-      slot = slots[route.slot]
-      pieces.insert(0, Listed { line: slot.line, piece: slot.piece(option) })
-      state.filled -= slot.piece(option).width()
-    }
+    state = route.from
   }
 
   pieces

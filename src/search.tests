@@ -1,4 +1,4 @@
-import ./catalog { Cabinet, Product, Purpose, Strip }
+import ./catalog { Product, Purpose, Strip }
 import ./numbers { Money }
 
 // A narrow cabinet costs more for its width, as real ones do.
