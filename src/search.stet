@@ -51,16 +51,28 @@ fn Cost.plus(self, other: Cost) -> Cost {
   }
 }
 
+// How far the search has got with one slot.
+type Stage =
+  | untouched
+  | has_cabinet  // A unit has a cabinet, or shares its neighbor's, and may take more.
+  | gap_changes  // A held gap won't stay as it was, and its end is still to be chosen.
+
 data State {
-  slot: Int,                      // The slots before this one are done.
-  filled: Int,                    // From the left end of the wall.
-  has_cabinet: Bool = false,      // This unit has one already, or shares its neighbor's.
-  is_gap_changing: Bool = false,  // This held gap's new end is still to be chosen.
-  has_merged: Bool = false,       // Two units of this slot's bank have merged, if it's watched.
-  banked: u32 = 0,                // The width of that bank's cabinets, up to what a merge needs.
+  slot: Int,    // The slots before this one are done.
+  filled: Int,  // From the left end of the wall.
+  stage: Stage = :untouched,
+  has_merged: Bool = false,  // Two units of this slot's bank have merged, if it's a watched one.
+  banked: u32 = 0,           // The width of that bank's cabinets, up to what a merge needs.
 }
 
-State is Ordered
+// States are taken cheapest first, and then from left to right.
+fn is_before(a: (Cost, State), b: (Cost, State)) -> Bool {
+  if a.0 == b.0 { a.1.sort_key() < b.1.sort_key() } else { a.0 < b.0 }
+}
+
+fn State.sort_key(self) -> (Int, Int, Int, Bool, u32) {
+  (@slot, @filled, Int(@stage), @has_merged, @banked)
+}
 
 fn State.can_cover(self, span: Span, width: Int) -> Bool {
   width > 0 and Span { from: @filled, to: @filled + width }.covers(span)
@@ -158,8 +170,8 @@ fn find_routes(
   starts = possible_starts(slots, edges, goal.filled)
   var routes = Map<State, Route>(), queue = Heap<(Cost, State)>(), furthest = -1
   var most_banked = Map<State, u32>()
-  queue.push((Cost {}, start), (a, b) => a < b)
-  while queue.pop((a, b) => a < b) is some((spent, state)) {
+  queue.push((Cost {}, start), is_before)
+  while queue.pop(is_before) is some((spent, state)) {
     if state == goal { return routes }
     if state.slot == slots.size { continue }
     if routes.get(state) is some(best) and best.cost < spent { continue }
@@ -186,7 +198,7 @@ fn find_routes(
       cost = spent.plus(move.cost)
       if routes.get(to) is some(known) and known.cost <= cost { continue }
       routes[to] = Route { cost, from: state }
-      queue.push((cost, to), (a, b) => a < b)
+      queue.push((cost, to), is_before)
     }
   }
 
@@ -226,7 +238,7 @@ fn limit_at(slots: [Slot], at: Int, watched: [Bank]) -> Limit? {
 fn within_limit(from: State, to: State, role: Role, limit: Limit) -> State? {
   added = if role is :unit(_) { to.filled - from.filled } else { 0 }
   banked = u32(min(from.banked + added, limit.min_width))
-  has_merged = from.has_merged or (to.slot > from.slot and to.has_cabinet)
+  has_merged = from.has_merged or (to.slot > from.slot and to.stage == :has_cabinet)
   if to.slot == from.slot or not limit.is_last_slot { return State { ..to, has_merged, banked } }
   if has_merged and banked < limit.min_width { none } else { to }
 }
@@ -243,7 +255,8 @@ fn moves(state: State, slot: Slot, edge: Edge, is_cheapest: Bool) -> List<Move> 
     :old_filler => add_old_filler_moves(edit found, state, slot, edge)
     :new_filler(is_exposed) => add_new_filler_moves(edit found, state, slot, edge, is_exposed)
     :held_cabinet(span) => add_held_cabinet_moves(edit found, state, slot, edge, span)
-    :held_gap(span) if state.is_gap_changing => add_gap_end_moves(edit found, state, edge, span)
+    :held_gap(span) if state.stage == :gap_changes =>
+      add_gap_end_moves(edit found, state, edge, span)
     :held_gap(span) => add_gap_start_moves(edit found, state, slot, edge, span, is_cheapest)
   }
 
@@ -256,12 +269,12 @@ fn add_unit_moves(edit found: List<Move>, state: State, slot: Slot, edge: Edge, 
     add_cabinet_moves(edit found, state, slot, edge, cabinet)
   }
 
-  if not state.has_cabinet { return }
+  if state.stage != :has_cabinet { return }
   done = finish(state, 0, edge, Cost {})
   found.push(done)
   if may_merge {
     cost = done.cost.plus(Cost { changes: 1, distance: cabinet_distance })
-    found.push(Move { to: State { ..done.to, has_cabinet: true }, cost })
+    found.push(Move { to: State { ..done.to, stage: :has_cabinet }, cost })
   }
 }
 
@@ -274,9 +287,10 @@ fn add_cabinet_moves(
   cabinet: Cabinet,
 ) {
   price = Cost { price: cabinet.product.price.units }
-  extra = if state.has_cabinet { Cost { distance: cabinet_distance } } else { Cost { changes: 1 } }
-  to = State { slot: state.slot, filled: state.filled + cabinet.width, has_cabinet: true }
-  if not state.has_cabinet and cabinet.width == slot.width {
+  has_cabinet = state.stage == :has_cabinet
+  extra = if has_cabinet { Cost { distance: cabinet_distance } } else { Cost { changes: 1 } }
+  to = State { slot: state.slot, filled: state.filled + cabinet.width, stage: :has_cabinet }
+  if not has_cabinet and cabinet.width == slot.width {
     found.push(finish(state, cabinet.width, edge, price))
   }
 
@@ -347,7 +361,7 @@ fn add_gap_start_moves(
   // Where a gap starts has no bearing on where it may end. So a gap that changes only needs its
   // cheapest start, which saves trying every pair of edges.
   if is_cheapest {
-    to = State { ..state, is_gap_changing: true }
+    to = State { ..state, stage: :gap_changes }
     found.push(Move { to, cost: Cost { moved: 1 } })
   }
 }
