@@ -55,8 +55,10 @@ pub fn Piece.product(self) -> Product? {
 // A `holds` line, and the span that its piece has to cover.
 pub data Hold { line: Int, span: Span }
 
-// A piece, and the number of the line that lists it.
-pub data Listed { line: Int, piece: Piece, hold: Hold? = none }
+// A piece, and the number of the line that lists it. In a refitted wall, a piece has the line and
+// the hold of the one that it replaces. A filler that replaces nothing `is_added`, and has the line
+// of the cabinet or appliance that it's written beside.
+pub data Listed { line: Int, piece: Piece, hold: Hold? = none, is_added: Bool = false }
 
 // Such a piece stays put in any range.
 pub spec fn Listed.is_fixed_and_not_held(self) -> Bool { @piece.is_fixed() and @hold is none }
@@ -100,12 +102,6 @@ pub fn Wall.places(self) -> List<Span> {
   }
 
   places
-}
-
-// Returns the index, in a refitted wall, of the one piece that a held piece has become.
-pub fn Wall.find_held(self, original: Listed) -> Int {
-  @pieces.find_where(new => new.line == original.line and new.piece is not :filler(..))
-    else panic("a held piece is never dropped")
 }
 
 spec fn typed_width(entry: Entry) -> Int {

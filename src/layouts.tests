@@ -322,6 +322,12 @@ pub fn checked_refit(wall: Wall, target: Catalog, growth: Int = 0) -> List<Liste
 
   expect not is_stuck and length_of(fitted) == wall.length + growth
   expect fitted.map(new => new.line).is_sorted()
+  for new in fitted {
+    was = wall.pieces[new.line - 1]
+    expect new.is_added == (new.piece is :filler(..) and was.piece is not :filler(..))
+    expect new.hold == if new.is_added { none } else { was.hold }
+  }
+
   for was in staying {
     var own = fitted.filter(new => new.line == was.line)
     if needs_closing and was == last { expect own.pop()?.piece == closing(wall, growth, target) }

@@ -145,9 +145,8 @@ spec fn cannot_take_up(wall: Wall, target: Catalog, growth: Int) -> Bool {
     and (last.piece is :gap(_) or lacks_filler(target, closing_level(wall), growth))
 }
 
-// Each new piece has the line of the piece that it replaces. A filler that wasn't there before has
-// the line of the unit beside it. The wall gets `growth` longer at its right end, or shorter if
-// that's negative.
+// Returns the new pieces from left to right, and `Listed` says how each is tied to the quote. The
+// wall gets `growth` longer at its right end, or shorter if that's negative.
 pub fn refit(wall: Wall, target: Catalog, growth: Int = 0) -> List<Listed> {
   claim if succeeds { length_of(result) == length_of(wall.pieces) + growth }
   claim if succeeds { all_replace_or_close(result, wall.pieces, growth) }
@@ -285,7 +284,7 @@ fn closing_filler(wall: Wall, target: Catalog, room: Int) -> Listed {
     line,
     "no {target.name} {level.name} filler makes up the {room} mm after this line",
   )
-  Listed { line, piece }
+  Listed { line, piece, is_added: true }
 }
 
 // An appliance has no level, so this goes by the last piece that has one.
@@ -406,24 +405,17 @@ fn refit_stretch(
     )
   }
 
-  if growth == 0 { fitted } else { with_filler_at_wall(fitted, stretch) }
+  if growth == 0 { fitted } else { with_filler_at_wall(fitted) }
 }
 
 // A surveyed wall needs a strip to scribe. So if a new filler begins the pieces after all that's
 // held, and they end with a cabinet of its level, it goes after that cabinet.
-fn with_filler_at_wall(fitted: [Listed], stretch: [Listed]) -> List<Listed> {
-  last_held = fitted.find_last_where(new => {
-    new.piece is not :filler(..)
-      and stretch.any(was => was.line == new.line and was.hold is not none)
-  })
-
-  start = (last_held else -1) + 1
+fn with_filler_at_wall(fitted: [Listed]) -> List<Listed> {
+  start = (fitted.find_last_where(new => new.hold is not none) else -1) + 1
   [first, .., last] = fitted[start..] else return fitted
-  is_new_filler = first.piece is :filler(..)
-    and stretch.any(was => was.line == first.line and was.piece is :cabinet(_))
   suits_last = last.piece is :cabinet(_) and last.piece.level() == first.piece.level()
-  if not (is_new_filler and suits_last) { return fitted }
-  fitted[..start] + fitted[start + 1..] + [Listed { line: last.line, piece: first.piece }]
+  if not (first.is_added and suits_last) { return fitted }
+  fitted[..start] + fitted[start + 1..] + [Listed { ..first, line: last.line }]
 }
 
 spec fn is_slot_for(slot: Slot, original: Listed) -> Bool {
@@ -513,7 +505,7 @@ fn own_slot(listed: Listed, next: read Listed?, target: Catalog, room: Int) -> S
   (role, options): (Role, List<Piece>) = match listed.piece {
     :cabinet(original) => (
       if listed.hold is some(hold) {
-        :held_cabinet(hold.span)
+        :held_cabinet(hold)
       } else {
         :unit(may_merge(original, next))
       },
@@ -521,7 +513,7 @@ fn own_slot(listed: Listed, next: read Listed?, target: Catalog, room: Int) -> S
     )
     :filler(strip, _) if listed.hold is none =>
       (:old_filler, cut_strips(target, strip.level, room, strip.product.code))
-    :gap(_) if listed.hold is some(hold) => (:held_gap(hold.span), [])
+    :gap(_) if listed.hold is some(hold) => (:held_gap(hold), [])
     else => panic("nothing in a stretch stays put, and only cabinets and gaps are held")
   }
 

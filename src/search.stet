@@ -2,7 +2,7 @@
 // slots have been filled and how many millimeters that took, so it finds a fit if there is one.
 import ./banks { Bank }
 import ./catalog { Cabinet }
-import ./kitchen { Listed, Piece, length_of }
+import ./kitchen { Hold, Listed, Piece, length_of }
 import ./numbers { Span }
 
 // What an extra or a missing piece counts as, in millimeters of movement. With these, a 500 mm unit
@@ -16,20 +16,27 @@ pub type Role =
   | unit(merges_with_next: Bool)  // It takes one or more cabinets, or shares its neighbor's.
   | old_filler                    // It takes one strip, or none.
   | new_filler(is_exposed: Bool)  // The same, where there was none before.
-  | held_cabinet(Span)            // It takes just one cabinet, which covers the span.
-  | held_gap(Span)                // It stays empty over the span, and needs no options.
+  | held_cabinet(Hold)            // It takes just one cabinet, which covers the span.
+  | held_gap(Hold)                // It stays empty over the span, and needs no options.
 
-pub fn Role.span(self) -> Span? {
-  if self is :held_cabinet(span) | :held_gap(span) { span } else { none }
+fn Role.hold(self) -> Hold? {
+  if self is :held_cabinet(hold) | :held_gap(hold) { hold } else { none }
 }
+
+pub fn Role.span(self) -> Span? { @hold()?.span }
 
 // A place in the old layout, with the width that it had and the pieces that may go there now. The
 // search only chooses widths, so if two options have the same one, the first is used.
 pub data Slot { line: Int, role: Role, width: Int, options: List<Piece> }
 
-fn Slot.piece(self, width: Int) -> Piece {
-  if @role is :held_gap(_) { return :gap(width) }
-  @options.first_where(piece => piece.width() == width) else panic("the search chose this width")
+fn Slot.filled_with(self, width: Int) -> Listed {
+  piece: Piece = if @role is :held_gap(_) {
+    :gap(width)
+  } else {
+    @options.first_where(option => option.width() == width) else panic("this width was an option")
+  }
+
+  Listed { line: @line, piece, hold: @role.hold(), is_added: @role is :new_filler(_) }
 }
 
 // Fits are compared by these, in this order.
@@ -215,7 +222,7 @@ fn possible_starts(slots: [Slot], edges: [Int], end: Int) -> List<Span> {
     from = match slot.role {
       :unit(_) => edges[0]
       :old_filler | :new_filler(_) => next.from - widest
-      :held_cabinet(span) => max(next.from, span.to) - widest
+      :held_cabinet(hold) => max(next.from, hold.span.to) - widest
       :held_gap(_) => edges[at] - max_gap_growth
     }
 
@@ -254,10 +261,10 @@ fn moves(state: State, slot: Slot, edge: Edge, is_cheapest: Bool) -> List<Move> 
     :unit(merges_with_next) => add_unit_moves(edit found, state, slot, edge, merges_with_next)
     :old_filler => add_old_filler_moves(edit found, state, slot, edge)
     :new_filler(is_exposed) => add_new_filler_moves(edit found, state, slot, edge, is_exposed)
-    :held_cabinet(span) => add_held_cabinet_moves(edit found, state, slot, edge, span)
-    :held_gap(span) if state.stage == :gap_changes =>
-      add_gap_end_moves(edit found, state, edge, span)
-    :held_gap(span) => add_gap_start_moves(edit found, state, slot, edge, span, is_cheapest)
+    :held_cabinet(hold) => add_held_cabinet_moves(edit found, state, slot, edge, hold.span)
+    :held_gap(hold) if state.stage == :gap_changes =>
+      add_gap_end_moves(edit found, state, edge, hold.span)
+    :held_gap(hold) => add_gap_start_moves(edit found, state, slot, edge, hold.span, is_cheapest)
   }
 
   found
@@ -396,9 +403,7 @@ fn trace_back(slots: [Slot], routes: Map<State, Route>, start: State, goal: Stat
 
     route = routes.get(state) else panic("every state that was reached has a route")
     (slot, width) = (slots[route.from.slot], state.filled - route.from.filled)
-    if width != 0 {
-      pieces.insert(0, Listed { line: slot.line, piece: slot.piece(width) })
-    }
+    if width != 0 { pieces.insert(0, slot.filled_with(width)) }
 
     state = route.from
   }

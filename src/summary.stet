@@ -2,6 +2,7 @@
 import printf
 import unicode
 import ./kitchen { Piece, Wall }
+import ./numbers { Span }
 import ./quote { Kind, Quote }
 
 pub fn describe(before: Quote, old_walls: [Wall], after: Quote, new_walls: [Wall]) -> Text {
@@ -30,10 +31,9 @@ fn outline(wall: Wall) -> Text {
 // Returns a line for each held piece whose place or width has changed.
 fn moves(before: Wall, after: Wall) -> Text {
   var text = ""
-  (old_places, new_places) = (before.places(), after.places())
-  for at, listed in before.pieces {
-    if listed.hold is none { continue }
-    (was, now) = (old_places[at], new_places[after.find_held(listed)])
+  (old_places, new_places) = (held_places(before), held_places(after))
+  for at, listed in before.pieces.filter(listed => listed.hold is not none) {
+    (was, now) = (old_places[at], new_places[at])
     if was == now { continue }
     name = if listed.piece is :cabinet(cabinet) { cabinet.purpose.name[..] } else { "gap" }
     line = "  moved  {name} from {was.from}-{was.to} to {now.from}-{now.to}"
@@ -41,6 +41,16 @@ fn moves(before: Wall, after: Wall) -> Text {
   }
 
   text
+}
+
+// A refit keeps every held piece, in the same order.
+fn held_places(wall: Wall) -> List<Span> {
+  var found = List<Span>()
+  for at, place in wall.places() {
+    if wall.pieces[at].hold is not none { found.push(place) }
+  }
+
+  found
 }
 
 fn label(piece: Piece) -> Text {

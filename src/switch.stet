@@ -2,7 +2,7 @@
 import ./audit
 import ./catalog { Catalog, Product }
 import ./draft { Draft }
-import ./kitchen { Piece, Wall, length_of }
+import ./kitchen { Listed, Piece, Wall, length_of }
 import ./lengths { NewLength, is_length_for }
 import ./problem { Problem }
 import ./quote { Item, Kind, Quote }
@@ -92,30 +92,29 @@ fn refit_walls(walls: [Wall], target: Catalog, asked: [NewLength]) -> List<Wall>
 
 fn write_wall(edit draft: Draft, original: Quote, wall: Wall, fitted: Wall) {
   if fitted.length != wall.length { draft.resize_wall(wall.line, fitted.length) }
+  var by_line = fitted.pieces.group_by(new => new.line)
   for listed in wall.pieces {
-    if listed.piece is :gap(_) and listed.hold is not none {
-      draft.resize_gap(listed.line, fitted.pieces[fitted.find_held(listed)].piece.width())
-    }
+    write_piece(edit draft, original, listed, by_line.swap_remove(listed.line) else [])
+  }
+}
 
-    was = listed.piece.product() else continue
+// `fitted` is what has this piece's line in the refitted wall.
+fn write_piece(edit draft: Draft, original: Quote, listed: Listed, take fitted: List<Listed>) {
+  on_right = if fitted.last() is some(last) and last.is_added { fitted.pop() } else { none }
+  if listed.piece.product() is some(was) {
     :item(typed) = original.lines[listed.line - 1].entry else panic("a product has an item's line")
-    replacements = fitted.pieces.filter(other => other.line == listed.line)
-    var items = replacements.map(new => item_for(new.piece, listed.piece, typed.kind))
-
-    // Nothing may come between a held cabinet and its holds line.
-    if listed.hold is some(hold) and items.last()?.kind == :filler {
-      draft.add_below(hold.line, items.remove(items.size - 1))
-    }
-
+    items = fitted.map(new => item_for(new.piece, listed.piece, typed.kind))
     draft.replace(listed.line, was, items)
+  } else if listed.piece is :gap(_) {
+    draft.resize_gap(listed.line, fitted[0].piece.width())
   }
 
-  // An appliance's line isn't replaced, so a filler that closes the wall after it goes below.
-  if wall.pieces.last() is some(last)
-      and last.piece is :appliance(_)
-      and fitted.pieces.last() is some(closing)
-      and closing.piece is :filler(..) {
-    draft.add_below(last.line, item_for(closing.piece, last.piece, :filler))
+  // A filler that's added on the right goes below any holds line, which has to follow its piece.
+  if on_right is some(filler) {
+    draft.add_below(
+      listed.hold?.line else listed.line,
+      item_for(filler.piece, listed.piece, :filler),
+    )
   }
 }
 
