@@ -3,9 +3,8 @@ import ./catalog { Catalog, Handle, Level, Product }
 import ./draft { Draft }
 import ./fittings { handles_needed, panels_needed }
 import ./kitchen { Wall }
-import ./problem { Problem }
+import ./problem { Misfit, Problem }
 import ./quote { Entry, Item, Kind, Line, Quote }
-import ./refit { Misfit }
 
 // What one line of the quote counts.
 type Fitting = handles | panels(Level)

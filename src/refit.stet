@@ -3,139 +3,16 @@
 // same length, so none of those can move. A held piece doesn't divide it, and is fitted as part of
 // its stretch. If the wall has a new length, its last stretch takes up the difference.
 import ./banks { Bank, has_own_cabinet, has_room_for_all }
-import ./catalog { Cabinet, Catalog, Level, Purpose, Strip }
+import ./catalog { Cabinet, Catalog, Level }
 import ./kitchen { Listed, Piece, Wall, length_of }
-import ./problem { Problem }
+import ./problem { Misfit }
+import ./products { cut_strips, equivalents, replace_in_place }
+import ./refit_spec {
+  all_available, all_replace, all_replace_or_close, has_in_place, is_available, keeps_fixed_pieces,
+  keeps_held_spans, keeps_skyline, keeps_span, lacks_equivalent, lacks_filler, may_replace, skyline,
+  skyline_is_flat, spans_survive_joining, stands_tall,
+}
 import ./search { Role, Slot }
-
-// Why a wall can't be fitted.
-pub data Misfit { problem: Problem }
-
-pub fn Misfit.new(line: Int, take message: Text) -> Misfit {
-  Misfit { problem: Problem(line, message) }
-}
-
-// A cabinet only ever replaces one with the same purpose, and nothing replaces an appliance or a
-// gap, though a held gap's width may change. A filler may have a cabinet's line, since a new one
-// takes the line of the cabinet beside it.
-spec fn may_replace(new: Piece, original: Listed) -> Bool {
-  match new {
-    :cabinet(cabinet) => original.piece is :cabinet(was) and cabinet.purpose == was.purpose
-    :filler(..) => original.piece is :cabinet(_) | :filler(..)
-      and not original.is_fixed_and_not_held()
-      and stands_tall(new) == stands_tall(original.piece)
-    :gap(_) if original.hold is not none => original.piece is :gap(_)
-    :appliance(_) | :gap(_) => new == original.piece
-  }
-}
-
-spec fn replaces(new: Listed, original: Listed) -> Bool {
-  new.line == original.line and may_replace(new.piece, original)
-}
-
-spec fn all_replace(fitted: [Listed], originals: [Listed]) -> Bool {
-  every new in fitted {
-    any original in originals { replaces(new, original) }
-  }
-}
-
-// The only piece that may replace nothing is a filler that's as wide as the wall has grown.
-spec fn all_replace_or_close(fitted: [Listed], originals: [Listed], growth: Int) -> Bool {
-  every new in fitted {
-    (growth > 0 and new.piece is :filler(_, width) and width == growth)
-      or any original in originals { replaces(new, original) }
-  }
-}
-
-// One of the fitted pieces replaces `original`, is just as wide, and starts at `start`.
-spec fn has_in_place(fitted: [Listed], original: Listed, start: Int) -> Bool {
-  any at, new in fitted {
-    replaces(new, original)
-      and new.piece.width() == original.piece.width()
-      and length_of(fitted[..at]) == start
-  }
-}
-
-spec fn keeps_fixed_pieces(fitted: [Listed], originals: [Listed]) -> Bool {
-  every at, listed in originals {
-    if listed.is_fixed_and_not_held() { has_in_place(fitted, listed, length_of(originals[..at])) }
-  }
-}
-
-// If `original` is held, its whole span is inside one cabinet or gap that replaces it. The fitted
-// pieces begin at `origin`.
-spec fn keeps_span(fitted: [Listed], origin: Int, original: Listed) -> Bool {
-  hold = original.hold else return true
-  any at, new in fitted {
-    replaces(new, original)
-      and new.piece is not :filler(..)
-      and origin + length_of(fitted[..at]) <= hold.span.from
-      and hold.span.to <= origin + length_of(fitted[..at]) + new.piece.width()
-  }
-}
-
-spec fn keeps_held_spans(fitted: [Listed], originals: [Listed]) -> Bool {
-  every listed in originals { keeps_span(fitted, 0, listed) }
-}
-
-proof fn spans_survive_joining(left: [Listed], right: [Listed], original: Listed) {
-  require keeps_span(left, 0, original) or keeps_span(right, length_of(left), original)
-  claim keeps_span(left + right, 0, original)
-}
-
-spec fn stands_tall(piece: Piece) -> Bool {
-  piece is :cabinet(Cabinet { purpose: Purpose { level: :tall, .. }, .. })
-    or piece is :filler(Strip { level: :tall, .. }, _)
-}
-
-// For each millimeter of a wall, whether a tall cabinet or a tall filler covers it.
-spec fn skyline(pieces: [Listed]) -> [Bool] {
-  pieces.flat_map(listed => range_list(0, listed.piece.width()).map(_ => stands_tall(listed.piece)))
-}
-
-spec fn low_skyline(length: Int) -> [Bool] { range_list(0, max(length, 0)).map(_ => false) }
-
-// The same millimeters are tall, so none of those that the wall gains or loses is.
-spec fn keeps_skyline(fitted: [Listed], originals: [Listed], growth: Int) -> Bool {
-  skyline(fitted) + low_skyline(-growth) == skyline(originals) + low_skyline(growth)
-}
-
-proof fn skyline_is_flat(pieces: [Listed], is_tall: Bool) {
-  require every listed in pieces { stands_tall(listed.piece) == is_tall }
-  claim skyline(pieces).size == length_of(pieces)
-  claim every covered in skyline(pieces) { covered == is_tall }
-}
-
-// A cabinet is just as the range lists it, and a filler can be cut from one of the range's strips.
-spec fn is_available(piece: Piece, target: Catalog) -> Bool {
-  match piece {
-    :cabinet(cabinet) => target.cabinets.has(cabinet)
-    :filler(strip, width) =>
-      target.strips.has(strip) and strip.min_width <= width <= strip.max_width
-    :appliance(_) | :gap(_) => true
-  }
-}
-
-spec fn all_available(fitted: [Listed], target: Catalog) -> Bool {
-  every new in fitted { is_available(new.piece, target) }
-}
-
-// The range has no cabinet for this purpose, or none of this width for one that has to stay put.
-spec fn lacks_equivalent(listed: Listed, target: Catalog) -> Bool {
-  :cabinet(was) = listed.piece else return false
-  is_fixed_in_either_range = was.is_fixed
-    or any new in target.cabinets { new.purpose == was.purpose and new.is_fixed }
-  every new in target.cabinets {
-    new.purpose != was.purpose
-      or (is_fixed_in_either_range and listed.hold is none and new.width != was.width)
-  }
-}
-
-spec fn lacks_filler(target: Catalog, level: Level, width: Int) -> Bool {
-  every strip in target.strips {
-    strip.level != level or not (strip.min_width <= width <= strip.max_width)
-  }
-}
 
 // The wall's last piece can't follow its end to a new place, and no filler can go after it.
 spec fn cannot_take_up(wall: Wall, target: Catalog, growth: Int) -> Bool {
@@ -291,58 +168,6 @@ fn closing_filler(wall: Wall, target: Catalog, room: Int) -> Listed {
 fn closing_level(wall: Wall) -> Level {
   levels = wall.pieces.filter_map(listed => listed.piece.level())
   if levels.last() == :upper { :upper } else { :base }
-}
-
-fn replace_in_place(listed: Listed, target: Catalog) -> Listed {
-  require listed.piece is not :filler(..)
-  claim if succeeds {
-    replaces(result, listed) and result.piece.width() == listed.piece.width()
-  }
-
-  claim if succeeds { is_available(result.piece, target) }
-  claim if fails and listed.stays_put(target) { lacks_equivalent(listed, target) }
-
-  :cabinet(original) = listed.piece else return listed
-  options = equivalents(original, target, listed.line)
-  cabinet = options.first_where(option => option.width == original.width) else {
-    wanted = "{original.width} mm {original.purpose}"
-    remedy = if listed.piece.is_tall() {
-      ""
-    } else {
-      ". To let it change, list it as sink or fixed, with a holds line below it"
-    }
-
-    fail Misfit(listed.line, "{target.name} has no {wanted}, and this one has to stay put{remedy}")
-  }
-
-  Listed { line: listed.line, piece: :cabinet(cabinet) }
-}
-
-// Returns one cabinet of each width: the original if it's there, and otherwise the cheapest.
-fn equivalents(original: Cabinet, target: Catalog, line: Int) -> List<Cabinet> {
-  claim if succeeds {
-    every cabinet in result {
-      cabinet.purpose == original.purpose and target.cabinets.has(cabinet)
-    }
-  }
-
-  claim fails == every new in target.cabinets { new.purpose != original.purpose }
-  claim if succeeds {
-    every new in target.cabinets {
-      if new.purpose == original.purpose {
-        any cabinet in result { cabinet.width == new.width }
-      }
-    }
-  }
-
-  var found = target.cabinets.filter(cabinet => cabinet.purpose == original.purpose)
-  if found.is_empty() { fail Misfit(line, "{target.name} has no {original.purpose}") }
-  found.sort_by(cabinet => {
-    (cabinet.width, cabinet.product.code != original.product.code, cabinet.product.price)
-  })
-
-  found.dedup_by(cabinet => cabinet.width)
-  found
 }
 
 // The stretch begins `origin` millimeters along its wall, and is to be `growth` longer than it was.
@@ -562,35 +387,4 @@ fn end_slot(last: Listed, beyond: read Listed?, target: Catalog, room: Int) -> L
       options: cut_strips(target, cabinet.purpose.level, room, none),
     },
   ]
-}
-
-// Returns a filler of each width up to `room` that can be cut: from the original strip if that
-// will do, and otherwise from the cheapest.
-fn cut_strips(target: Catalog, level: Level, room: Int, original_code: Str?) -> List<Piece> {
-  claim every piece in result {
-    piece is :filler(strip, _) and strip.level == level and is_available(piece, target)
-  }
-
-  claim every strip in target.strips {
-    if strip.level == level and strip.min_width <= room <= strip.max_width {
-      any piece in result { piece.width() == room }
-    }
-  }
-
-  strips = target.strips
-    .filter(strip => strip.level == level)
-    .sorted_by(strip => (strip.product.code != original_code, strip.product.price))
-  var fillers = List<Piece>(), widths = Set<Int>()
-  for strip in strips {
-    invariant if widths.has(room) {
-      any piece in fillers { piece.width() == room }
-    }
-
-    for width in strip.min_width..=min(strip.max_width, room) {
-      if not widths.has(width) { fillers.push(:filler(strip, width)) }
-      widths.add(width)
-    }
-  }
-
-  fillers
 }

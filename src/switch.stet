@@ -4,10 +4,10 @@ import ./catalog { Catalog, Product }
 import ./draft { Draft }
 import ./kitchen { Listed, Piece, Wall, length_of }
 import ./lengths { NewLength, is_length_for }
-import ./problem { Problem }
+import ./problem { Misfit, Problem }
 import ./quote { Item, Kind, Quote }
 import ./fitting_lines
-import ./refit { Misfit }
+import ./refit
 import ./summary
 import ./totals
 
