@@ -1,0 +1,153 @@
+// Turns the pieces of a stretch into slots for the search: one for each piece, and one wherever a
+// filler may be added.
+import ./catalog { Cabinet, Catalog, Level }
+import ./kitchen { Listed, Piece, length_of }
+import ./products { cut_strips, equivalents }
+import ./refit_spec { is_available, lacks_equivalent, may_replace, stands_tall }
+import ./search { Role, Slot }
+
+spec fn is_slot_for(slot: Slot, original: Listed) -> Bool {
+  slot.line == original.line
+    and (slot.role is not :held_gap(_) or (original.piece is :gap(_) and original.hold is not none))
+    and every piece in slot.options { may_replace(piece, original) }
+}
+
+spec fn asks_for_span(slot: Slot, original: Listed) -> Bool {
+  hold = original.hold else return true
+  is_slot_for(slot, original)
+    and slot.role.span() == hold.span
+    and every piece in slot.options { piece is :cabinet(_) }
+}
+
+spec fn offers_only_available(slot: Slot, target: Catalog) -> Bool {
+  every piece in slot.options { is_available(piece, target) }
+}
+
+pub spec fn has_every_width(slot: Slot, original: Listed, target: Catalog) -> Bool {
+  slot.line == original.line and every new in target.cabinets {
+    if original.piece is :cabinet(was) and new.purpose == was.purpose {
+      any piece in slot.options { piece is :cabinet(cabinet) and cabinet.width == new.width }
+    }
+  }
+}
+
+pub fn slots_for(pieces: [Listed], start: Int, end: Int, target: Catalog, room: Int) -> List<Slot> {
+  require 0 <= start < end <= pieces.size
+  proved require every i in start..end { not pieces[i].is_fixed_and_not_held() }
+  proved require every i in start..end {
+    stands_tall(pieces[i].piece) == stands_tall(pieces[start].piece)
+  }
+
+  claim if succeeds {
+    result.sum(slot => slot.width) == length_of(pieces[start..end])
+  }
+
+  claim if succeeds {
+    every slot in result {
+      offers_only_available(slot, target) and any i in start..end { is_slot_for(slot, pieces[i]) }
+    }
+  }
+
+  claim if succeeds {
+    every i in start..end {
+      any slot in result { has_every_width(slot, pieces[i], target) }
+    }
+  }
+
+  claim if succeeds {
+    every i in start..end {
+      any slot in result { asks_for_span(slot, pieces[i]) }
+    }
+  }
+
+  claim if fails {
+    any listed in pieces { lacks_equivalent(listed, target) }
+  }
+
+  var slots = end_slot(pieces[start], pieces.get(start - 1), target, room)
+  for at in start..end {
+    if at > start {
+      slots.append(joint_slot(pieces[at - 1], pieces[at], target, room))
+    }
+
+    slots.push(own_slot(pieces[at], pieces[..end].get(at + 1), target, room))
+  }
+
+  slots + end_slot(pieces[end - 1], pieces.get(end), target, room)
+}
+
+fn own_slot(listed: Listed, next: read Listed?, target: Catalog, room: Int) -> Slot {
+  proved require not listed.is_fixed_and_not_held()
+  claim if succeeds {
+    is_slot_for(result, listed)
+      and asks_for_span(result, listed)
+      and result.width == listed.piece.width()
+  }
+
+  claim if succeeds {
+    has_every_width(result, listed, target) and offers_only_available(result, target)
+  } else {
+    lacks_equivalent(listed, target)
+  }
+
+  (role, options): (Role, List<Piece>) = match listed.piece {
+    :cabinet(original) => (
+      if listed.hold is some(hold) {
+        :held_cabinet(hold)
+      } else {
+        :unit(may_merge(original, next))
+      },
+      equivalents(original, target, listed.line).map(cabinet => Piece.cabinet(cabinet)),
+    )
+    :filler(strip, _) if listed.hold is none =>
+      (:old_filler, cut_strips(target, strip.level, room, strip.product.code))
+    :gap(_) if listed.hold is some(hold) => (:held_gap(hold), [])
+    else => panic("nothing in a stretch stays put, and only cabinets and gaps are held")
+  }
+
+  Slot { line: listed.line, role, width: listed.piece.width(), options }
+}
+
+fn may_merge(unit: Cabinet, next: read Listed?) -> Bool {
+  next is some(Listed { piece: :cabinet(neighbor), hold: none, .. })
+    and neighbor.purpose == unit.purpose
+}
+
+// One filler may be added where a held piece meets its neighbor, unless that's a filler already.
+fn joint_slot(left: Listed, right: Listed, target: Catalog, room: Int) -> List<Slot> {
+  proved require not left.is_fixed_and_not_held(), not right.is_fixed_and_not_held()
+  proved require stands_tall(left.piece) == stands_tall(right.piece)
+  claim every slot in result { is_slot_for(slot, left) or is_slot_for(slot, right) }
+  claim every slot in result { offers_only_available(slot, target) and slot.width == 0 }
+
+  if left.hold is none and right.hold is none { return [] }
+  if left.piece is :gap(_) { return end_slot(right, left, target, room) }
+  if right.piece is :gap(_) { return end_slot(left, right, target, room) }
+  :cabinet(on_left) = left.piece else return []
+  :cabinet(on_right) = right.piece else return []
+
+  // The first level wins a tie. That's the unit's, as it would be if nothing were held.
+  var levels: List<Level> = [on_left.purpose.level, on_right.purpose.level]
+  if right.hold is none { levels.reverse() }
+  levels.dedup()
+  options = levels.flat_map(level => cut_strips(target, level, room, none))
+  [Slot { line: left.line, role: :new_filler(false), width: 0, options }]
+}
+
+// A filler may be added at each end of a stretch, unless it has its own there already.
+fn end_slot(last: Listed, beyond: read Listed?, target: Catalog, room: Int) -> List<Slot> {
+  proved require not last.is_fixed_and_not_held()
+  claim every slot in result { is_slot_for(slot, last) and slot.width == 0 }
+  claim every slot in result { offers_only_available(slot, target) }
+
+  :cabinet(cabinet) = last.piece else return []
+  role = Role.new_filler(beyond?.piece is some(:gap(_)))
+  [
+    Slot {
+      line: last.line,
+      role,
+      width: 0,
+      options: cut_strips(target, cabinet.purpose.level, room, none),
+    },
+  ]
+}
