@@ -76,6 +76,13 @@ pub spec fn stands_tall(piece: Piece) -> Bool {
     or piece is :filler(Strip { level: :tall, .. }, _)
 }
 
+// None of the pieces divides a wall, and there's no tall edge between them.
+pub spec fn can_share_stretch(pieces: [Listed]) -> Bool {
+  every listed in pieces {
+    not listed.is_fixed_and_not_held() and stands_tall(listed.piece) == stands_tall(pieces[0].piece)
+  }
+}
+
 // For each millimeter of a wall, whether a tall cabinet or a tall filler covers it.
 pub spec fn skyline(pieces: [Listed]) -> [Bool] {
   pieces.flat_map(listed => range_list(0, listed.piece.width()).map(_ => stands_tall(listed.piece)))

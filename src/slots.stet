@@ -3,7 +3,7 @@
 import ./catalog { Cabinet, Catalog, Level }
 import ./kitchen { Listed, Piece, length_of }
 import ./products { cut_strips, equivalents }
-import ./refit_spec { is_available, lacks_equivalent, may_replace, stands_tall }
+import ./refit_spec { can_share_stretch, is_available, lacks_equivalent, may_replace, stands_tall }
 import ./search { Role, Slot }
 
 spec fn is_slot_for(slot: Slot, original: Listed) -> Bool {
@@ -31,32 +31,32 @@ pub spec fn has_every_width(slot: Slot, original: Listed, target: Catalog) -> Bo
   }
 }
 
-pub fn slots_for(pieces: [Listed], start: Int, end: Int, target: Catalog, room: Int) -> List<Slot> {
-  require 0 <= start < end <= pieces.size
-  proved require every i in start..end { not pieces[i].is_fixed_and_not_held() }
-  proved require every i in start..end {
-    stands_tall(pieces[i].piece) == stands_tall(pieces[start].piece)
-  }
-
-  claim if succeeds {
-    result.sum(slot => slot.width) == length_of(pieces[start..end])
-  }
-
+// No filler is offered that's wider than `room`.
+pub fn slots_for(
+  pieces: [Listed],
+  is_after_gap: Bool,
+  is_before_gap: Bool,
+  target: Catalog,
+  room: Int,
+) -> List<Slot> {
+  require pieces.size > 0
+  proved require can_share_stretch(pieces)
+  claim if succeeds { result.sum(slot => slot.width) == length_of(pieces) }
   claim if succeeds {
     every slot in result {
-      offers_only_available(slot, target) and any i in start..end { is_slot_for(slot, pieces[i]) }
+      offers_only_available(slot, target) and any listed in pieces { is_slot_for(slot, listed) }
     }
   }
 
   claim if succeeds {
-    every i in start..end {
-      any slot in result { has_every_width(slot, pieces[i], target) }
+    every listed in pieces {
+      any slot in result { has_every_width(slot, listed, target) }
     }
   }
 
   claim if succeeds {
-    every i in start..end {
-      any slot in result { asks_for_span(slot, pieces[i]) }
+    every listed in pieces {
+      any slot in result { asks_for_span(slot, listed) }
     }
   }
 
@@ -64,16 +64,16 @@ pub fn slots_for(pieces: [Listed], start: Int, end: Int, target: Catalog, room: 
     any listed in pieces { lacks_equivalent(listed, target) }
   }
 
-  var slots = end_slot(pieces[start], pieces.get(start - 1), target, room)
-  for at in start..end {
-    if at > start {
-      slots.append(joint_slot(pieces[at - 1], pieces[at], target, room))
+  var slots = end_slot(pieces[0], is_after_gap, target, room)
+  for at, listed in pieces {
+    if at > 0 {
+      slots.append(joint_slot(pieces[at - 1], listed, target, room))
     }
 
-    slots.push(own_slot(pieces[at], pieces[..end].get(at + 1), target, room))
+    slots.push(own_slot(listed, pieces.get(at + 1), target, room))
   }
 
-  slots + end_slot(pieces[end - 1], pieces.get(end), target, room)
+  slots + end_slot(pieces[pieces.size - 1], is_before_gap, target, room)
 }
 
 fn own_slot(listed: Listed, next: read Listed?, target: Catalog, room: Int) -> Slot {
@@ -121,8 +121,8 @@ fn joint_slot(left: Listed, right: Listed, target: Catalog, room: Int) -> List<S
   claim every slot in result { offers_only_available(slot, target) and slot.width == 0 }
 
   if left.hold is none and right.hold is none { return [] }
-  if left.piece is :gap(_) { return end_slot(right, left, target, room) }
-  if right.piece is :gap(_) { return end_slot(left, right, target, room) }
+  if left.piece is :gap(_) { return end_slot(right, is_beside_gap: true, target, room) }
+  if right.piece is :gap(_) { return end_slot(left, is_beside_gap: true, target, room) }
   :cabinet(on_left) = left.piece else return []
   :cabinet(on_right) = right.piece else return []
 
@@ -135,19 +135,12 @@ fn joint_slot(left: Listed, right: Listed, target: Catalog, room: Int) -> List<S
 }
 
 // A filler may be added at each end of a stretch, unless it has its own there already.
-fn end_slot(last: Listed, beyond: read Listed?, target: Catalog, room: Int) -> List<Slot> {
+fn end_slot(last: Listed, is_beside_gap: Bool, target: Catalog, room: Int) -> List<Slot> {
   proved require not last.is_fixed_and_not_held()
   claim every slot in result { is_slot_for(slot, last) and slot.width == 0 }
   claim every slot in result { offers_only_available(slot, target) }
 
   :cabinet(cabinet) = last.piece else return []
-  role = Role.new_filler(beyond?.piece is some(:gap(_)))
-  [
-    Slot {
-      line: last.line,
-      role,
-      width: 0,
-      options: cut_strips(target, cabinet.purpose.level, room, none),
-    },
-  ]
+  options = cut_strips(target, cabinet.purpose.level, room, none)
+  [Slot { line: last.line, role: :new_filler(is_beside_gap), width: 0, options }]
 }
