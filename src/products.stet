@@ -64,6 +64,7 @@ pub fn cut_strips(target: Catalog, level: Level, room: Int, original_code: Str?)
 
 pub fn replace_in_place(listed: Listed, target: Catalog) -> Listed {
   require listed.piece is not :filler(..)
+  proved require listed.hold is none
   claim if succeeds {
     replaces(result, listed) and result.piece.width() == listed.piece.width()
   }
@@ -71,7 +72,7 @@ pub fn replace_in_place(listed: Listed, target: Catalog) -> Listed {
   claim if succeeds { is_available(result.piece, target) }
   claim if fails and listed.stays_put(target) { lacks_equivalent(listed, target) }
 
-  :cabinet(original) = listed.piece else return listed
+  :cabinet(original) = listed.piece else return Listed { line: listed.line, piece: listed.piece }
   options = equivalents(original, target, listed.line)
   cabinet = options.first_where(option => option.width == original.width) else {
     wanted = "{original.width} mm {original.purpose}"

@@ -17,8 +17,11 @@ pub spec fn may_replace(new: Piece, original: Listed) -> Bool {
   }
 }
 
+// Only a filler is ever added, and any other piece keeps its hold.
 pub spec fn replaces(new: Listed, original: Listed) -> Bool {
-  new.line == original.line and may_replace(new.piece, original)
+  new.line == original.line
+    and may_replace(new.piece, original)
+    and if new.is_added { new.piece is :filler(..) } else { new.hold == original.hold }
 }
 
 pub spec fn all_replace(fitted: [Listed], originals: [Listed]) -> Bool {

@@ -19,7 +19,7 @@ pub type Role =
   | held_cabinet(Hold)            // It takes just one cabinet, which covers the span.
   | held_gap(Hold)                // It stays empty over the span, and needs no options.
 
-fn Role.hold(self) -> Hold? {
+pub fn Role.hold(self) -> Hold? {
   if self is :held_cabinet(hold) | :held_gap(hold) { hold } else { none }
 }
 
@@ -101,6 +101,8 @@ data Route { cost: Cost, from: State }
 
 pub spec fn offers(slot: Slot, listed: Listed) -> Bool {
   slot.line == listed.line
+    and listed.hold == slot.role.hold()
+    and listed.is_added == (slot.role is :new_filler(_))
     and if slot.role is :held_gap(_) {
       listed.piece is :gap(_)
     } else {

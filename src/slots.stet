@@ -9,7 +9,10 @@ import ./search { Role, Slot }
 spec fn is_slot_for(slot: Slot, original: Listed) -> Bool {
   slot.line == original.line
     and (slot.role is not :held_gap(_) or (original.piece is :gap(_) and original.hold is not none))
-    and every piece in slot.options { may_replace(piece, original) }
+    and (slot.role is :new_filler(_) or slot.role.hold() == original.hold)
+    and every piece in slot.options {
+      may_replace(piece, original) and (slot.role is not :new_filler(_) or piece is :filler(..))
+    }
 }
 
 spec fn asks_for_span(slot: Slot, original: Listed) -> Bool {

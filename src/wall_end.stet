@@ -3,10 +3,13 @@
 // last stretch take up the difference.
 import ./banks { Bank }
 import ./catalog { Catalog, Level }
-import ./kitchen { Listed, Wall }
+import ./kitchen { Listed, Wall, length_of }
 import ./problem { Misfit }
 import ./products { cut_strips }
-import ./refit_spec { can_share_stretch, lacks_filler, stands_tall }
+import ./refit_spec {
+  all_available, all_replace_or_close, can_share_stretch, keeps_skyline, keeps_span, lacks_filler,
+  stands_tall,
+}
 import ./stretch { Stretch }
 
 // The wall's last piece can't follow its end to a new place, and no filler can go after it.
@@ -47,6 +50,13 @@ pub fn refit(
 ) -> List<Listed> {
   proved require can_share_stretch(last.pieces)
   proved require growth == 0 or last.pieces.size == 0 or not stands_tall(last.pieces[0].piece)
+  claim if succeeds { length_of(result) == length_of(last.pieces) + growth }
+  claim if succeeds { all_replace_or_close(result, last.pieces, growth) }
+  claim if succeeds { all_available(result, target) }
+  claim if succeeds { keeps_skyline(result, last.pieces, growth) }
+  claim if succeeds {
+    every listed in last.pieces { keeps_span(result, last.origin, listed) }
+  }
 
   if growth == 0 { return last.refit(target, watched) }
   if last.pieces.is_empty() { return [closing_filler(wall, target, growth)] }
