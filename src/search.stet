@@ -74,7 +74,8 @@ data State {
 
 // States are taken cheapest first, and then from left to right.
 fn is_before(a: (Cost, State), b: (Cost, State)) -> Bool {
-  if a.0 == b.0 { a.1.sort_key() < b.1.sort_key() } else { a.0 < b.0 }
+  // Comparing whole tuples, or testing for a tie first, made a long search about 10% slower.
+  a.0 < b.0 or (a.0 == b.0 and a.1.sort_key() < b.1.sort_key())
 }
 
 fn State.sort_key(self) -> (Int, Int, Int, Bool, u32) {
