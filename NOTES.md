@@ -76,8 +76,6 @@
 - A range that lacks the handles or a panel that the kitchen needs can't be fitted.
 
 ### Writing the quote
-- Cabinets, fillers, handles and panels take the new catalog's price, even if the old one was edited
-  by hand. A discount that should last belongs on a `charge` or `percent` line.
 - A line's note goes to its first replacement that has the same keyword. If it has none, the note
   gets a line of its own in that place. So when `unit` is rewritten as `fixed`, its note gets a line
   of its own above it.
@@ -85,8 +83,7 @@
 - A new filler on a held cabinet's right is written directly below its `holds` line.
 - New numbers are lined up so that padded columns stay in place, but a `wall` line keeps its
   spacing, even if its new length has more or fewer digits.
-- A percentage is always its rate of the bill above it, even when a switch takes that bill below
-  zero. It's rounded to the nearest cent, with halves away from zero.
+- A percentage is rounded to the nearest cent, with halves away from zero.
 - A quote whose old total is wrong is just recounted, and the summary shows the old total as typed.
 
 ### Refusals

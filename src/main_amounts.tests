@@ -131,3 +131,12 @@ test "a number or a dash that isn't part of the amount is left alone" with scena
       + "handles M-BAR 1 Steel bar handle 3.90\n{charges}\ntotal 1331.90\n",
   )
 }
+
+test "the typing that README.md lists under Limits is read as it says" with scenarios {
+  rest = "charge Worktop 3.60 #W12 oak 450.00\ncharge Fitting 96.40\npercent 12 1/2% Service"
+  expect_switch(
+    "range Heritage\n{rest} 0.00\ntotal 1 100.00\n",
+    "--to Metro",
+    "range Metro\n{rest} 12.00\ntotal 1 112.00\n",
+  )
+}
