@@ -1,7 +1,7 @@
 // Refits a wall from another catalog. It's divided into stretches by the pieces that stay put, and
 // by each edge where something tall meets something that isn't. Each stretch is filled by itself to
 // the same length, so none of those can move. A held piece doesn't divide it, and is fitted as part
-// of its stretch. All that a new length changes is in wall_end.stet.
+// of its stretch. A new length is taken up by wall_end.stet.
 import ./banks { Bank, has_own_cabinet, has_room_for_all }
 import ./catalog { Catalog }
 import ./kitchen { Listed, Wall, length_of }

@@ -1,6 +1,6 @@
 // What happens at a wall's right end when --length makes it `growth` longer, or shorter if that's
 // negative. `check` refuses an end that can't move, before anything is fitted. Then `refit` has the
-// last stretch take up the difference.
+// last stretch take up the difference. What it costs to end there is in the search's `Edge`.
 import ./banks { Bank }
 import ./catalog { Catalog, Level }
 import ./kitchen { Listed, Wall, length_of }
